@@ -1,0 +1,110 @@
+// Settles what one picture shows, from all the labels that people have ever given it.
+
+// The species in a picture, sorted and each named once, so that equal answers compare as equal.
+// It's empty for a picture with no animal.
+pub type Answer = List<Text>
+
+pub type Role = volunteer | expert
+
+// Someone who changes their mind adds another label. `answer` is none if they can't tell.
+pub data Label { id: Int, person: Text, role: Role, at: Moment, answer: Answer? }
+
+// The fewest volunteers who can settle a picture.
+pub type Quorum = Int where it >= 1
+
+// The id decides between labels of the same instant, so the order of arrival never matters.
+fn Label.is_after(self, other: Label) -> Bool {
+  claim result == is_later(self, other)
+
+  (@at, @id) > (other.at, other.id)
+}
+
+spec fn is_later(label: Label, other: Label) -> Bool {
+  label.at > other.at or (label.at == other.at and label.id > other.id)
+}
+
+spec fn is_latest_of_its_person(label: Label, labels: [Label]) -> Bool {
+  labels.has(label) and every other in labels {
+    if other.person == label.person { not is_later(other, label) }
+  }
+}
+
+spec fn is_latest_ruling(label: Label, labels: [Label]) -> Bool {
+  labels.has(label) and label.role is :expert and every other in labels {
+    if other.role is :expert { not is_later(other, label) }
+  }
+}
+
+fn latest_ruling(labels: [Label]) -> Label? {
+  claim (result is none) == every label in labels { label.role is :volunteer }
+  claim if result is some(ruling) { is_latest_ruling(ruling, labels) }
+
+  var latest: Label? = none
+  for label in labels {
+    if label.role is :volunteer { continue }
+    if latest is some(ruling) and not label.is_after(ruling) { continue }
+    latest = label
+  }
+
+  latest
+}
+
+fn latest_by_person(labels: [Label]) -> Map<Text, Label> {
+  // Everyone who gave a label has one entry, and it's their latest.
+  claim every label in labels { result.has(label.person) }
+  claim every person, label in result {
+    label.person == person and is_latest_of_its_person(label, labels)
+  }
+
+  var latest = Map<Text, Label>()
+  for label in labels {
+    if latest.get(label.person) is some(known) and not label.is_after(known) { continue }
+    latest[label.person] = label
+  }
+
+  latest
+}
+
+spec fn is_agreed(answer: Answer, votes: [Answer], quorum: Int) -> Bool {
+  backers = votes.count(vote => vote == answer)
+  backers >= quorum and 3 * backers >= 2 * votes.size
+}
+
+fn agreed_answer(votes: [Answer], quorum: Quorum) -> Answer? {
+  claim if result is some(answer) { is_agreed(answer, votes, quorum) }
+  claim if result is none {
+    every vote in votes { not is_agreed(vote, votes, quorum) }
+  }
+
+  for answer in votes {
+    backers = votes.count(vote => vote == answer)
+    if backers >= quorum and 3 * backers >= 2 * votes.size { return answer }
+  }
+
+  none
+}
+
+fn votes(labels: [Label]) -> List<Answer> {
+  latest_by_person(labels).values().filter_map(label => label.answer)
+}
+
+// Returns what the picture shows, or none if it still needs review.
+pub fn settle(labels: [Label], quorum: Quorum) -> Answer? {
+  // An expert's ruling overrides the vote, even a ruling that the picture can't be made out.
+  claim if labels.any(label => label.role is :expert) {
+    any ruling in labels { is_latest_ruling(ruling, labels) and result == ruling.answer }
+  } else {
+    result == agreed_answer(votes(labels), quorum)
+  }
+
+  // A picture is never settled by an answer that its author has since changed.
+  claim if result is some(answer) {
+    any label in labels {
+      label.answer == answer
+        and (is_latest_ruling(label, labels) or is_latest_of_its_person(label, labels))
+    }
+  }
+
+  if latest_ruling(labels) is some(ruling) { return ruling.answer }
+  agreed_answer(votes(labels), quorum)
+}
