@@ -1,0 +1,53 @@
+fn hour(n: Int) -> Moment { Moment.epoch() + 1h * n }
+
+fn service(at: Int, found: Finding, pictures: Size) -> Service {
+  Service { at: hour(at), found, pictures }
+}
+
+// Describes the spans of a camera that was put out at hour 0.
+fn history(take services: List<Service>, pictures: [Int], is_removed: Bool = true) -> Text {
+  deployment = Deployment { site: "ridge", start: hour(0), services, is_removed }
+  deployment.spans(Timeline(pictures.map(n => hour(n))))
+    .filter(span => span.period.start < span.period.end)
+    .map(span => "{span.state.name} from {span.period.start.seconds() / 3600}")
+    .join(", ")
+}
+
+test "a camera that's found working has worked all along, even with no pictures" {
+  expect history([service(100, :working, 0)], []) == "working from 0"
+}
+
+test "a camera that's found dead worked until its last picture, and again once it's serviced" {
+  expect history([service(100, :dead, 2), service(200, :working, 1)], [10, 40, 150])
+    == "working from 0, dead from 40, working from 100"
+}
+
+test "a camera that's found dead with no pictures never worked" {
+  expect history([service(100, :working, 1), service(200, :dead, 0)], [50])
+    == "working from 0, dead from 100"
+}
+
+test "a picture of whoever revives a camera doesn't show that it had been working" {
+  expect history([service(100, :dead, 2)], [40, 99]) == "working from 0, dead from 40"
+}
+
+test "a blocked camera's pictures don't show that it could see" {
+  expect history([service(100, :blocked, 1)], [90]) == "dead from 0"
+}
+
+test "a card that isn't fully uploaded leaves its time incomplete" {
+  expect history([service(100, :working, 2), service(200, :working, 1)], [50, 150, 160])
+    == "incomplete from 0, working from 100"
+}
+
+test "nothing is known of a camera after its last service" {
+  expect history([], [5], is_removed: false) == "unchecked from 0"
+  expect history([service(100, :working, 0)], [150], is_removed: false)
+    == "working from 0, unchecked from 100"
+}
+
+test "services have to follow the start and each other" {
+  expect are_in_order(hour(0), [service(1, :working, 0), service(2, :dead, 0)])
+  expect not are_in_order(hour(0), [service(0, :working, 0)])
+  expect not are_in_order(hour(0), [service(1, :working, 0), service(1, :dead, 0)])
+}
