@@ -1,0 +1,64 @@
+const stoat: Answer = ["stoat"]
+
+fn hour(n: Int) -> Moment { Moment.epoch() + 1h * n }
+
+fn hours(start: Int, end: Int) -> Period { Period { start: hour(start), end: hour(end) } }
+
+fn span(start: Int, end: Int, state: cameras.State) -> Span {
+  Span { period: hours(start, end), state }
+}
+
+fn picture(at: Int, shows: Answer?) -> Picture { Picture { at: hour(at), shows } }
+
+// Returns two nights of the stoat table. They meet at hour 24.
+fn stoat_row(spans: [Span], pictures: [Picture] = []) -> List<Cell> {
+  Site([hours(0, 24), hours(24, 48)], spans, pictures).row("stoat", 2h)
+}
+
+const watched = [span(0, 48, :working)]
+
+test "a watched night with no stoat is an absence" {
+  expect stoat_row(watched, [picture(3, ["rat"]), picture(4, [])]) == [:counted(0), :counted(0)]
+}
+
+test "a stoat counts in a picture that has other animals too" {
+  expect stoat_row(watched, [picture(3, ["rat", "stoat"]), picture(9, stoat)])
+    == [:counted(2), :counted(0)]
+}
+
+test "a night that's watched only in part isn't counted" {
+  expect stoat_row([span(1, 48, :working)]) == [:doubted(:no_camera, false), :counted(0)]
+  expect stoat_row([span(0, 30, :working), span(31, 48, :working)])
+    == [:counted(0), :doubted(:no_camera, false)]
+  expect stoat_row([span(0, 47, :working), span(47, 48, :dead)])
+    == [:counted(0), :doubted(:dead, false)]
+  expect stoat_row([span(0, 30, :working), span(30, 99, :unchecked)])
+    == [:counted(0), :doubted(:unchecked, false)]
+}
+
+test "one camera can take over from another" {
+  expect stoat_row([span(10, 48, :working), span(0, 10, :working)]) == [:counted(0), :counted(0)]
+}
+
+test "a dead camera spoils the night, even beside one that works" {
+  expect stoat_row([span(0, 48, :working), span(24, 48, :dead)])
+    == [:counted(0), :doubted(:dead, false)]
+}
+
+test "a night with a picture that's unreviewed or missing isn't counted" {
+  expect stoat_row(watched, [picture(24, none)]) == [:counted(0), :doubted(:unreviewed, false)]
+  expect stoat_row([span(0, 24, :incomplete), span(24, 48, :working)])
+    == [:doubted(:unreviewed, false), :counted(0)]
+}
+
+test "a stoat on a night that isn't counted is still shown" {
+  expect stoat_row(watched, [picture(3, stoat), picture(9, none)])
+    == [:doubted(:unreviewed, true), :counted(0)]
+}
+
+test "a visit that runs into the next night counts once, and leaves no absence there" {
+  expect stoat_row(watched, [picture(23, stoat), picture(25, stoat)]) == [:counted(1), :continued]
+  expect stoat_row(watched, [picture(23, stoat), picture(25, stoat), picture(40, stoat)])
+    == [:counted(1), :counted(1)]
+  expect stoat_row(watched, [picture(-1, stoat), picture(0, stoat)]) == [:continued, :counted(0)]
+}
