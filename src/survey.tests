@@ -1,0 +1,56 @@
+// In July, New Zealand's noon is midnight in UTC, so hour 0 begins the first night.
+const first_night = time.Date { year: 2026, month: 7, day: 1 }
+const second_night = time.Date { year: 2026, month: 7, day: 2 }
+
+fn minute(n: Int) -> Moment { first_night.start_of_day() + 1m * n }
+
+// Returns a camera that worked for both nights. Each photo's id is its camera and its minute.
+fn camera(id: Str, site: Str, photos: [Int], on_card: Size = 0) -> Camera {
+  services: List<cameras.Service> = [
+    cameras.Service { at: minute(2 * 24 * 60), found: :working, pictures: on_card },
+  ]
+  Camera {
+    id,
+    deployment: Deployment { site, start: minute(0), services, is_removed: true },
+    photos: photos.map(n => Photo { id: "{id}{n}", at: minute(n) }),
+  }
+}
+
+fn survey_with_stoats(all_cameras: [Camera], stoats: [Str]) -> Survey {
+  ruling = Label { id: 1, person: "eru", role: :expert, at: minute(0), answer: some(["stoat"]) }
+  var rulings = Map<Text, List<Label>>()
+  for id in stoats { rulings[id] = [ruling] }
+  Survey(all_cameras, rulings, 2, first_night, second_night)
+}
+
+fn Survey.stoat_row(self, site: Size) -> List<sites.Cell> { @sites[site].1.row("stoat", 30m) }
+
+test "a stoat that passes two of a site's cameras makes one visit, but two sites make two" {
+  found = survey_with_stoats(
+    [camera("a", "ridge", [60]), camera("b", "creek", [61]), camera("c", "ridge", [62])],
+    ["a60", "b61", "c62"],
+  )
+  expect found.sites.map(named => named.0[..]) == ["creek", "ridge"]
+  expect found.stoat_row(0) == [:counted(1), :counted(0)]
+  expect found.stoat_row(1) == [:counted(1), :counted(0)]
+  expect found.species == ["stoat"] and found.warnings.is_empty()
+}
+
+test "a visit that crosses midnight counts once" {
+  found = survey_with_stoats([camera("a", "ridge", [719, 720, 721])], ["a719", "a720", "a721"])
+  expect found.stoat_row(0) == [:counted(1), :counted(0)]
+}
+
+test "a picture that nobody has labeled is unreviewed" {
+  found = survey_with_stoats([camera("a", "ridge", [60])], [])
+  expect found.stoat_row(0) == [:doubted(:unreviewed, false), :counted(0)]
+}
+
+test "a picture that a wrong clock moves out of the deployment leaves no absence behind" {
+  found = survey_with_stoats([camera("a", "ridge", [-5], on_card: 1)], ["a-5"])
+  expect found.stoat_row(0) == [:doubted(:unreviewed, false), :doubted(:unreviewed, false)]
+  expect found.warnings == [
+    "deployment a: left out 1 picture dated when the camera wasn't at its site",
+    "deployment a: pictures are missing from the card that went in at 2026-07-01T00:00:00Z",
+  ]
+}
