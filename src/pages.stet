@@ -1,0 +1,55 @@
+// Reads a whole list from a server that sends it a page at a time. Both servers page in this way.
+import json { Json }
+import web
+
+pub type Failure =
+  | unreadable(Text)     // The server didn't send a list.
+  | contradictory(Text)  // It did, but its records can't all be true.
+
+// Only a null `next` ends the list. If a missing one did too, a server that called it something
+// else would seem to have just one page.
+data Page<T> { items: List<T>, next: Text?? }
+
+Page<T: Json> is Json
+
+// Reading changes nothing, so any call can be made again.
+pub fn client_for(url: Url, auth: web.Auth?) -> web.Client {
+  retry = web.Retry { max_attempts: 5, statuses: [429, 500, 502, 503, 504], first_delay: 500ms }
+  web.Client { site: web.site(url), auth, timeout: 30s, retry }
+}
+
+// Returns every record of the list at /`name`, by its id. A record that slides onto the next page
+// while the list grows is sent twice, and is kept once.
+pub fn read_all<T: Json + Owned + Equal, Id: Key + Copy + Owned + Shown>(
+  api: web.Client,
+  name: Str,
+  id_of: fn(T) -> Id,
+) -> Map<Id, T> {
+  var records = Map<Id, T>(), cursors = Set<Text>(), cursor: Text? = none
+  loop {
+    page = read_page<T>(api, name, cursor)
+    for record in take page.items {
+      id = id_of(record)
+      if records.get(id) is some(known) and known != record {
+        fail Failure.contradictory("/{name} has two different records with the id {id}")
+      }
+
+      records[id] = record
+    }
+
+    next = page.next else fail Failure.unreadable("a page of /{name} has no \"next\"")
+    following = next else return records
+    if not cursors.add(following) {
+      fail Failure.unreadable("the pages of /{name} go in a circle")
+    }
+
+    cursor = following
+  }
+}
+
+fn read_page<T: Json + Owned>(api: web.Client, name: Str, cursor: Text?) -> Page<T> {
+  path: Url = if cursor is some(place) { "/{name}?cursor={place}" } else { "/{name}" }
+  api.get_json<Page<T>>(path) catch e {
+    fail Failure.unreadable("can't read /{name}: {e.operator_message()}")
+  }
+}

@@ -1,0 +1,51 @@
+data Item is Json { id: Int, name: Text = "" }
+
+fn read_ids(edit http: web.FakeHttp) -> List<Int> {
+  api = client_for("https://cameras.example/api", none)
+  with Http = edit http { read_all<Item, Int>(api, "items", item => item.id).keys() }
+}
+
+fn ids_on(pages: [Str]) -> List<Int> {
+  var http = web.FakeHttp { replies: pages.map(page => web.reply(200, page)) }
+  read_ids(edit http)
+}
+
+const first_page = `{"items": [{"id": 1}, {"id": 2}], "next": "a&b"}`
+const last_page = `{"items": [{"id": 3}], "next": null}`
+
+test "every page is read, even after an empty one" {
+  expect ids_on([first_page, `{"items": [], "next": "c"}`, last_page]) == [1, 2, 3]
+}
+
+test "a record that's on two pages is kept once" {
+  expect ids_on([first_page, `{"items": [{"id": 2}, {"id": 3}], "next": null}`]) == [1, 2, 3]
+}
+
+test "two different records can't share an id" {
+  expect ids_on([
+    first_page,
+    `{"items": [{"id": 2, "name": "x"}], "next": null}`,
+  ]) fails Failure.contradictory("/items has two different records with the id 2")
+}
+
+test "a list that doesn't say where it ends is refused" {
+  expect ids_on([`{"items": []}`]) fails Failure.unreadable(`a page of /items has no "next"`)
+  expect ids_on([`{"next": null}`]) fails Failure.unreadable(_)
+  expect ids_on([first_page, first_page]) fails Failure.unreadable(
+    "the pages of /items go in a circle"
+  )
+}
+
+test "a page that fails is asked for again, by the same cursor" {
+  var http = web.FakeHttp {
+    replies: [web.reply(200, first_page), web.reply(500), web.reply(200, last_page)],
+  }
+
+  expect read_ids(edit http) == [1, 2, 3]
+  expect http.sent[1..].all(call => call.url.ends_with("/api/items?cursor=a%26b"))
+}
+
+test "a page that's gone isn't taken for the end" {
+  var http = web.FakeHttp { replies: [web.reply(200, first_page), web.reply(404)] }
+  expect read_ids(edit http) fails Failure.unreadable(_)
+}
