@@ -1,4 +1,5 @@
 // Works out when a camera was functioning, from its service records and its pictures' times.
+import json { Json }
 import time
 import ./timeline { Period, Timeline }
 
@@ -7,7 +8,7 @@ import ./timeline { Period, Timeline }
 pub type Finding = working | dead | blocked
 
 // `pictures` is how many the camera had taken since it was last left.
-pub data Service { at: Moment, found: Finding, pictures: Size }
+pub data Service is Json { at: Moment, found: Finding, pictures: Size }
 
 // One camera's stay at one site. If it was removed, that was at its last service.
 pub data Deployment { site: Text, start: Moment, services: List<Service>, is_removed: Bool }

@@ -1,0 +1,62 @@
+// The server that has the deployments, with their service records, and the pictures' times.
+import json { Json }
+import web
+import ./cameras { Deployment, Service }
+import ./pages { Failure }
+import ./survey { Camera, Photo }
+
+data DeploymentRecord is Json {
+  id: Text,
+  site: Text,
+  start: Moment,
+  services: List<Service>,
+  removed: Bool = false,
+}
+
+data PictureRecord is Json { id: Text, deployment: Text, taken_at: Moment }
+
+pub fn read(api: web.Client) -> List<Camera> {
+  // Pictures come first, so that an upload meanwhile can't bring one with an unknown deployment. It
+  // can bring a service without its pictures, but the service's count of them shows that.
+  pictures = pages.read_all<PictureRecord, Text>(api, "pictures", picture => picture.id)
+  deployments = pages.read_all<DeploymentRecord, Text>(api, "deployments", record => record.id)
+
+  now = Clock.now()
+  var found = Map<Text, Camera>()
+  for id, record in deployments {
+    found[id] = Camera { id, deployment: checked(record, now), photos: [] }
+  }
+
+  for id, picture in pictures {
+    edit camera = found.get(picture.deployment) else fail Failure.contradictory(
+      "picture {id} is from an unknown deployment, {picture.deployment}"
+    )
+    camera.photos.push(Photo { id, at: picture.taken_at })
+  }
+
+  found.values()
+}
+
+fn checked(record: DeploymentRecord, now: Moment) -> Deployment {
+  // A mistyped year would otherwise turn nights that are still to come into absences.
+  claim if succeeds {
+    every service in result.services { service.at <= now }
+  }
+
+  services = record.services.sorted_by(service => service.at)
+  if services.any(service => service.at > now) {
+    fail Failure.contradictory("deployment {record.id} has a service in the future")
+  }
+
+  if not cameras.are_in_order(record.start, services) {
+    fail Failure.contradictory(
+      "deployment {record.id} has a service that isn't after its start, or two at the same time"
+    )
+  }
+
+  if record.removed and services.is_empty() {
+    fail Failure.contradictory("deployment {record.id} was removed, but no service says when")
+  }
+
+  Deployment { site: record.site, start: record.start, services, is_removed: record.removed }
+}
