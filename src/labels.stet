@@ -1,10 +1,13 @@
 // Settles what one picture shows, from all the labels that people have ever given it.
+import json { Json }
 
 // The species in a picture, sorted and each named once, so that equal answers compare as equal.
 // It's empty for a picture with no animal.
 pub type Answer = List<Text>
 
 pub type Role = volunteer | expert
+
+pub Role is Json
 
 // Someone who changes their mind adds another label. `answer` is none if they can't tell.
 pub data Label { id: Int, person: Text, role: Role, at: Moment, answer: Answer? }

@@ -1,0 +1,21 @@
+fn answer_for(species: Str) -> Answer? {
+  label = `{"id": 1, "picture": "p1", "person": "ana", "role": "volunteer", `
+    + `"at": "2026-07-09T00:00:00Z", "species": `
+    + species
+  var http = web.FakeHttp { replies: [web.reply(200, `{"next": null, "items": [` + label + `}]}`)] }
+  with Http = edit http {
+    read(pages.client_for("https://labels.example", none))["p1"][0].answer
+  }
+}
+
+test "the order, case and spacing of species don't matter" {
+  expect answer_for(`["Stoat ", "rat", "stoat"]`) == some(["rat", "stoat"])
+  expect answer_for(`["KERERU\u0304"]`) == answer_for(`["kererū"]`)
+}
+
+test "an empty list says that there's no animal, and a null says nothing" {
+  expect answer_for("[]") is some([])
+  expect answer_for("null") is none
+}
+
+test "a blank species is refused" { expect answer_for(`[" "]`) fails pages.Failure.unreadable(_) }
