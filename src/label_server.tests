@@ -4,7 +4,7 @@ fn answer_for(species: Str) -> Answer? {
     + species
   var http = web.FakeHttp { replies: [web.reply(200, `{"next": null, "items": [` + label + `}]}`)] }
   with Http = edit http {
-    read(pages.client_for("https://labels.example", none))["p1"][0].answer
+    read(pages.client_for("https://labels.example"))["p1"][0].answer
   }
 }
 

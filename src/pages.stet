@@ -13,9 +13,9 @@ data Page<T> { items: List<T>, next: Text?? }
 Page<T: Json> is Json
 
 // Reading changes nothing, so any call can be made again.
-pub fn client_for(url: Url, auth: web.Auth?) -> web.Client {
+pub fn client_for(url: Url) -> web.Client {
   retry = web.Retry { max_attempts: 5, statuses: [429, 500, 502, 503, 504], first_delay: 500ms }
-  web.Client { site: web.site(url), auth, timeout: 30s, retry }
+  web.Client { site: web.site(url), timeout: 30s, retry }
 }
 
 // Returns every record of the list at /`name`, by its id. A record that slides onto the next page

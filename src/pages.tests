@@ -1,7 +1,7 @@
 data Item is Json { id: Int, name: Text = "" }
 
 fn read_ids(edit http: web.FakeHttp) -> List<Int> {
-  api = client_for("https://cameras.example/api", none)
+  api = client_for("https://cameras.example/api")
   with Http = edit http { read_all<Item, Int>(api, "items", item => item.id).keys() }
 }
 

@@ -1,0 +1,65 @@
+// The two servers that README.md describes, for tests that run the real main.
+import json
+import server/scenarios { FakeResponse, PeerRequest, Peers }
+
+// Each list has its records as JSON.
+pub shared type Servers {
+  pub deployments: List<Text> = [],
+  pub pictures: List<Text> = [],
+  pub labels: List<Text> = [],
+  pub page_size: Size = 2,
+}
+
+pub Servers is Peers {
+  fn respond(edit self, request: PeerRequest) -> FakeResponse {
+    if request.header("authorization") is some(token) {
+      expect token == "Bearer {request.peer}-token"
+    }
+
+    match (request.peer[..], request.route) {
+      ("cameras", ["GET", "deployments"]) => page(@deployments, @page_size, request)
+      ("cameras", ["GET", "pictures"]) => page(@pictures, @page_size, request)
+      ("labels", ["GET", "labels"]) => page(@labels, @page_size, request)
+      else => FakeResponse { status: 404 }
+    }
+  }
+}
+
+// Each page begins with the last record of the one before, as when a list grows while it's read.
+fn page(records: [Text], size: Size, request: PeerRequest) -> FakeResponse {
+  start = (request.query.get("cursor") else "0").to_int() else return FakeResponse { status: 400 }
+  end = min(start + size, records.size)
+  next = if end < records.size { json.quote("{end}") } else { "null" }
+  items = records[max(start - 1, 0)..end].join(",")
+  FakeResponse { body: "\{\"items\": [{items}], \"next\": {next}\}" }
+}
+
+pub fn service(at: Str, found: Str, pictures: Int) -> Text {
+  json.object().put("at", at).put("found", found).put("pictures", pictures).finish()
+}
+
+pub fn deployment(id: Str, site: Str, start: Str, services: [Text], removed: Bool) -> Text {
+  json.object()
+    .put("id", id)
+    .put("site", site)
+    .put("start", start)
+    .raw_list("services", services)
+    .put("removed", removed)
+    .finish()
+}
+
+pub fn picture(id: Str, deployment_id: Str, at: Str) -> Text {
+  json.object().put("id", id).put("deployment", deployment_id).put("taken_at", at).finish()
+}
+
+// `species` is JSON.
+pub fn label(id: Int, picture_id: Str, person: Str, role: Str, at: Str, species: Str) -> Text {
+  json.object()
+    .put("id", id)
+    .put("picture", picture_id)
+    .put("person", person)
+    .put("role", role)
+    .put("at", at)
+    .raw("species", species)
+    .finish()
+}
