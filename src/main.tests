@@ -146,3 +146,50 @@ test "records that contradict each other give no results" {
 test "a folder that can't be made exits with 4" {
   with_servers(() => expect run_command("missing/{week}").exit_code == 4)
 }
+
+// ## Failures at any point
+
+test "whatever goes wrong with the servers, the results are right or there are none" {
+  with_servers(() => {
+    set_peer("cameras", :flaky(30))
+    set_peer("labels", :flaky(30))
+    outcome = simulate(only: [], () => run_command(week))
+    if outcome.exit_code == 0 {
+      expect outcome.stdout == summary and ridge_row("stoat") == stoat_row
+    } else {
+      expect outcome.exit_code == 3 and outcome.stdout == "" and saved_files().is_empty()
+    }
+  })
+}
+
+fn saved_files() -> List<Text> {
+  names = ["nights-rat", "nights-stoat", "rates", "rates-by-site", "rates-by-month"]
+  names.filter_map(name => read_file("out/{name}.csv"))
+}
+
+test "after a kill, a power cut or a disk fault, there are all of the tables or none" {
+  set_time_limit(120s)
+  with_servers(() => {
+    outcome = simulate(() => run_command(week))
+    if outcome.exit_code != 0 and saved_files().is_empty() {
+      expect run_command(week).exit_code == 0
+    }
+
+    expect saved_files().size == 5 and ridge_row("stoat") == stoat_row
+    expect saved_files().all(text => text.ends_with("\n"))
+  })
+}
+
+test "of two runs into one folder, just one saves its tables" {
+  with_servers(() => {
+    species = ["rat", "stoat"]
+    outcomes = simulate(only: [], () => {
+      tasks.map(species, name => run_command("{week} --species {name}"))
+    })
+
+    expect outcomes.count(outcome => outcome.exit_code == 0) == 1
+    for i, name in species {
+      expect (ridge_row(name) is not none) == (outcomes[i].exit_code == 0)
+    }
+  })
+}
