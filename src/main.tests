@@ -3,6 +3,7 @@ import server/scenarios {
   CommandResult, Peers, checkpoint, peer_address, read_file, run_command, set_peer, write_file,
 }
 import ./fake_servers { Servers, deployment, label, picture, service }
+import ./model
 
 with scenarios
 
@@ -151,8 +152,9 @@ test "a folder that can't be made exits with 4" {
 
 test "whatever goes wrong with the servers, the results are right or there are none" {
   with_servers(() => {
-    set_peer("cameras", :flaky(30))
-    set_peer("labels", :flaky(30))
+    percent = each(30, 80)
+    set_peer("cameras", :flaky(percent))
+    set_peer("labels", :flaky(percent))
     outcome = simulate(only: [], () => run_command(week))
     if outcome.exit_code == 0 {
       expect outcome.stdout == summary and ridge_row("stoat") == stoat_row
@@ -192,4 +194,37 @@ test "of two runs into one folder, just one saves its tables" {
       expect (ridge_row(name) is not none) == (outcomes[i].exit_code == 0)
     }
   })
+}
+
+// ## Against the model
+
+test "the tables and rates match a plain model" (seed: u32) {
+  set_time_limit(120s)
+  world = model.World(seed)
+  with Peers = world.servers(seed) {
+    with_servers(() => {
+      nights = "--from 2026-07-01 --to 2026-07-0{model.night_count}"
+      arguments = "out {nights} --gap {model.gap_hours}h --species rat --species stoat"
+      expect run_command(arguments).exit_code == 0
+      for species in ["rat", "stoat"] {
+        expect rows_of("nights-{species}") == world.rows(species).map(row => row.join(","))
+      }
+
+      expect rows_of("rates") == [world.rate_line("rat"), world.rate_line("stoat")]
+    })
+  }
+}
+
+fn rows_of(name: Str) -> List<Text> {
+  text = read_file("out/{name}.csv") else panic("{name} wasn't saved")
+  text.lines()[1..].map(line => copy line)
+}
+
+test "the model's worlds have every kind of cell" {
+  cells = List.filled_by(200, seed => model.World(u32(seed)).rows("stoat").flatten()).flatten()
+  for kind in [
+    "0", "2", "continued", "dead", "no camera", "unchecked", "unreviewed", "seen (dead)",
+  ] {
+    expect cells.has(kind)
+  }
 }
