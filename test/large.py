@@ -1,0 +1,95 @@
+#!/usr/bin/env python3
+# Runs the built program over real sockets on a large survey, whose answers are known because the
+# visits are planted. SITES sets its size: each site has about 1,800 pictures and 5,500 labels.
+import csv
+import datetime
+import http.server
+import json
+import os
+import subprocess
+import threading
+import time
+import urllib.parse
+
+SITES = int(os.environ.get("SITES", 100))
+CARDS, NIGHTS_PER_CARD, BURST, PAGE_SIZE = 60, 30, 5, 1000
+NIGHTS = CARDS * NIGHTS_PER_CARD
+SPECIES = ["stoat", "kererū", "ship rat"] + [f"bird {n}" for n in range(17)]
+FIRST = datetime.datetime(2020, 1, 1, tzinfo=datetime.timezone(datetime.timedelta(hours=13)))
+
+lists = {"/deployments": [], "/pictures": [], "/labels": []}
+expected = {name: [["0"] * NIGHTS for _ in range(SITES)] for name in SPECIES}
+
+
+def moment(night, hours, minutes=0):
+    return (FIRST + datetime.timedelta(days=night, hours=hours, minutes=minutes)).isoformat()
+
+
+def add_label(picture, person, at, name):
+    label = {"id": len(lists["/labels"]), "picture": picture, "person": person}
+    lists["/labels"].append(json.dumps({**label, "role": "volunteer", "at": at, "species": [name]}))
+
+
+# Each visit is a burst around midnight. Ana first gets it wrong, and then agrees with Ben.
+def add_visit(site, night, name):
+    expected[name][site][night] = "1"
+    for shot in range(BURST):
+        picture = f"{site}-{night}-{shot}"
+        taken_at = moment(night, 23, 40 + 20 * shot)
+        record = {"id": picture, "deployment": f"d{site}", "taken_at": taken_at}
+        lists["/pictures"].append(json.dumps(record))
+        add_label(picture, "ana", moment(night + 40, 9), "weasel")
+        add_label(picture, "ana", moment(night + 41, 9), name)
+        add_label(picture, "ben", moment(night + 40, 9), name)
+
+
+for site in range(SITES):
+    services = []
+    for card in range(CARDS):
+        nights = range(card * NIGHTS_PER_CARD + 1, (card + 1) * NIGHTS_PER_CARD, 5)
+        for night in nights:
+            add_visit(site, night, SPECIES[(site + night // 5) % len(SPECIES)])
+        at = moment((card + 1) * NIGHTS_PER_CARD, 15)
+        services.append({"at": at, "found": "working", "pictures": len(nights) * BURST})
+    record = {"id": f"d{site}", "site": f"site {site:04}", "start": moment(0, 9)}
+    lists["/deployments"].append(json.dumps({**record, "services": services}))
+
+
+class Servers(http.server.BaseHTTPRequestHandler):
+    def do_GET(self):
+        url = urllib.parse.urlparse(self.path)
+        records = lists[url.path]
+        start = int(urllib.parse.parse_qs(url.query).get("cursor", ["0"])[0])
+        end = start + PAGE_SIZE
+        following = json.dumps(str(end) if end < len(records) else None)
+        body = f'{{"items": [{",".join(records[start:end])}], "next": {following}}}'.encode()
+        self.send_response(200)
+        self.send_header("Content-Length", str(len(body)))
+        self.end_headers()
+        self.wfile.write(body)
+
+    def log_message(self, *_):
+        pass
+
+
+def read_rows(name):
+    with open(f"results/{name}.csv", encoding="utf-8-sig", newline="") as file:
+        return list(csv.reader(file))[1:]
+
+
+server = http.server.ThreadingHTTPServer(("127.0.0.1", int(os.environ["PORT"])), Servers)
+threading.Thread(target=server.serve_forever, daemon=True).start()
+url = f"http://127.0.0.1:{server.server_port}"
+
+began = time.monotonic()
+dates = ["--from", moment(0, 0)[:10], "--to", moment(NIGHTS - 1, 0)[:10]]
+settings = {**os.environ, "CAMERAS_URL": url, "LABELS_URL": url}
+subprocess.run([os.environ["PROGRAM"], "results", *dates], env=settings, check=True, timeout=300)
+print(f"{len(lists['/pictures']):,} pictures took {time.monotonic() - began:.1f} s")
+
+rates = {row[0]: row[1:] for row in read_rows("rates")}
+assert sorted(rates) == sorted(SPECIES), rates
+for name in SPECIES:
+    assert [row[1:] for row in read_rows(f"nights-{name}")] == expected[name], name
+    visits = sum(row.count("1") for row in expected[name])
+    assert rates[name] == [str(visits), str(SITES * NIGHTS), "1.00", "0", "0"], rates[name]
