@@ -88,7 +88,30 @@ fn agreed_answer(votes: [Answer], quorum: Quorum) -> Answer? {
 }
 
 fn votes(labels: [Label]) -> List<Answer> {
-  latest_by_person(labels).values().filter_map(label => label.answer)
+  // An answer has one vote for each person whose latest label gives it.
+  claim every answer: Answer {
+    result.count(vote => vote == answer)
+      == latest_by_person(labels).values().count(label => label.answer == answer)
+  }
+
+  claim result.size == latest_by_person(labels).values().count(label => label.answer is not none)
+  claim every vote in result {
+    any label in labels {
+      label.answer == vote and is_latest_of_its_person(label, labels)
+    }
+  }
+
+  latest = latest_by_person(labels).values()
+  var answers = List<Answer>()
+  for i, label in latest {
+    invariant every answer: Answer {
+      answers.count(vote => vote == answer) == latest[..i].count(done => done.answer == answer)
+    }
+
+    if label.answer is some(answer) { answers.push(answer) }
+  }
+
+  answers
 }
 
 // Returns what the picture shows, or none if it still needs review.
