@@ -24,3 +24,26 @@ SPEC.md is a brief, so each of these is a decision that the owner may want to ch
 5. A visit counts once, however many pictures it has, and whatever midnight or page it crosses.
 6. A rate divides the visits on working nights by those same nights.
 7. If a server can't be read to the end, there are no results, and never results from a part.
+
+## Other rules
+- Of two labels with the same time, the one with the higher id is the later.
+- A volunteer's "can't tell" withdraws their vote. An expert's leaves the picture unreviewed, whatever
+  the vote.
+- Species' names match whatever their case or the spaces around them, and are reported in lower case.
+  Ids and the names of sites and people have to match exactly.
+- Without `--species`, there's a table for each species in a settled picture of any date. A species
+  that's asked for and is in none gets its table, and a warning.
+- Where several reasons apply to a night, its cell gives the first in README.md's table.
+  `unwatched_nights` adds up `dead`, `no camera` and `unchecked`.
+- A rate with no working nights is `NA`. An overall or monthly rate pools the nights of all sites.
+- A visit that began before `--from`, or on a night that isn't counted, adds to no rate.
+- Every service but a removal is taken to leave the camera working.
+- A picture dated outside its deployment is left out, with a warning. A card with fewer pictures on
+  the server than its service counted also gets a warning.
+- A label for a picture that the camera server doesn't list is ignored.
+- A record that's sent twice counts once. These stop the run with exit code 1: two different records
+  with one id, a picture from an unknown deployment, a service that's in the future or not after the
+  start, two services at one time, and a removal with no service.
+- A page is tried up to five times, for 30 seconds each. Redirects aren't followed.
+- The CSV files begin with a byte-order mark, for Excel. A name that a spreadsheet could run as a
+  formula gets a `'` before it. In a file's name, a species' punctuation is percent-encoded.
