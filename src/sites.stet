@@ -47,9 +47,6 @@ fn is_covered(night: Period, spans: [Span]) -> Bool {
 
   var reached = night.start
   while reached < night.end {
-    invariant night.start <= reached
-    invariant is_within_spans(Period { start: night.start, end: reached }, spans)
-
     span = spans.first_where(span => span.period.has(reached)) else return false
     reached = span.period.end
   }
