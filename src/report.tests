@@ -48,6 +48,51 @@ test "rates are given overall, by site and by month" {
     == ["stoat,2026-07,2,2,100.00,0,2", "stoat,2026-08,0,0,NA,0,2"]
 }
 
+test "each month's rate is from its own nights, through a leap day and two new years" {
+  first = time.Date { year: 2023, month: 12, day: 30 }
+  last = time.Date { year: 2025, month: 1, day: 2 }
+  dates = first.through(last)
+  nights = calendar.nights(first, last)
+  spans = nights.map(night => Span { period: night, state: :working })
+
+  // A stoat comes on the first night of January, the first two of February, and so on.
+  var pictures = List<Picture>()
+  for i, date in dates {
+    if date.day > date.month { continue }
+    pictures.push(Picture { at: nights[i].start, shows: some(["stoat"]) })
+  }
+
+  site = Site(nights, spans, pictures)
+  found = Survey { dates, sites: [("ridge", site)], species: [], warnings: [] }
+  expect Report(found, ["stoat"], 30m).lines("rates-by-month.csv")[1..] == [
+    "stoat,2023-12,0,2,0.00,0,0",
+    "stoat,2024-01,1,31,3.23,0,0",
+    "stoat,2024-02,2,29,6.90,0,0",
+    "stoat,2024-03,3,31,9.68,0,0",
+    "stoat,2024-04,4,30,13.33,0,0",
+    "stoat,2024-05,5,31,16.13,0,0",
+    "stoat,2024-06,6,30,20.00,0,0",
+    "stoat,2024-07,7,31,22.58,0,0",
+    "stoat,2024-08,8,31,25.81,0,0",
+    "stoat,2024-09,9,30,30.00,0,0",
+    "stoat,2024-10,10,31,32.26,0,0",
+    "stoat,2024-11,11,30,36.67,0,0",
+    "stoat,2024-12,12,31,38.71,0,0",
+    "stoat,2025-01,1,2,50.00,0,0",
+  ]
+}
+
+test "each file begins with a byte-order mark and its columns' names" {
+  columns = "visits,working_nights,visits_per_100_nights,unreviewed_nights,unwatched_nights"
+  expect sample_report().files.map(file => "{file.name}: {file.text.cut('\n').0}") == [
+    "nights-rat.csv: \u{feff}site,2026-07-30,2026-07-31,2026-08-01",
+    "nights-stoat.csv: \u{feff}site,2026-07-30,2026-07-31,2026-08-01",
+    "rates.csv: \u{feff}species,{columns}",
+    "rates-by-site.csv: \u{feff}species,site,{columns}",
+    "rates-by-month.csv: \u{feff}species,month,{columns}",
+  ]
+}
+
 test "a name can't break a row, or run as a formula" {
   expect sample_report("a,b").lines("nights-rat.csv")[1].starts_with(`"a,b",no camera`)
   expect sample_report("=1+1").lines("nights-rat.csv")[1].contains("'=1+1")
