@@ -43,3 +43,8 @@ test "nothing is guessed about a record that's malformed" {
   expect read_one([july.replace(": 1", ": -1")]) fails Failure.unreadable(_)
   expect read_one([july], picture.replace("+12:00", "")) fails Failure.unreadable(_)
 }
+
+test "a camera is still out unless its record says that it was removed" {
+  record = `{"id": "d1", "site": "ridge", "start": "2026-07-01T00:00:00Z", "services": []}`
+  expect not checked(json.decode<DeploymentRecord>(record), Clock.now()).is_removed
+}

@@ -8,6 +8,7 @@ pub shared type Servers {
   pub pictures: List<Text> = [],
   pub labels: List<Text> = [],
   pub page_size: Size = 2,
+  pub labels_delay: Duration = 0s,
 }
 
 pub Servers is Peers {
@@ -19,7 +20,14 @@ pub Servers is Peers {
     match (request.peer[..], request.route) {
       ("cameras", ["GET", "deployments"]) => page(@deployments, @page_size, request)
       ("cameras", ["GET", "pictures"]) => page(@pictures, @page_size, request)
-      ("labels", ["GET", "labels"]) => page(@labels, @page_size, request)
+      ("labels", ["GET", "labels"]) => FakeResponse {
+        ..page(@labels, @page_size, request),
+        delay_ms: @labels_delay.ms(),
+      }
+      (_, ["GET", "moved", name]) => FakeResponse {
+        status: 302,
+        headers: [("location", "/{name}")],
+      }
       else => FakeResponse { status: 404 }
     }
   }

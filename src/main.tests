@@ -86,6 +86,65 @@ test "the quorum and the gap can be changed" {
   })
 }
 
+// Adds a picture, and a label of it from each person.
+fn add_picture(id: Str, at: Str, species: Str, people: [Str] = ["ana", "ben"]) {
+  Peers.pictures.push(picture(id, "d1", at))
+  for person in people {
+    Peers.labels.push(label(Peers.labels.size, id, person, "volunteer", july(30, "19:00"), species))
+  }
+}
+
+test "unless it's changed, a visit ends at a pause of more than thirty minutes" {
+  add_picture("first", "2026-07-04T20:00:00+12:00", `["stoat"]`)
+  add_picture("same visit", "2026-07-04T20:30:00+12:00", `["stoat"]`)
+  add_picture("next visit", "2026-07-04T21:00:00.001+12:00", `["stoat"]`)
+  with_servers(() => {
+    expect run_command(week).exit_code == 0
+    expect ridge_row("stoat") == "ridge,1,0,unreviewed,2,dead,dead,no camera"
+  })
+}
+
+test "people whose names differ at all have a vote each" {
+  add_picture("p6", july(4, "20:00"), `["stoat"]`, ["ana", each("Ana", "ana ", " ana")])
+  with_servers(() => {
+    expect run_command(week).exit_code == 0
+    expect ridge_row("stoat") == "ridge,1,0,unreviewed,1,dead,dead,no camera"
+  })
+}
+
+test "sites and deployments whose names differ at all are kept apart" {
+  (id, site) = each(("D1", "Ridge"), ("d1 ", "ridge "), (" d1", " ridge"))
+  services = [service(july(9, "10:00"), "working", 0)]
+  Peers.deployments.push(deployment(id, site, july(1, "09:00"), services, true))
+  with_servers(() => {
+    expect run_command(week).exit_code == 0
+    rows = rows_of("nights-stoat").map(row => row.replace(`"`, ""))
+    expect rows.size == 2 and rows.has(stoat_row) and rows.has("{site},0,0,0,0,0,0,0")
+  })
+}
+
+test "a label for a picture that isn't listed is ignored, however close its id" {
+  Peers.labels.push(label(99, each("P4", "p4 "), "eru", "expert", july(30, "19:00"), `["cat"]`))
+  with_servers(() => expect run_command(week) == CommandResult { stdout: summary })
+}
+
+test "a species gets a table even if it was only seen before or after those nights" {
+  with_servers(() => {
+    (day, rats, stoats) = each((1, 0, 1), (4, 0, 0))
+    outcome = run_command("out --from 2026-07-0{day} --to 2026-07-0{day}")
+    expect outcome.exit_code == 0 and outcome.stderr == ""
+    expect ridge_row("rat") == "ridge,{rats}" and ridge_row("stoat") == "ridge,{stoats}"
+  })
+}
+
+test "a species gets no table from a picture that's unsettled, or left out with a warning" {
+  add_picture("unsettled", july(3, "23:00"), `["cat"]`, ["ana"])
+  add_picture("after the removal", july(7, "23:00"), `["dog"]`)
+  stderr = "nights: warning: deployment d1: "
+    + "left out 1 picture dated when the camera wasn't at its site\n"
+  with_servers(() => expect run_command(week) == CommandResult { stdout: summary, stderr })
+}
+
 test "a species that was never seen can be asked for, and may be a typing mistake" {
   with_servers(() => {
     outcome = run_command("{week} --species Ferret")
@@ -132,6 +191,19 @@ test "a server that can't be read gives no results" {
     set_peer(each("cameras", "labels"), each(:down, :stall, :drop, :status(401), :status(503)))
     outcome = run_command(week)
     expect outcome.exit_code == 3 and outcome.stdout == "" and read_file("out/rates.csv") is none
+  })
+}
+
+test "a page may take up to thirty seconds" {
+  (delay, exit_code) = each((29s, 0), (31s, 3))
+  Peers.labels_delay = delay
+  with_servers(() => expect run_command(week).exit_code == exit_code)
+}
+
+test "a redirect isn't followed" {
+  with_servers(() => {
+    outcome = run_command("LABELS_URL={peer_address("labels")}/moved {week}")
+    expect outcome.exit_code == 3 and outcome.stderr.contains("302")
   })
 }
 

@@ -49,3 +49,12 @@ test "a page that's gone isn't taken for the end" {
   var http = web.FakeHttp { replies: [web.reply(200, first_page), web.reply(404)] }
   expect read_ids(edit http) fails Failure.unreadable(_)
 }
+
+test "a page is tried five times, and no more" {
+  refusal = web.reply(each(429, 500, 502, 503, 504))
+  var http = web.FakeHttp { replies: List.filled(4, refusal) + [web.reply(200, last_page)] }
+  expect read_ids(edit http) == [3]
+
+  http = web.FakeHttp { replies: List.filled(5, refusal) + [web.reply(200, last_page)] }
+  expect read_ids(edit http) fails Failure.unreadable(_)
+}
