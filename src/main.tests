@@ -275,14 +275,8 @@ test "the tables and rates match a plain model" (seed: u32) {
   world = model.World(seed)
   with Peers = world.servers(seed) {
     with_servers(() => {
-      nights = "--from 2026-07-01 --to 2026-07-0{model.night_count}"
-      arguments = "out {nights} --gap {model.gap_hours}h --species rat --species stoat"
-      expect run_command(arguments).exit_code == 0
-      for species in ["rat", "stoat"] {
-        expect rows_of("nights-{species}") == world.rows(species).map(row => row.join(","))
-      }
-
-      expect rows_of("rates") == [world.rate_line("rat"), world.rate_line("stoat")]
+      expect run_command("out {world.options()} --species rat --species stoat").exit_code == 0
+      for name, rows in world.files(["rat", "stoat"]) { expect rows_of(name) == rows }
     })
   }
 }
@@ -292,11 +286,17 @@ fn rows_of(name: Str) -> List<Text> {
   text.lines()[1..].map(line => copy line)
 }
 
-test "the model's worlds have every kind of cell" {
-  cells = List.filled_by(200, seed => model.World(u32(seed)).rows("stoat").flatten()).flatten()
-  for kind in [
-    "0", "2", "continued", "dead", "no camera", "unchecked", "unreviewed", "seen (dead)",
-  ] {
-    expect cells.has(kind)
+test "the model's worlds have every kind of cell, even as the clocks or the year change" {
+  set_time_limit(120s)
+  worlds = List.filled_by(1000, seed => model.World(u32(seed)))
+  for night in model.odd_nights {
+    cells = worlds
+      .filter(world => world.dates.has(night))
+      .flat_map(world => world.cells([night], "stoat"))
+    for kind in [
+      "0", "2", "continued", "dead", "no camera", "unchecked", "unreviewed", "seen (dead)",
+    ] {
+      expect cells.has(kind)
+    }
   }
 }

@@ -1,59 +1,78 @@
-// A slow, plain model of README.md's rules, which goes hour by hour and calls none of the program.
-// Hour 0 is noon on 1 July 2026 in New Zealand.
+// A slow, plain model of README.md's rules, which calls none of the program and has no time zone
+// data.
 import random
-import time
+import time { Date }
+import zone
 import ./fake_servers { Servers }
 
-pub const night_count = 5
-pub const gap_hours = 6
-
-type Service { hour: Int, found: Text, pictures: Int }
-type Label { person: Text, hour: Int, species: Text }
-type Picture { hour: Int, labels: List<Label> }
+type Service { at: Moment, found: Text, pictures: Int }
+type Label { person: Text, at: Moment, species: Text }
+type Picture { at: Moment, labels: List<Label> }
 
 type Camera {
   site: Text,
-  start: Int,
+  start: Moment,
   services: List<Service>,
   removed: Bool,
   pictures: List<Picture>,
 }
 
-pub type World { cameras: List<Camera> }
+pub type World { pub readonly dates: List<Date>, gap: Duration, cameras: List<Camera> }
 
 // ## Making a world
 
-fn pick(edit rng: random.Rng, choices: [Str]) -> Text { choices[rng.below(choices.size)] }
+fn pick<T: Copy>(edit rng: random.Rng, choices: [T]) -> T { choices[rng.below(choices.size)] }
+
+// Mistakes show at the edges, so this returns the time itself, or one that's a second away.
+fn near(edit rng: random.Rng, at: Moment) -> Moment { at + 1s * (rng.below(3) - 1) }
+
+// Returns a time that's up to some hours later. It's often on the edge between two nights.
+fn later(edit rng: random.Rng, since: Moment, hours: Int) -> Moment {
+  at = since + 1s * (1 + rng.below(3600 * hours))
+  edge = near(edit rng, noon(time.date(at)))
+  if edge > since and rng.below(3) == 0 { edge } else { at }
+}
 
 // Most people give a picture's true answer, so that many nights can be counted.
-fn random_picture(edit rng: random.Rng, hour: Int) -> Picture {
+fn random_picture(edit rng: random.Rng, at: Moment) -> Picture {
   answers: List<Str> = [`["stoat"]`, `["stoat"]`, `["rat"]`, `["rat","stoat"]`, "[]", "null"]
   truth = pick(edit rng, answers[..5])
   var labels = List<Label>()
   for _ in 0..rng.below(12) {
     person = pick(edit rng, ["ana", "ana", "ben", "ben", "cy", "cy", "di", "di", "expert"])
     species = if rng.below(6) == 0 { pick(edit rng, answers) } else { copy truth }
-    labels.push(Label { person, hour: 200 + rng.below(4), species })
+    labels.push(Label { person, at: at + 1h * rng.below(4), species })
   }
 
-  Picture { hour, labels }
+  Picture { at, labels }
 }
 
-fn random_camera(edit rng: random.Rng) -> Camera {
-  start = 6 * (rng.below(8) - 5)
-  var pictures = List<Picture>(), hour = start - 2
+fn random_camera(edit rng: random.Rng, dates: [Date], odd_night: Date, gap: Duration) -> Camera {
+  start = later(edit rng, noon(dates[0]) - 48h, 72)
+  var pictures = List<Picture>(), taken_at = start - 2h
   for _ in 0..rng.below(14) {
-    hour += if rng.below(2) == 0 { rng.below(8) } else { rng.below(40) }
-    pictures.push(random_picture(edit rng, hour))
+    taken_at = match rng.below(8) {
+      0 => later(edit rng, noon(odd_night) - 2h, 4)
+      1 | 2 => later(edit rng, taken_at, 8 * dates.size)
+      3 => later(edit rng, taken_at, 12)
+      else => near(edit rng, taken_at + gap)
+    }
+
+    pictures.push(random_picture(edit rng, taken_at))
   }
 
   var services = List<Service>(), left = start
   for _ in 0..1 + rng.below(4) {
-    at = left + 6 * (1 + rng.below(18))
+    at = later(edit rng, left, 24 + 20 * dates.size)
+    if rng.below(4) == 0 {
+      handled_at = at - 1h * rng.below(2)
+      pictures.push(random_picture(edit rng, near(edit rng, handled_at)))
+    }
+
     found = pick(edit rng, ["working", "working", "working", "working", "dead", "dead", "blocked"])
     lost = if rng.below(10) == 0 { 1 } else { 0 }
-    taken = pictures.count(picture => left <= picture.hour < at)
-    services.push(Service { hour: at, found, pictures: taken + lost })
+    taken = pictures.count(picture => left <= picture.at < at)
+    services.push(Service { at, found, pictures: taken + lost })
     left = at
   }
 
@@ -61,14 +80,36 @@ fn random_camera(edit rng: random.Rng) -> Camera {
   Camera { site, start, services, removed: rng.below(3) > 0, pictures }
 }
 
+// Each world's nights include one of these.
+pub const odd_nights = [
+  Date { year: 2024, month: 2, day: 29 },
+  Date { year: 2025, month: 4, day: 5 },   // The clocks go back.
+  Date { year: 2025, month: 9, day: 27 },  // The clocks go forward.
+  Date { year: 2025, month: 12, day: 31 },
+  Date { year: 2025, month: 7, day: 1 },
+]
+
 pub fn World.new(seed: u32) -> World {
   var rng = random.new(seed), cameras = List<Camera>()
-  for _ in 0..4 { cameras.push(random_camera(edit rng)) }
-  World { cameras }
+  night_count = if rng.below(4) == 0 { 60 + rng.below(40) } else { 1 + rng.below(8) }
+  odd_night = pick(edit rng, odd_nights)
+  first = days_after(odd_night, -rng.below(night_count))
+  dates = List.filled_by(night_count, i => days_after(first, i))
+  gap = pick(edit rng, [0s, 90s, 30m, 6h, 30h])
+  for _ in 0..4 { cameras.push(random_camera(edit rng, dates, odd_night, gap)) }
+  World { dates, gap, cameras }
 }
 
-fn timestamp(hour: Int) -> Text {
-  time.format(time.Date { year: 2026, month: 7, day: 1 }.start_of_day() + 1h * hour)
+fn days_after(date: Date, days: Int) -> Date { date.plus_days(days) else panic("it's near 2025") }
+
+pub fn World.options(self) -> Text {
+  gap = if @gap == 30m { "" } else { " --gap {@gap.seconds()}s" }
+  "--from {@dates[0]} --to {@dates[@dates.size - 1]}{gap}"
+}
+
+fn timestamp(edit rng: random.Rng, at: Moment) -> Text {
+  hours = pick(edit rng, [0, 12, 13])
+  "{zone.format("%Y-%m-%dT%H:%M:%S", at + 1h * hours)}+{hours.zero_pad(2)}:00"
 }
 
 // Returns servers that list this world's records in no order.
@@ -77,19 +118,19 @@ pub fn World.servers(self, seed: u32) -> Servers {
   var servers = Servers { page_size: 5 + rng.below(40) }
   for i, camera in @cameras {
     services = camera.services.map(service => {
-      fake_servers.service(timestamp(service.hour), service.found, service.pictures)
+      fake_servers.service(timestamp(edit rng, service.at), service.found, service.pictures)
     })
 
-    start = timestamp(camera.start)
+    start = timestamp(edit rng, camera.start)
     servers.deployments.push(
       fake_servers.deployment("d{i}", camera.site, start, services, camera.removed)
     )
     for j, picture in camera.pictures {
       id = "p{i}-{j}"
-      servers.pictures.push(fake_servers.picture(id, "d{i}", timestamp(picture.hour)))
+      servers.pictures.push(fake_servers.picture(id, "d{i}", timestamp(edit rng, picture.at)))
       for label in picture.labels {
         role = if label.person == "expert" { "expert" } else { "volunteer" }
-        at = timestamp(label.hour)
+        at = timestamp(edit rng, label.at)
         servers.labels.push(
           fake_servers.label(servers.labels.size, id, label.person, role, at, label.species)
         )
@@ -104,10 +145,18 @@ pub fn World.servers(self, seed: u32) -> Servers {
 
 // ## The rules
 
+// Summer time is from the last Sunday in September to the first in April. In winter, New Zealand's
+// noon is midnight in UTC.
+fn noon(date: Date) -> Moment {
+  sunday = days_after(days_after(date, 1).monday(), -1)
+  is_summer = sunday.month < 4 or (sunday.month, sunday.day) >= (9, 24)
+  date.start_of_day() - if is_summer { 1h } else { 0h }
+}
+
 // Returns "null" for a picture that isn't settled.
 fn Picture.shows(self) -> Text {
   var answers = Map<Text, Text>()
-  for label in @labels.sorted_by(label => label.hour) { answers[label.person] = label.species }
+  for label in @labels.sorted_by(label => label.at) { answers[label.person] = label.species }
   if answers.get("expert") is some(ruling) { return ruling }
 
   votes = answers.values().filter(vote => vote != "null")
@@ -119,44 +168,50 @@ fn Picture.shows(self) -> Text {
   "null"
 }
 
-fn Camera.state(self, hour: Int) -> Text {
-  if hour < @start { return "away" }
+fn Camera.state(self, at: Moment) -> Text {
+  if at < @start { return "away" }
   var left = @start
   for service in @services {
-    if hour < service.hour {
+    if at < service.at {
       is_alive = service.found == "working"
-        or (service.found == "dead"
-          and @pictures.any(later => hour < later.hour < service.hour - 1))
+        or (service.found == "dead" and @pictures.any(next => at < next.at < service.at - 1h))
       if not is_alive { return "dead" }
-      uploaded = @pictures.count(picture => left <= picture.hour < service.hour)
+      uploaded = @pictures.count(picture => left <= picture.at < service.at)
       return if uploaded < service.pictures { "unreviewed" } else { "working" }
     }
 
-    left = service.hour
+    left = service.at
   }
 
   if @removed { "away" } else { "unchecked" }
 }
 
-fn cell(cameras: [Camera], night: Int, species: Str) -> Text {
-  var sightings = Set<Int>(), doubts = Set<Text>()
+// A camera's state can only change at one of these times.
+fn Camera.events(self) -> List<Moment> {
+  [@start] + @services.map(service => service.at) + @pictures.map(picture => picture.at)
+}
+
+fn World.cell(self, site: Str, date: Date, species: Str) -> Text {
+  cameras = @cameras.filter(camera => camera.site == site)
+  (start, end) = (noon(date), noon(days_after(date, 1)))
+  var sightings = Set<Moment>(), doubts = Set<Text>()
   for camera in cameras {
     for picture in camera.pictures {
-      if camera.state(picture.hour) == "away" { continue }
-      if picture.shows().contains(species) { sightings.add(picture.hour) }
-      if picture.shows() == "null" and picture.hour.floor_div(24) == night {
-        doubts.add("unreviewed")
-      }
+      if camera.state(picture.at) == "away" { continue }
+      shows = picture.shows()
+      if shows.contains(species) { sightings.add(picture.at) }
+      if shows == "null" and start <= picture.at < end { doubts.add("unreviewed") }
     }
   }
 
   var visits = 0, is_seen = false
-  for hour in 24 * night..24 * (night + 1) {
-    for camera in cameras { doubts.add(camera.state(hour)) }
-    if cameras.all(camera => camera.state(hour) == "away") { doubts.add("no camera") }
-    if sightings.has(hour) {
+  for at in Set.of([start] + cameras.flat_map(camera => camera.events())) {
+    if at < start or at >= end { continue }
+    for camera in cameras { doubts.add(camera.state(at)) }
+    if cameras.all(camera => camera.state(at) == "away") { doubts.add("no camera") }
+    if sightings.has(at) {
       is_seen = true
-      if not sightings.any(earlier => hour - gap_hours <= earlier < hour) { visits += 1 }
+      if not sightings.any(earlier => at - @gap <= earlier < at) { visits += 1 }
     }
   }
 
@@ -169,23 +224,45 @@ fn cell(cameras: [Camera], night: Int, species: Str) -> Text {
   if is_seen and visits == 0 { "continued" } else { "{visits}" }
 }
 
-// Returns each site's name and then its cells.
-pub fn World.rows(self, species: Str) -> List<List<Text>> {
-  Set.of(@cameras.map(camera => camera.site)).keys().sorted().map(site => {
-    cameras = @cameras.filter(camera => camera.site == site)
-    [site] + List.filled_by(night_count, night => cell(cameras, night, species))
-  })
+// ## The files
+
+fn World.sites(self) -> List<Text> { Set.of(@cameras.map(camera => camera.site)).keys().sorted() }
+
+// Returns every site's cells for these dates.
+pub fn World.cells(self, dates: [Date], species: Str) -> List<Text> {
+  @sites().flat_map(site => dates.map(date => @cell(site, date, species)))
 }
 
-pub fn World.rate_line(self, species: Str) -> Text {
-  cells = @rows(species).flat_map(row => copy row[1..])
+fn rate_columns(cells: [Text]) -> Text {
   counts = cells.filter_map(text => if text == "continued" { some(0) } else { text.to_int() })
   unreviewed = cells.count(text => text.contains("unreviewed"))
   rate = if counts.is_empty() {
     "NA"
   } else {
-    (100.0 * F64(counts.sum()) / F64(counts.size)).to_fixed(2)
+    hundredths = (100_000 * counts.sum() / counts.size + 5) / 10
+    "{hundredths / 100}.{(hundredths % 100).zero_pad(2)}"
   }
 
-  "{species},{counts.sum()},{counts.size},{rate},{unreviewed},{cells.size - counts.size - unreviewed}"
+  "{counts.sum()},{counts.size},{rate},{unreviewed},{cells.size - counts.size - unreviewed}"
+}
+
+// Returns the lines below each file's heading, by the file's name.
+pub fn World.files(self, all_species: [Str]) -> Map<Text, List<Text>> {
+  var files = Map<Text, List<Text>>()
+  for species in all_species {
+    for site in @sites() {
+      cells = @dates.map(date => @cell(site, date, species))
+      files.get_or_insert("nights-{species}", []).push("{site},{cells.join(",")}")
+      files.get_or_insert("rates-by-site", []).push("{species},{site},{rate_columns(cells)}")
+    }
+
+    for month, dates in @dates.group_by(date => "{date.year}-{date.month.zero_pad(2)}") {
+      cells = @cells(dates, species)
+      files.get_or_insert("rates-by-month", []).push("{species},{month},{rate_columns(cells)}")
+    }
+
+    files.get_or_insert("rates", []).push("{species},{rate_columns(@cells(@dates, species))}")
+  }
+
+  files
 }
