@@ -275,8 +275,20 @@ test "the tables and rates match a plain model" (seed: u32) {
   world = model.World(seed)
   with Peers = world.servers(seed) {
     with_servers(() => {
-      expect run_command("out {world.options()} --species rat --species stoat").exit_code == 0
-      for name, rows in world.files(["rat", "stoat"]) { expect rows_of(name) == rows }
+      all_species: List<Str> = ["rat", "stoat", "weka"]
+      is_asked = each(false, true)
+      asked = if is_asked {
+        "--species weka --species Stoat --species rat --species RAT"
+      } else {
+        ""
+      }
+
+      expect run_command("out {world.options()} {asked}").exit_code == 0
+
+      reported = all_species.filter(species => is_asked or world.was_seen(species))
+      expect all_species.filter(species => read_file("out/nights-{species}.csv") is not none)
+        == reported
+      for name, rows in world.files(reported) { expect rows_of(name) == rows }
     })
   }
 }

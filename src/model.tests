@@ -6,7 +6,7 @@ import zone
 import ./fake_servers { Servers }
 
 type Service { at: Moment, found: Text, pictures: Int }
-type Label { person: Text, at: Moment, species: Text }
+type Label { person: Text, role: Text, at: Moment, species: Text }
 type Picture { at: Moment, labels: List<Label> }
 
 type Camera {
@@ -17,7 +17,7 @@ type Camera {
   pictures: List<Picture>,
 }
 
-pub type World { pub readonly dates: List<Date>, gap: Duration, cameras: List<Camera> }
+pub type World { pub readonly dates: List<Date>, gap: Duration, quorum: Int, cameras: List<Camera> }
 
 // ## Making a world
 
@@ -36,12 +36,19 @@ fn later(edit rng: random.Rng, since: Moment, hours: Int) -> Moment {
 // Most people give a picture's true answer, so that many nights can be counted.
 fn random_picture(edit rng: random.Rng, at: Moment) -> Picture {
   answers: List<Str> = [`["stoat"]`, `["stoat"]`, `["rat"]`, `["rat","stoat"]`, "[]", "null"]
-  truth = pick(edit rng, answers[..5])
+  truth = if rng.below(20) == 0 { `["weka"]` } else { pick(edit rng, answers[..5]) }
   var labels = List<Label>()
-  for _ in 0..rng.below(12) {
-    person = pick(edit rng, ["ana", "ana", "ben", "ben", "cy", "cy", "di", "di", "expert"])
-    species = if rng.below(6) == 0 { pick(edit rng, answers) } else { copy truth }
-    labels.push(Label { person, at: at + 1h * rng.below(4), species })
+  label_count = if rng.below(6) == 0 { rng.below(3) } else { 4 + rng.below(8) }
+  for _ in 0..label_count {
+    // Di has labeled both as a volunteer and as an expert, and Ana isn't ana.
+    (person, role) = if rng.below(8) == 0 {
+      (pick(edit rng, ["di", "eru", "fay"]), "expert")
+    } else {
+      (pick(edit rng, ["ana", "Ana", "ben", "cy", "di"]), "volunteer")
+    }
+
+    species = if rng.below(6) == 0 { pick(edit rng, answers) } else { truth }
+    labels.push(Label { person, role, at: at + 1h * rng.below(4), species })
   }
 
   Picture { at, labels }
@@ -63,20 +70,20 @@ fn random_camera(edit rng: random.Rng, dates: [Date], odd_night: Date, gap: Dura
 
   var services = List<Service>(), left = start
   for _ in 0..1 + rng.below(4) {
-    at = later(edit rng, left, 24 + 20 * dates.size)
+    at = later(edit rng, left, 48 + 30 * dates.size)
     if rng.below(4) == 0 {
       handled_at = at - 1h * rng.below(2)
       pictures.push(random_picture(edit rng, near(edit rng, handled_at)))
     }
 
-    found = pick(edit rng, ["working", "working", "working", "working", "dead", "dead", "blocked"])
+    found = if rng.below(3) == 0 { pick(edit rng, ["dead", "dead", "blocked"]) } else { "working" }
     lost = if rng.below(10) == 0 { 1 } else { 0 }
     taken = pictures.count(picture => left <= picture.at < at)
     services.push(Service { at, found, pictures: taken + lost })
     left = at
   }
 
-  site = pick(edit rng, ["creek", "ridge", "saddle"])
+  site = pick(edit rng, ["creek", "ridge", "Ridge"])
   Camera { site, start, services, removed: rng.below(3) > 0, pictures }
 }
 
@@ -97,14 +104,16 @@ pub fn World.new(seed: u32) -> World {
   dates = List.filled_by(night_count, i => days_after(first, i))
   gap = pick(edit rng, [0s, 90s, 30m, 6h, 30h])
   for _ in 0..4 { cameras.push(random_camera(edit rng, dates, odd_night, gap)) }
-  World { dates, gap, cameras }
+  World { dates, gap, quorum: 1 + rng.below(3), cameras }
 }
 
 fn days_after(date: Date, days: Int) -> Date { date.plus_days(days) else panic("it's near 2025") }
 
+// An option that has its default is left out.
 pub fn World.options(self) -> Text {
   gap = if @gap == 30m { "" } else { " --gap {@gap.seconds()}s" }
-  "--from {@dates[0]} --to {@dates[@dates.size - 1]}{gap}"
+  quorum = if @quorum == 2 { "" } else { " --quorum {@quorum}" }
+  "--from {@dates[0]} --to {@dates[@dates.size - 1]}{gap}{quorum}"
 }
 
 fn timestamp(edit rng: random.Rng, at: Moment) -> Text {
@@ -117,10 +126,11 @@ pub fn World.servers(self, seed: u32) -> Servers {
   var rng = random.new(seed)
   var servers = Servers { page_size: 5 + rng.below(40) }
   for i, camera in @cameras {
-    services = camera.services.map(service => {
+    var services = camera.services.map(service => {
       fake_servers.service(timestamp(edit rng, service.at), service.found, service.pictures)
     })
 
+    rng.shuffle(edit services)
     start = timestamp(edit rng, camera.start)
     servers.deployments.push(
       fake_servers.deployment("d{i}", camera.site, start, services, camera.removed)
@@ -129,10 +139,10 @@ pub fn World.servers(self, seed: u32) -> Servers {
       id = "p{i}-{j}"
       servers.pictures.push(fake_servers.picture(id, "d{i}", timestamp(edit rng, picture.at)))
       for label in picture.labels {
-        role = if label.person == "expert" { "expert" } else { "volunteer" }
+        typed = label.species.replace("stoat", pick(edit rng, ["stoat", "Stoat", " STOAT "]))
         at = timestamp(edit rng, label.at)
         servers.labels.push(
-          fake_servers.label(servers.labels.size, id, label.person, role, at, label.species)
+          fake_servers.label(servers.labels.size, id, label.person, label.role, at, typed)
         )
       }
     }
@@ -154,15 +164,16 @@ fn noon(date: Date) -> Moment {
 }
 
 // Returns "null" for a picture that isn't settled.
-fn Picture.shows(self) -> Text {
-  var answers = Map<Text, Text>()
-  for label in @labels.sorted_by(label => label.at) { answers[label.person] = label.species }
-  if answers.get("expert") is some(ruling) { return ruling }
+fn Picture.shows(self, quorum: Int) -> Text {
+  in_order = @labels.sorted_by(label => label.at)
+  if in_order.last_where(label => label.role == "expert") is some(ruling) { return ruling.species }
 
+  var answers = Map<Text, Text>()
+  for label in in_order { answers[label.person] = label.species }
   votes = answers.values().filter(vote => vote != "null")
   for vote in votes {
     backers = votes.count(other => other == vote)
-    if backers >= 2 and backers >= 2 * (votes.size - backers) { return vote }
+    if backers >= quorum and backers >= 2 * (votes.size - backers) { return vote }
   }
 
   "null"
@@ -198,7 +209,7 @@ fn World.cell(self, site: Str, date: Date, species: Str) -> Text {
   for camera in cameras {
     for picture in camera.pictures {
       if camera.state(picture.at) == "away" { continue }
-      shows = picture.shows()
+      shows = picture.shows(@quorum)
       if shows.contains(species) { sightings.add(picture.at) }
       if shows == "null" and start <= picture.at < end { doubts.add("unreviewed") }
     }
@@ -228,6 +239,12 @@ fn World.cell(self, site: Str, date: Date, species: Str) -> Text {
 
 fn World.sites(self) -> List<Text> { Set.of(@cameras.map(camera => camera.site)).keys().sorted() }
 
+pub fn World.was_seen(self, species: Str) -> Bool {
+  @cameras.any(camera => camera.pictures.any(picture => {
+    camera.state(picture.at) != "away" and picture.shows(@quorum).contains(species)
+  }))
+}
+
 // Returns every site's cells for these dates.
 pub fn World.cells(self, dates: [Date], species: Str) -> List<Text> {
   @sites().flat_map(site => dates.map(date => @cell(site, date, species)))
@@ -249,19 +266,20 @@ fn rate_columns(cells: [Text]) -> Text {
 // Returns the lines below each file's heading, by the file's name.
 pub fn World.files(self, all_species: [Str]) -> Map<Text, List<Text>> {
   var files = Map<Text, List<Text>>()
+  for name in ["rates", "rates-by-site", "rates-by-month"] { files[name] = [] }
   for species in all_species {
     for site in @sites() {
       cells = @dates.map(date => @cell(site, date, species))
       files.get_or_insert("nights-{species}", []).push("{site},{cells.join(",")}")
-      files.get_or_insert("rates-by-site", []).push("{species},{site},{rate_columns(cells)}")
+      files["rates-by-site"].push("{species},{site},{rate_columns(cells)}")
     }
 
     for month, dates in @dates.group_by(date => "{date.year}-{date.month.zero_pad(2)}") {
       cells = @cells(dates, species)
-      files.get_or_insert("rates-by-month", []).push("{species},{month},{rate_columns(cells)}")
+      files["rates-by-month"].push("{species},{month},{rate_columns(cells)}")
     }
 
-    files.get_or_insert("rates", []).push("{species},{rate_columns(@cells(@dates, species))}")
+    files["rates"].push("{species},{rate_columns(@cells(@dates, species))}")
   }
 
   files
