@@ -18,3 +18,11 @@ test "there's a night for each date, however far off" {
   expect nights(date("9998-12-31"), date("9998-12-31")).size == 1
   expect nights(date("2026-01-09"), date("2026-01-01")).is_empty()
 }
+
+test "every date that there is has a noon" {
+  set_time_limit(120s)
+  last = time.Date { year: 9999, month: 12, day: 31 }
+  expect date("0000-01-01").through(last).all(day => {
+    clocks.to_local(noon(day)) == zone.LocalTime { date: day, time: twelve }
+  })
+}
