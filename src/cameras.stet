@@ -1,6 +1,5 @@
 // Works out when a camera was functioning, from its service records and its pictures' times.
 import json { Json }
-import time
 import ./timeline { Period, Timeline }
 
 // How the camera was when someone came to service it. A blocked one still took pictures, but had
@@ -20,6 +19,14 @@ pub fn are_in_order(start: Moment, services: [Service]) -> Bool {
   }
 }
 
+proof fn all_are_in_order(services: [Service]) {
+  require every i in 1..services.size { services[i - 1].at < services[i].at }
+
+  claim every j in 0..services.size {
+    every i in 0..j { services[i].at < services[j].at }
+  }
+}
+
 pub type State =
   | working
   | incomplete  // It worked, but the server doesn't have all of its pictures.
@@ -32,7 +39,7 @@ pub data Span { period: Period, state: State }
 // before the service. So pictures this close to a service are no sign that it had been alive.
 const handling_time: Duration = 1h
 
-const end_of_time = Moment.from_ms(time.max_millis)
+const end_of_time = Moment.checked_from_micros(1 << 59) else panic("that's the latest Moment")
 
 // Returns when the camera was last left, before the service with this index.
 fn Deployment.left_before(self, service: Size) -> Moment {
@@ -91,6 +98,15 @@ pub fn Deployment.spans(self, pictures: Timeline) -> List<Span> {
     }
   }
 
+  // Nor is it doubted when there's such evidence, or when it wasn't at its site.
+  claim every span in result {
+    every at: Moment {
+      if span.period.has(at) {
+        @period().has(at) and (span.state is :working or not was_working(at, self, pictures.times))
+      }
+    }
+  }
+
   // No part of the deployment is left out.
   claim every at: Moment {
     if @period().has(at) {
@@ -99,8 +115,19 @@ pub fn Deployment.spans(self, pictures: Timeline) -> List<Span> {
   }
 
   var spans = List<Span>()
+  proof all_are_in_order(@services)
   for i, service in @services {
     left = @left_before(i)
+    prove every at: Moment {
+      if left <= at < service.at {
+        @period().has(at)
+          and was_working(at, self, pictures.times)
+            == (is_shown_alive(at, service, pictures.times)
+              and pictures.times.count(taken => Period { start: left, end: service.at }.has(taken))
+                >= service.pictures)
+      }
+    }
+
     died = alive_until(left, service, pictures)
     has_all = pictures.during(Period { start: left, end: service.at }).size >= service.pictures
     state: State = if has_all { :working } else { :incomplete }
