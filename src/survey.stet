@@ -2,14 +2,79 @@
 import time
 import ./calendar { NightDate }
 import ./cameras { Deployment, Span }
-import ./labels { Label, Quorum }
-import ./sites { Site }
+import ./labels { Answer, Label, Quorum }
+import ./sites { Picture, Site }
 import ./timeline { Timeline }
 
 pub data Photo { id: Text, at: Moment }
 
 // A deployment, and all the pictures that the server has from it.
 pub data Camera { id: Text, deployment: Deployment, photos: List<Photo> }
+
+// All the labels that each photo has been given, by its id.
+pub type LabelsByPhoto = Map<Text, List<Label>>
+
+pub spec fn Camera.was_at(self, site: Str, at: Moment) -> Bool {
+  @deployment.site == site and @deployment.period().has(at)
+}
+
+pub spec fn Camera.was_working(self, at: Moment) -> Bool {
+  cameras.was_working(at, @deployment, @photos.map(photo => photo.at))
+}
+
+fn Camera.spans(self) -> List<Span> {
+  claim every at: Moment {
+    @deployment.period().has(at) == any span in result { span.period.has(at) }
+  }
+
+  claim every span in result {
+    every at: Moment {
+      if span.period.has(at) { (span.state is :working) == @was_working(at) }
+    }
+  }
+
+  @deployment.spans(Timeline(@photos.map(photo => photo.at)))
+}
+
+// Returns none for a photo that still needs review.
+pub fn Photo.shows(self, labels_by_photo: LabelsByPhoto, quorum: Quorum) -> Answer? {
+  // A photo is settled by all of its own labels, and by no others.
+  claim if labels_by_photo.has(@id) {
+    result == labels.settle(labels_by_photo[@id], quorum)
+  } else {
+    result is none
+  }
+
+  labels.settle(try labels_by_photo.get(@id), quorum)
+}
+
+// A picture from any other time than the deployment's was taken somewhere else, or by a clock that
+// was wrong.
+fn Camera.pictures(self, labels_by_photo: LabelsByPhoto, quorum: Quorum) -> List<Picture> {
+  claim every picture: Picture {
+    result.has(picture) == @took(picture, labels_by_photo, quorum)
+  }
+
+  deployed = @deployment.period()
+  var pictures = List<Picture>()
+  for photo in @photos {
+    if not deployed.has(photo.at) { continue }
+    pictures.push(Picture { at: photo.at, shows: photo.shows(labels_by_photo, quorum) })
+  }
+
+  pictures
+}
+
+spec fn Camera.took(
+  self,
+  picture: Picture,
+  labels_by_photo: LabelsByPhoto,
+  quorum: Quorum,
+) -> Bool {
+  @deployment.period().has(picture.at) and any photo in @photos {
+    photo.at == picture.at and photo.shows(labels_by_photo, quorum) == picture.shows
+  }
+}
 
 pub data Survey {
   dates: List<time.Date>,
@@ -18,47 +83,117 @@ pub data Survey {
   warnings: List<Text>,       // What someone could put right in the records.
 }
 
-// `labels_by_photo` is keyed by a photo's id.
+// The spans cover just the times when the site had a camera, and doubt just those when one of its
+// cameras isn't known to have worked.
+spec fn are_spans_of(site: Str, spans: [Span], all_cameras: [Camera]) -> Bool {
+  every at: Moment {
+    spans.any(span => span.period.has(at)) == all_cameras.any(camera => camera.was_at(site, at))
+      and spans.any(span => span.period.has(at) and span.state is not :working)
+        == all_cameras.any(camera => camera.was_at(site, at) and not camera.was_working(at))
+  }
+}
+
+spec fn are_pictures_of(
+  site: Str,
+  pictures: [Picture],
+  all_cameras: [Camera],
+  labels_by_photo: LabelsByPhoto,
+  quorum: Quorum,
+) -> Bool {
+  every picture: Picture {
+    pictures.has(picture) == any camera in all_cameras {
+      camera.deployment.site == site and camera.took(picture, labels_by_photo, quorum)
+    }
+  }
+}
+
 pub fn Survey.new(
   all_cameras: [Camera],
-  labels_by_photo: Map<Text, List<Label>>,
+  labels_by_photo: LabelsByPhoto,
   quorum: Quorum,
   first: NightDate,
   last: NightDate,
 ) -> Survey {
+  // Each site has a night for each date, in the same order.
+  claim result.dates == first.through(last)
+  claim every (_, site) in result.sites {
+    site.nights.size == result.dates.size
+      and every i, date in result.dates { calendar.is_night_of(site.nights[i], date) }
+  }
+
+  // Each site that has had a camera is listed once, by its exact name.
+  claim every name: Text {
+    result.sites.any(named => named.0 == name)
+      == all_cameras.any(camera => camera.deployment.site == name)
+  }
+
+  claim every i in 1..result.sites.size { result.sites[i - 1].0 < result.sites[i].0 }
+
+  // A site has the records of all its own cameras, and of no others.
+  claim every (name, site) in result.sites { are_spans_of(name, site.spans, all_cameras) }
+  claim every (name, site) in result.sites {
+    are_pictures_of(name, site.pictures, all_cameras, labels_by_photo, quorum)
+  }
+
+  // The dates have no say in which species are listed.
+  claim every name: Text { result.species.has(name) == was_seen(name, result.sites) }
+
   nights = calendar.nights(first, last)
-  var records = Map<Text, SiteRecords>(), species = Set<Text>(), warnings = List<Text>()
-  for camera in all_cameras {
-    // A picture from any other time was taken somewhere else, or by a clock that was wrong.
-    deployed = camera.deployment.period()
-    photos = camera.photos.filter(photo => deployed.has(photo.at))
-    spans = camera.deployment.spans(Timeline(photos.map(photo => photo.at)))
-    warnings.append(warnings_about(camera.id, spans, strays: camera.photos.size - photos.size))
+  var records = Map<Text, SiteRecords>(), warnings = List<Text>()
+  for i, camera in all_cameras {
+    invariant every name: Text {
+      records.has(name) == all_cameras[..i].any(done => done.deployment.site == name)
+    }
+
+    invariant every name, site in records { are_spans_of(name, site.spans, all_cameras[..i]) }
+    invariant every name, site in records {
+      are_pictures_of(name, site.pictures, all_cameras[..i], labels_by_photo, quorum)
+    }
+
+    spans = camera.spans()
+    pictures = camera.pictures(labels_by_photo, quorum)
+    warnings.append(warnings_about(camera.id, spans, strays: camera.photos.size - pictures.size))
 
     edit site = records.get_or_insert(camera.deployment.site, SiteRecords {})
     site.spans.append(spans)
-    for photo in photos {
-      shows = if labels_by_photo.get(photo.id) is some(given) {
-        labels.settle(given, quorum)
-      } else {
-        none
+    site.pictures.append(pictures)
+  }
+
+  named_sites = records.keys()
+    .sorted()
+    .map(name => (copy name, Site(nights, records[name].spans, records[name].pictures)))
+  species = species_at(named_sites)
+  Survey { dates: first.through(last), sites: named_sites, species, warnings }
+}
+
+type SiteRecords { spans: List<Span> = [], pictures: List<Picture> = [] }
+
+spec fn is_in(species: Text, pictures: [Picture]) -> Bool {
+  any picture in pictures { picture.shows is some(answer) and answer.has(species) }
+}
+
+spec fn was_seen(species: Text, named_sites: [(Text, Site)]) -> Bool {
+  any (_, site) in named_sites { is_in(species, site.pictures) }
+}
+
+fn species_at(named_sites: [(Text, Site)]) -> List<Text> {
+  claim every name: Text { result.has(name) == was_seen(name, named_sites) }
+
+  var species = Set<Text>()
+  for i, (_, site) in named_sites {
+    invariant every name: Text { species.has(name) == was_seen(name, named_sites[..i]) }
+
+    for j, picture in site.pictures {
+      invariant every name: Text {
+        species.has(name) == (was_seen(name, named_sites[..i]) or is_in(name, site.pictures[..j]))
       }
 
-      if shows is some(answer) { species.extend(answer) }
-      site.pictures.push(sites.Picture { at: photo.at, shows })
+      if picture.shows is some(answer) { species.extend(answer) }
     }
   }
 
-  named_sites = records.map((name, site) => (copy name, Site(nights, site.spans, site.pictures)))
-  Survey {
-    dates: first.through(last),
-    sites: named_sites.sorted_by(named => named.0[..]),
-    species: species.keys().sorted(),
-    warnings,
-  }
+  species.keys().sorted()
 }
-
-type SiteRecords { spans: List<Span> = [], pictures: List<sites.Picture> = [] }
 
 fn warnings_about(id: Str, spans: [Span], strays: Int) -> List<Text> {
   var warnings = List<Text>()
