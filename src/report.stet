@@ -1,5 +1,6 @@
 // Lays out the results: a site-by-night table for each species, and the rates.
 import csv
+import time { Date, YearMonth }
 import unicode
 import ./rates
 import ./sites { Cell, Doubt }
@@ -12,6 +13,9 @@ pub data File { name: Text, text: Text }
 pub data Report { files: List<File>, summary: Text }
 
 type Row = List<Text>
+
+// One species' cells, with a row for each of a survey's sites and a column for each of its dates.
+type Grid = List<List<Cell>>
 
 const rate_columns: Row = [
   "visits",
@@ -34,13 +38,7 @@ pub fn Report.new(found: Survey, all_species: [Text], gap: visits.Gap) -> Report
       by_site.push(row_of([species, site], rate_texts(grid[i])))
     }
 
-    var first = 0
-    for month in found.dates.chunks_by(date => date.year_month()) {
-      cells = grid.flat_map(row => copy row[first..first + month.size])
-      by_month.push(row_of([species, "{month[0].year_month()}"], rate_texts(cells)))
-      first += month.size
-    }
-
+    by_month.append(month_rows(species, found.dates, grid))
     overall.push(row_of([species], rate_texts(grid.flatten())))
     files.push(csv_file("nights-{file_name(species)}", nights))
   }
@@ -50,6 +48,54 @@ pub fn Report.new(found: Survey, all_species: [Text], gap: visits.Gap) -> Report
   files.push(csv_file("rates-by-month", by_month))
   summary = unicode.format_table(overall, [:left, :right, :right, :right, :right, :right])
   Report { files, summary }
+}
+
+fn month_rows(species: Str, dates: [Date], grid: Grid) -> List<Row> {
+  // Each month has one row, which pools every site's cells under that month's own dates.
+  claim result.size == columns_by_month(dates).size
+  claim every i, month in columns_by_month(dates).keys() {
+    cells = cells_at(grid, columns_by_month(dates)[month])
+    result[i] == row_of([species, "{month}"], rate_texts(cells))
+  }
+
+  columns_by_month(dates).map((month, columns) => {
+    row_of([species, "{month}"], rate_texts(cells_at(grid, columns)))
+  })
+}
+
+fn cells_at(grid: Grid, columns: [Int]) -> List<Cell> {
+  claim result == grid.flat_map(row => columns.map(column => row[column]))
+
+  grid.flat_map(row => columns.map(column => row[column]))
+}
+
+spec fn is_in(date: Date, month: YearMonth) -> Bool {
+  date.year == month.year and date.month == month.month
+}
+
+// The columns before `end` whose dates are in the month.
+spec fn columns_in(month: YearMonth, dates: [Date], end: Int) -> List<Int> {
+  range_list(0, end).filter(column => dates.get(column) is some(date) and is_in(date, month))
+}
+
+fn columns_by_month(dates: [Date]) -> Map<YearMonth, List<Int>> {
+  claim every month: YearMonth { result.has(month) == dates.any(date => is_in(date, month)) }
+  claim every month, columns in result { columns == columns_in(month, dates, dates.size) }
+
+  var by_month = Map<YearMonth, List<Int>>()
+  for column, date in dates {
+    invariant every month: YearMonth {
+      by_month.has(month) == dates[..column].any(done => is_in(done, month))
+    }
+
+    invariant every month: YearMonth {
+      (by_month.get(month) else []) == columns_in(month, dates, column)
+    }
+
+    by_month.get_or_insert(date.year_month(), []).push(column)
+  }
+
+  by_month
 }
 
 fn row_of(keys: [Str], values: [Text]) -> Row { keys.map(key => copy key) + values }
