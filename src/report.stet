@@ -26,28 +26,112 @@ const rate_columns: Row = [
 ]
 
 pub fn Report.new(found: Survey, all_species: [Text], gap: visits.Gap) -> Report {
-  var overall: List<Row> = [row_of(["species"], rate_columns)]
-  var by_site: List<Row> = [row_of(["species", "site"], rate_columns)]
-  var by_month: List<Row> = [row_of(["species", "month"], rate_columns)]
-  var files = List<File>()
-  for species in all_species {
-    grid = found.sites.map(named => named.1.row(species, gap))
-    var nights: List<Row> = [row_of(["site"], found.dates.map(date => "{date}"))]
-    for i, (site, _) in found.sites {
-      nights.push(row_of([site], grid[i].map(cell => cell_text(cell))))
-      by_site.push(row_of([species, site], rate_texts(grid[i])))
-    }
-
-    by_month.append(month_rows(species, found.dates, grid))
-    overall.push(row_of([species], rate_texts(grid.flatten())))
-    files.push(csv_file("nights-{file_name(species)}", nights))
+  // Each species has its own table, and its rates are made from that table's cells.
+  claim result.files.size == all_species.size + 3
+  claim every i, species in all_species {
+    result.files[i]
+      == csv_file("nights-{file_name(species)}", night_rows(found, grid_of(found, species, gap)))
   }
 
-  files.push(csv_file("rates", overall))
-  files.push(csv_file("rates-by-site", by_site))
-  files.push(csv_file("rates-by-month", by_month))
-  summary = unicode.format_table(overall, [:left, :right, :right, :right, :right, :right])
+  claim result.files[all_species.size] == csv_file(
+    "rates",
+    rate_table(
+      ["species"],
+      all_species.map(species => overall_row(species, grid_of(found, species, gap))),
+    ),
+  )
+  claim result.files[all_species.size + 1] == csv_file(
+    "rates-by-site",
+    rate_table(
+      ["species", "site"],
+      all_species.flat_map(species => site_rows(species, found, grid_of(found, species, gap))),
+    ),
+  )
+  claim result.files[all_species.size + 2] == csv_file(
+    "rates-by-month",
+    rate_table(
+      ["species", "month"],
+      all_species.flat_map(
+        species => month_rows(species, found.dates, grid_of(found, species, gap))
+      ),
+    ),
+  )
+
+  var files = List<File>(), overall = List<Row>(), by_site = List<Row>(), by_month = List<Row>()
+  for i, species in all_species {
+    invariant files.size == i
+    invariant every j, done in all_species[..i] {
+      files[j] == csv_file("nights-{file_name(done)}", night_rows(found, grid_of(found, done, gap)))
+    }
+
+    invariant overall == all_species[..i].map(done => overall_row(done, grid_of(found, done, gap)))
+    invariant by_site
+      == all_species[..i].flat_map(done => site_rows(done, found, grid_of(found, done, gap)))
+    invariant by_month
+      == all_species[..i].flat_map(done => month_rows(done, found.dates, grid_of(found, done, gap)))
+
+    grid = grid_of(found, species, gap)
+    files.push(csv_file("nights-{file_name(species)}", night_rows(found, grid)))
+    overall.push(overall_row(species, grid))
+    by_site.append(site_rows(species, found, grid))
+    by_month.append(month_rows(species, found.dates, grid))
+  }
+
+  totals = rate_table(["species"], overall)
+  files.push(csv_file("rates", totals))
+  files.push(csv_file("rates-by-site", rate_table(["species", "site"], by_site)))
+  files.push(csv_file("rates-by-month", rate_table(["species", "month"], by_month)))
+  summary = unicode.format_table(totals, [:left, :right, :right, :right, :right, :right])
   Report { files, summary }
+}
+
+fn grid_of(found: Survey, species: Str, gap: visits.Gap) -> Grid {
+  claim result.size == found.sites.size
+  claim every i, (_, site) in found.sites { result[i] == site.row(species, gap) }
+
+  found.sites.map(named => named.1.row(species, gap))
+}
+
+fn night_rows(found: Survey, grid: Grid) -> List<Row> {
+  // Each cell is beside its own site's name, and under its own date.
+  claim result.size == 1 + found.sites.size
+  claim result[0].size == 1 + found.dates.size
+  claim every column, date in found.dates { result[0][1 + column] == "{date}" }
+  claim every i, (name, _) in found.sites {
+    row = result[1 + i]
+    row.size == 1 + grid[i].size
+      and row[0] == name
+      and every column, cell in grid[i] { row[1 + column] == cell_text(cell) }
+  }
+
+  var rows: List<Row> = [row_of(["site"], found.dates.map(date => "{date}"))]
+  for i, (name, _) in found.sites {
+    rows.push(row_of([name], grid[i].map(cell => cell_text(cell))))
+  }
+
+  rows
+}
+
+fn rate_table(keys: [Str], take rows: List<Row>) -> List<Row> {
+  claim result == [row_of(keys, rate_columns)] + old rows
+
+  rows.insert(0, row_of(keys, rate_columns))
+  rows
+}
+
+fn overall_row(species: Str, grid: Grid) -> Row {
+  claim result == row_of([species], rate_texts(grid.flatten()))
+
+  row_of([species], rate_texts(grid.flatten()))
+}
+
+fn site_rows(species: Str, found: Survey, grid: Grid) -> List<Row> {
+  claim result.size == found.sites.size
+  claim every i, (name, _) in found.sites {
+    result[i] == row_of([species, name], rate_texts(grid[i]))
+  }
+
+  List.filled_by(found.sites.size, i => row_of([species, found.sites[i].0], rate_texts(grid[i])))
 }
 
 fn month_rows(species: Str, dates: [Date], grid: Grid) -> List<Row> {
@@ -98,7 +182,12 @@ fn columns_by_month(dates: [Date]) -> Map<YearMonth, List<Int>> {
   by_month
 }
 
-fn row_of(keys: [Str], values: [Text]) -> Row { keys.map(key => copy key) + values }
+fn row_of(keys: [Str], values: [Text]) -> Row {
+  claim result.size == keys.size + values.size and result[keys.size..] == values
+  claim every i, key in keys { result[i] == key }
+
+  keys.map(key => copy key) + values
+}
 
 table doubt_text(doubt: Doubt) -> Str {
   :dead       => "dead"
@@ -111,6 +200,13 @@ table doubt_text(doubt: Doubt) -> Str {
 fn cell_text(cell: Cell) -> Text {
   claim (result == "0") == (cell is :counted(0))
 
+  // A cell is a number only if it's a count of visits.
+  claim if cell is :counted(count) {
+    result == "{count}"
+  } else {
+    result.size > 0 and result[0] is 'a'..='z'
+  }
+
   match cell {
     :counted(count) => "{count}"
     :continued => "continued"
@@ -119,7 +215,26 @@ fn cell_text(cell: Cell) -> Text {
   }
 }
 
+spec fn is_figure(text: Str, column: Str, total: rates.Tally) -> Bool {
+  match column {
+    "visits" => text == "{total.visits}"
+    "working_nights" => text == "{total.working_nights}"
+    "unreviewed_nights" => text == "{total.unreviewed_nights}"
+    "unwatched_nights" => text == "{total.unwatched_nights}"
+    "visits_per_100_nights" => if total.per_hundred_nights() is some(rate) {
+      text == rate.text()
+    } else {
+      text == "NA"
+    }
+    else => false
+  }
+}
+
 fn rate_texts(cells: [Cell]) -> Row {
+  // Each figure is in the place that `rate_columns` gives it.
+  claim result.size == rate_columns.size
+  claim every i, column in rate_columns { is_figure(result[i], column, rates.tally(cells)) }
+
   total = rates.tally(cells)
   [
     "{total.visits}",
