@@ -12,10 +12,10 @@ pub data File { name: Text, text: Text }
 // `summary` is for the terminal.
 pub data Report { files: List<File>, summary: Text }
 
-type Row = List<Text>
+pub type Row = List<Text>
 
 // One species' cells, with a row for each of a survey's sites and a column for each of its dates.
-type Grid = List<List<Cell>>
+pub type Grid = List<List<Cell>>
 
 const rate_columns: Row = [
   "visits",
@@ -85,14 +85,14 @@ pub fn Report.new(found: Survey, all_species: [Text], gap: visits.Gap) -> Report
   Report { files, summary }
 }
 
-fn grid_of(found: Survey, species: Str, gap: visits.Gap) -> Grid {
+pub fn grid_of(found: Survey, species: Str, gap: visits.Gap) -> Grid {
   claim result.size == found.sites.size
   claim every i, (_, site) in found.sites { result[i] == site.row(species, gap) }
 
   found.sites.map(named => named.1.row(species, gap))
 }
 
-fn night_rows(found: Survey, grid: Grid) -> List<Row> {
+pub fn night_rows(found: Survey, grid: Grid) -> List<Row> {
   // Each cell is beside its own site's name, and under its own date.
   claim result.size == 1 + found.sites.size
   claim result[0].size == 1 + found.dates.size

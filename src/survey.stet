@@ -85,7 +85,7 @@ pub data Survey {
 
 // The spans cover just the times when the site had a camera, and doubt just those when one of its
 // cameras isn't known to have worked.
-spec fn are_spans_of(site: Str, spans: [Span], all_cameras: [Camera]) -> Bool {
+pub spec fn are_spans_of(site: Str, spans: [Span], all_cameras: [Camera]) -> Bool {
   every at: Moment {
     spans.any(span => span.period.has(at)) == all_cameras.any(camera => camera.was_at(site, at))
       and spans.any(span => span.period.has(at) and span.state is not :working)
@@ -93,7 +93,7 @@ spec fn are_spans_of(site: Str, spans: [Span], all_cameras: [Camera]) -> Bool {
   }
 }
 
-spec fn are_pictures_of(
+pub spec fn are_pictures_of(
   site: Str,
   pictures: [Picture],
   all_cameras: [Camera],

@@ -1,0 +1,118 @@
+// Proves the program's main rule from end to end: from the servers' records to a 0 in a table.
+// Nothing here runs.
+import ./calendar { NightDate }
+import ./cameras { Span }
+import ./labels { Quorum }
+import ./report
+import ./sites { Picture }
+import ./survey { Camera, LabelsByPhoto, Survey }
+import ./timeline { Period }
+import ./visits { Gap }
+
+// At every instant of the night the site had a camera, and all that it had are known to have
+// worked.
+spec fn was_watched(site: Str, night: Period, all_cameras: [Camera]) -> Bool {
+  every at: Moment {
+    if night.has(at) {
+      all_cameras.any(camera => camera.was_at(site, at)) and every camera in all_cameras {
+        if camera.was_at(site, at) { camera.was_working(at) }
+      }
+    }
+  }
+}
+
+// Every photo from that site and night is settled, and as something other than the species.
+spec fn was_ruled_out(
+  species: Str,
+  site: Str,
+  night: Period,
+  all_cameras: [Camera],
+  labels_by_photo: LabelsByPhoto,
+  quorum: Quorum,
+) -> Bool {
+  every camera in all_cameras {
+    every photo in camera.photos {
+      if night.has(photo.at) and camera.was_at(site, photo.at) {
+        photo.shows(labels_by_photo, quorum) is some(answer) and answer.all(name => name != species)
+      }
+    }
+  }
+}
+
+// Settling doesn't crash, as it would if memory ran out. It may still leave a photo unreviewed.
+spec fn settling_returns(
+  all_cameras: [Camera],
+  labels_by_photo: LabelsByPhoto,
+  quorum: Quorum,
+) -> Bool {
+  every camera in all_cameras {
+    every photo in camera.photos { photo.shows(labels_by_photo, quorum) returns _ }
+  }
+}
+
+// A cell is 0 exactly when the site that its row names was watched, and the species ruled out, on
+// the night that its column names.
+pub proof fn zero_means_absent(
+  all_cameras: [Camera],
+  labels_by_photo: LabelsByPhoto,
+  quorum: Quorum,
+  first: NightDate,
+  last: NightDate,
+  species: Str,
+  gap: Gap,
+  site_index: Size,
+  column: Size,
+) {
+  spec found = Survey(all_cameras, labels_by_photo, quorum, first, last)
+
+  require site_index < found.sites.size and column < found.dates.size
+
+  // A run that crashes saves no table.
+  require report.night_rows(found, report.grid_of(found, species, gap)) returns _
+  require settling_returns(all_cameras, labels_by_photo, quorum)
+
+  spec rows = report.night_rows(found, report.grid_of(found, species, gap))
+  spec row = rows[1 + site_index]
+  spec site = found.sites[site_index].1
+  spec night = site.nights[column]
+  claim rows[0][1 + column] == "{found.dates[column]}"
+    and calendar.is_night_of(night, found.dates[column])
+  claim (row[1 + column] == "0")
+    == (was_watched(row[0], night, all_cameras)
+      and was_ruled_out(species, row[0], night, all_cameras, labels_by_photo, quorum))
+
+  prove row[0] == found.sites[site_index].0
+  prove (row[1 + column] == "0") == (site.row(species, gap)[column] is :counted(0))
+  spans_show_watching(row[0], night, site.spans, all_cameras)
+  pictures_rule_out(species, row[0], night, site.pictures, all_cameras, labels_by_photo, quorum)
+}
+
+proof fn spans_show_watching(site: Str, night: Period, spans: [Span], all_cameras: [Camera]) {
+  require survey.are_spans_of(site, spans, all_cameras)
+
+  claim sites.was_watched(night, spans) == was_watched(site, night, all_cameras)
+}
+
+proof fn pictures_rule_out(
+  species: Str,
+  site: Str,
+  night: Period,
+  pictures: [Picture],
+  all_cameras: [Camera],
+  labels_by_photo: LabelsByPhoto,
+  quorum: Quorum,
+) {
+  require settling_returns(all_cameras, labels_by_photo, quorum)
+  require survey.are_pictures_of(site, pictures, all_cameras, labels_by_photo, quorum)
+
+  claim (sites.was_reviewed(night, pictures) and not sites.was_pictured(species, night, pictures))
+    == was_ruled_out(species, site, night, all_cameras, labels_by_photo, quorum)
+
+  prove every camera in all_cameras {
+    every photo in camera.photos {
+      if camera.was_at(site, photo.at) {
+        pictures.has(Picture { at: photo.at, shows: photo.shows(labels_by_photo, quorum) })
+      }
+    }
+  }
+}
