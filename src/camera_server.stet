@@ -20,8 +20,43 @@ pub fn read(api: web.Client) -> List<Camera> {
   // can bring a service without its pictures, but the service's count of them shows that.
   pictures = pages.read_all<PictureRecord, Text>(api, "pictures", picture => picture.id)
   deployments = pages.read_all<DeploymentRecord, Text>(api, "deployments", record => record.id)
+  joined(deployments, pictures, Clock.now()).values()
+}
 
-  now = Clock.now()
+fn joined(
+  deployments: Map<Text, DeploymentRecord>,
+  pictures: Map<Text, PictureRecord>,
+  now: Moment,
+) -> Map<Text, Camera> {
+  // Each deployment is one camera.
+  claim if succeeds {
+    every id: Text { result.has(id) == deployments.has(id) }
+  }
+
+  claim if succeeds {
+    every id, camera in result {
+      deployments.get(id) is some(record) and is_as_recorded(camera.deployment, record)
+    }
+  }
+
+  // A camera gets every picture that has its exact id, and no others.
+  claim if succeeds {
+    every id, picture in pictures {
+      result.get(picture.deployment) is some(camera)
+        and camera.photos.has(Photo { id, at: picture.taken_at })
+    }
+  }
+
+  claim if succeeds {
+    every id, camera in result {
+      every photo in camera.photos {
+        pictures.get(photo.id) is some(picture)
+          and picture.deployment == id
+          and picture.taken_at == photo.at
+      }
+    }
+  }
+
   var found = Map<Text, Camera>()
   for id, record in deployments {
     found[id] = Camera { id, deployment: checked(record, now), photos: [] }
@@ -34,10 +69,19 @@ pub fn read(api: web.Client) -> List<Camera> {
     camera.photos.push(Photo { id, at: picture.taken_at })
   }
 
-  found.values()
+  found
+}
+
+spec fn is_as_recorded(deployment: Deployment, record: DeploymentRecord) -> Bool {
+  deployment.site == record.site
+    and deployment.start == record.start
+    and deployment.is_removed == record.removed
+    and is_permutation(deployment.services, record.services)
 }
 
 fn checked(record: DeploymentRecord, now: Moment) -> Deployment {
+  claim if succeeds { is_as_recorded(result, record) }
+
   // A mistyped year would otherwise turn nights that are still to come into absences.
   claim if succeeds {
     every service in result.services { service.at <= now }

@@ -20,6 +20,13 @@ data LabelRecord is Json {
 pub fn species_key(name: Str) -> Text { unicode.name_key(name) }
 
 pub fn species_keys(names: [SpeciesName]) -> Answer {
+  // Neither the order of the names nor a repeat can split a vote.
+  claim every key: Text {
+    result.has(key) == names.map(name => species_key(name)).has(key)
+  }
+
+  claim every i in 1..result.size { result[i - 1] < result[i] }
+
   var keys = names.map(name => species_key(name)).sorted()
   keys.dedup()
   keys
@@ -27,12 +34,37 @@ pub fn species_keys(names: [SpeciesName]) -> Answer {
 
 // Returns the labels by their picture's id.
 pub fn read(api: web.Client) -> Map<Text, List<Label>> {
-  records = pages.read_all<LabelRecord, Int>(api, "labels", record => record.id)
+  group_by_picture(pages.read_all<LabelRecord, Int>(api, "labels", record => record.id))
+}
+
+fn LabelRecord.label(self) -> Label {
+  // Only the species' names are tidied.
+  claim result.id == @id and result.person == @person and result.role == @role and result.at == @at
+  claim if @species is some(names) {
+    result.answer == species_keys(names)
+  } else {
+    result.answer is none
+  }
+
+  answer = @species.map(names => species_keys(names))
+  Label { id: @id, person: @person, role: @role, at: @at, answer }
+}
+
+fn group_by_picture(records: Map<Int, LabelRecord>) -> Map<Text, List<Label>> {
+  // A picture gets every label that has its exact id, and no others.
+  claim every _, record in records {
+    result.get(record.picture) is some(given) and given.has(record.label())
+  }
+
+  claim every picture, given in result {
+    every label in given {
+      any _, record in records { record.picture == picture and record.label() == label }
+    }
+  }
+
   var by_picture = Map<Text, List<Label>>()
-  for id, record in records {
-    answer = record.species.map(names => species_keys(names))
-    label = Label { id, person: record.person, role: record.role, at: record.at, answer }
-    by_picture.get_or_insert(record.picture, []).push(label)
+  for _, record in records {
+    by_picture.get_or_insert(record.picture, []).push(record.label())
   }
 
   by_picture
