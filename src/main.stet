@@ -68,6 +68,13 @@ fn connect() -> (web.Client, web.Client) {
 }
 
 fn read_survey(options: Options) -> Survey {
+  // The survey is of all that both servers sent, with the options that were given.
+  claim if succeeds {
+    last camera_server.read returned cameras
+      and last label_server.read returned labels_by_photo
+      and result == Survey(cameras, labels_by_photo, options.quorum, options.first, options.last)
+  }
+
   (cameras_api, labels_api) = connect() catch e {
     fail Failure { problem: :bad_setup, message: "{e}" }
   }
@@ -90,6 +97,14 @@ fn save(folder: Path, files: [report.File]) {
 fn run(options: Options) {
   // Nothing is saved unless both servers were read to the end.
   claim before save(_, _) { read_survey returned _ }
+  claim before save(_, _) { pages.read_all never failed }
+
+  // What's saved is the report on that survey.
+  claim before Report.new(reported, _, gap) {
+    last read_survey(options) returned found and identical(reported, found) and gap == options.gap
+  }
+
+  claim before save(_, files) { last Report.new returned results and files == results.files }
 
   // This spares the user a long download that couldn't be saved.
   folder = options.folder.path()

@@ -20,22 +20,39 @@ pub fn client_for(url: Url) -> web.Client {
 
 // Returns every record of the list at /`name`, by its id. A record that slides onto the next page
 // while the list grows is sent twice, and is kept once.
-pub fn read_all<T: Json + Owned + Equal, Id: Key + Copy + Owned + Shown>(
+pub fn read_all<T: Json + Copy + Owned + Equal, Id: Key + Copy + Owned + Shown>(
   api: web.Client,
   name: Str,
   id_of: fn(T) -> Id,
 ) -> Map<Id, T> {
+  // It begins with the first page, and then asks for the one that the page before named.
+  claim before read_page<T>(_, _, asked) {
+    if asked is none {
+      read_page<T> never called
+    } else {
+      last read_page<T> returned page and page.next == some(asked)
+    }
+  }
+
+  // A list is only returned if no page failed, and the last said that there are no more.
+  claim if succeeds { read_page<T> never failed }
+  claim if succeeds { last read_page<T> returned page and page.next is some(none) }
+
+  // No page's records are lost.
+  claim if succeeds {
+    every read_page<T> returned page {
+      every record in page.items { result.get(id_of(record)) == record }
+    }
+  }
+
   var records = Map<Id, T>(), cursors = Set<Text>(), cursor: Text? = none
   loop {
-    page = read_page<T>(api, name, cursor)
-    for record in take page.items {
-      id = id_of(record)
-      if records.get(id) is some(known) and known != record {
-        fail Failure.contradictory("/{name} has two different records with the id {id}")
-      }
-
-      records[id] = record
+    invariant every read_page<T> returned done {
+      every record in done.items { records.get(id_of(record)) == record }
     }
+
+    page = read_page<T>(api, name, cursor)
+    add_page(edit records, take page.items, name, id_of)
 
     next = page.next else fail Failure.unreadable("a page of /{name} has no \"next\"")
     following = next else return records
@@ -44,6 +61,30 @@ pub fn read_all<T: Json + Owned + Equal, Id: Key + Copy + Owned + Shown>(
     }
 
     cursor = following
+  }
+}
+
+fn add_page<T: Copy + Owned + Equal, Id: Key + Copy + Owned + Shown>(
+  edit records: Map<Id, T>,
+  take items: List<T>,
+  name: Str,
+  id_of: fn(T) -> Id,
+) {
+  claim if succeeds {
+    every id, record in old records { records.get(id) == record }
+  }
+
+  claim if succeeds {
+    every record in old items { records.get(id_of(record)) == record }
+  }
+
+  for record in take items {
+    id = id_of(record)
+    if records.get(id) is some(known) and known != record {
+      fail Failure.contradictory("/{name} has two different records with the id {id}")
+    }
+
+    records[id] = record
   }
 }
 
