@@ -81,8 +81,6 @@ pub proof fn zero_means_absent(
     == (was_watched(row[0], night, all_cameras)
       and was_ruled_out(species, row[0], night, all_cameras, labels_by_photo, quorum))
 
-  prove row[0] == found.sites[site_index].0
-  prove (row[1 + column] == "0") == (site.row(species, gap)[column] is :counted(0))
   spans_show_watching(row[0], night, site.spans, all_cameras)
   pictures_rule_out(species, row[0], night, site.pictures, all_cameras, labels_by_photo, quorum)
 }

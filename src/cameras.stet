@@ -118,16 +118,6 @@ pub fn Deployment.spans(self, pictures: Timeline) -> List<Span> {
   proof all_are_in_order(@services)
   for i, service in @services {
     left = @left_before(i)
-    prove every at: Moment {
-      if left <= at < service.at {
-        @period().has(at)
-          and was_working(at, self, pictures.times)
-            == (is_shown_alive(at, service, pictures.times)
-              and pictures.times.count(taken => Period { start: left, end: service.at }.has(taken))
-                >= service.pictures)
-      }
-    }
-
     died = alive_until(left, service, pictures)
     has_all = pictures.during(Period { start: left, end: service.at }).size >= service.pictures
     state: State = if has_all { :working } else { :incomplete }

@@ -59,11 +59,6 @@ pub fn Report.new(found: Survey, all_species: [Text], gap: visits.Gap) -> Report
 
   var files = List<File>(), overall = List<Row>(), by_site = List<Row>(), by_month = List<Row>()
   for i, species in all_species {
-    invariant files.size == i
-    invariant every j, done in all_species[..i] {
-      files[j] == csv_file("nights-{file_name(done)}", night_rows(found, grid_of(found, done, gap)))
-    }
-
     invariant overall == all_species[..i].map(done => overall_row(done, grid_of(found, done, gap)))
     invariant by_site
       == all_species[..i].flat_map(done => site_rows(done, found, grid_of(found, done, gap)))

@@ -181,8 +181,6 @@ fn species_at(named_sites: [(Text, Site)]) -> List<Text> {
 
   var species = Set<Text>()
   for i, (_, site) in named_sites {
-    invariant every name: Text { species.has(name) == was_seen(name, named_sites[..i]) }
-
     for j, picture in site.pictures {
       invariant every name: Text {
         species.has(name) == (was_seen(name, named_sites[..i]) or is_in(name, site.pictures[..j]))
