@@ -36,6 +36,7 @@ SPEC.md is a brief, so each of these is a decision that the owner may want to ch
 - Where several reasons apply to a night, its cell gives the first in README.md's table.
   `unwatched_nights` adds up `dead`, `no camera` and `unchecked`.
 - A rate with no working nights is `NA`. An overall or monthly rate pools the nights of all sites.
+  A night is in the month of its evening, and half a hundredth is rounded up.
 - A visit that began before `--from`, or on a night that isn't counted, adds to no rate.
 - Every service but a removal is taken to leave the camera working.
 - A picture dated outside its deployment is left out, with a warning. A card with fewer pictures on

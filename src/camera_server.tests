@@ -38,6 +38,12 @@ test "records that can't be true are refused" {
   )
 }
 
+test "a service can be a minute ago, but not a minute from now" {
+  july_at = "2026-07-09T00:00:00Z"
+  expect read_one([july.replace(july_at, "{Clock.now() - 1m}")]) succeeds
+  expect read_one([july.replace(july_at, "{Clock.now() + 1m}")]) fails Failure.contradictory(_)
+}
+
 test "nothing is guessed about a record that's malformed" {
   expect read_one([july.replace("working", "ok")]) fails Failure.unreadable(_)
   expect read_one([july.replace(": 1", ": -1")]) fails Failure.unreadable(_)

@@ -48,6 +48,13 @@ fn Deployment.left_before(self, service: Size) -> Moment {
 
 // Returns the whole time that the camera was, or still is, at its site.
 pub fn Deployment.period(self) -> Period {
+  claim result.start == @start
+  claim if @is_removed {
+    result.end == (@services.last()?.at else @start)
+  } else {
+    every at: Moment { at <= result.end }
+  }
+
   Period {
     start: @start,
     end: if @is_removed { @left_before(@services.size) } else { end_of_time },

@@ -17,6 +17,7 @@ pub fn tally(cells: [Cell]) -> Tally {
   claim result.working_nights == cells.count(cell => cell is not :doubted(_, _))
 
   // Every night is accounted for.
+  claim result.unreviewed_nights == cells.count(cell => cell is :doubted(:unreviewed, _))
   claim result.working_nights + result.unreviewed_nights + result.unwatched_nights == cells.size
 
   var total = Tally { visits: 0, working_nights: 0, unreviewed_nights: 0, unwatched_nights: 0 }

@@ -17,3 +17,7 @@ test "no visits is a rate of zero, but no working nights is no rate" {
   expect tally([:doubted(:dead, false)]).per_hundred_nights() is none
   expect tally([]).per_hundred_nights() is none
 }
+
+test "a rate that's halfway between two hundredths is rounded up" {
+  expect Tally { ..tally([]), visits: 1, working_nights: 32 }.per_hundred_nights() == 3.13
+}

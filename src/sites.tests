@@ -51,6 +51,19 @@ test "a night with a picture that's unreviewed or missing isn't counted" {
     == [:doubted(:unreviewed, false), :counted(0)]
 }
 
+test "where several reasons apply to a night, its cell gives the first" {
+  in_order: List<Doubt> = [:dead, :no_camera, :unchecked, :unreviewed]
+  reasons = in_order.filter(_ => each(false, true))
+  var spans: List<Span> = [span(1, 48, :working)]
+  if not reasons.has(:no_camera) { spans.push(span(0, 1, :working)) }
+  if reasons.has(:dead) { spans.push(span(2, 3, :dead)) }
+  if reasons.has(:unchecked) { spans.push(span(3, 4, :unchecked)) }
+  if reasons.has(:unreviewed) { spans.push(span(4, 5, :incomplete)) }
+
+  expected: Cell = if reasons.first() is some(first) { :doubted(first, false) } else { :counted(0) }
+  expect stoat_row(spans)[0] == expected
+}
+
 test "a stoat on a night that isn't counted is still shown" {
   expect stoat_row(watched, [picture(3, stoat), picture(9, none)])
     == [:doubted(:unreviewed, true), :counted(0)]
