@@ -28,7 +28,7 @@ SPEC.md is a brief, so each of these is a decision that the owner may want to ch
 ## Other rules
 - Of two labels with the same time, the one with the higher id is the later.
 - A volunteer's "can't tell" withdraws their vote. An expert's leaves the picture unreviewed, whatever
-  the vote.
+  the vote. A ruling stands even if its author later labels the picture as a volunteer.
 - Species' names match whatever their case or the spaces around them, and are reported in lower case.
   Ids and the names of sites and people have to match exactly.
 - Without `--species`, there's a table for each species in a settled picture of any date. A species

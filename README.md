@@ -64,21 +64,44 @@ sent back as `?cursor=`. Times are RFC 3339, with an offset. demo/ has a sample 
 | LABELS_URL/labels | `id` (a number), `picture`, `person`, `role` (`volunteer` or `expert`), `at`, and `species`: a list of names, `[]` for no animal, or null for "can't tell". A changed label is a new record |
 
 ## What's proved, and what's tested
-These steps are proved, each for every input that it's given:
+The proofs cover every input, but say nothing of a run that crashes, as it would if memory ran out.
+
+**Proved from the cameras' records and labels through to a table's rows** (src/absences.stet). A cell
+is 0 exactly when all of these hold, for the site beside it and the date above it:
+- The site had a camera all night. Each of its cameras is shown to have worked, by its own services
+  and pictures, and the server has as many pictures as its card had.
+- Each picture from that site and night is settled by its own labels, and none shows the species.
+
+**Proved a step at a time:**
+- A list is only used if each page was read in turn, up to the last, and it has every record from
+  them. If a list can't be read, nothing is saved.
+- Labels go to pictures, pictures to cameras and cameras to sites by their exact ids and names, and
+  no person's name is altered.
 - The latest expert's ruling overrides the vote. Otherwise each volunteer's latest answer is one vote,
   and a picture is settled exactly when the votes agree as described above.
-- A camera is only taken to be working when its services and pictures show that, and the server has
-  as many pictures as its card had.
+- Each date from `--from` to `--to` has one night, which begins as the one before ends. It runs from
+  noon to noon by the built-in time zone, though for the years 0 and 9999 that's only tested.
 - A night is counted exactly when the site's cameras worked throughout and its pictures are all
-  settled. It's a 0 exactly when, besides that, none of them shows the species.
+  settled.
 - A visit begins at just those pictures that have no other within the gap before them. A working
-  night counts just the visits that began in it, and each night begins as the one before ends.
-- Only working nights and their visits go into a rate, which is right to the nearest hundredth.
+  night counts just the visits that began in it.
+- Only working nights and their visits go into a rate, which is right to the nearest hundredth. A
+  species' rates are from its own table: all of it, a site's row, or the columns of a month's dates.
 
-The rest is only tested: reading the servers and their pages, matching labels to pictures and cameras
-to sites, when noon is, which reason a cell gives, and laying out and saving the files. The tests
-compare the whole command with an hour-by-hour model, and run it through failing servers, kills and
-power cuts, after which there are all of the tables or none.
+**Checked on every run:** that the time zone gives each date one noon, 11 to 13 hours before UTC's.
+The proof that no night is empty rests on that. A test tries every date from the year 0 to 9999.
+
+**Only tested:**
+- Reading: the options and their defaults, HTTP and its retries, JSON, handing each list on to be
+  matched, which records are refused, and which spellings are one species.
+- That the time zone is New Zealand's, which species get a table, which reason a cell gives, whether
+  it says `seen`, and the warnings.
+- Writing: turning rows into CSV, the files' names, the order of the months, the printed rates, and
+  saving the folder.
+
+The tests compare every saved row with a plain model's, on random surveys that cross months, years,
+a leap day and both changes of the clocks, with several experts, quorums and gaps. They also run the
+command through failing servers, kills and power cuts, after which there are all of the tables or none.
 
 All the records are held in memory. A million pictures with three million labels took 10 seconds and
 1.4 GB, by test/large.py with SITES=600.

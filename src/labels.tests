@@ -58,4 +58,5 @@ test "the latest ruling overrides earlier rulings and later votes" {
   expect settle(later_votes[..] + [ruling(2, "fay", nothing), ruling(1, "eru", stoat)], 2)
     == nothing
   expect settle(later_votes[..] + [ruling(1, "eru", none)], 2) is none
+  expect settle(later_votes[..] + [ruling(1, "ana", stoat)], 2) == stoat
 }
