@@ -54,3 +54,25 @@ test "a picture that a wrong clock moves out of the deployment leaves no absence
     "deployment a: pictures are missing from the card that went in at 2026-07-01T00:00:00Z",
   ]
 }
+
+test "a picture that wasn't on a dead camera's card doesn't bring it to life" {
+  var dead = camera("a", "ridge", [30 * 60])
+  dead.deployment = Deployment {
+    ..dead.deployment,
+    services: [cameras.Service { at: minute(2 * 24 * 60), found: :dead, pictures: 0 }],
+  }
+
+  expect survey_with_stoats([dead], ["a1800"]).stoat_row(0)
+    == [:doubted(:unreviewed, false), :doubted(:dead, true)]
+}
+
+test "pictures that were uploaded twice don't make up for one that's missing" {
+  // The card had three pictures. Its first two are here twice, and the second night's isn't here.
+  var twice = camera("a", "ridge", [60, 61], on_card: 3)
+  twice.photos.append(camera("b", "ridge", [60, 61]).photos)
+  found = survey_with_stoats([twice], ["a60", "a61", "b60", "b61"])
+  expect found.stoat_row(0) == [:doubted(:unreviewed, true), :doubted(:unreviewed, false)]
+  expect found.warnings == [
+    "deployment a: the server has more pictures than the card that went in at 2026-07-01T00:00:00Z",
+  ]
+}
