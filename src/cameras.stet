@@ -67,7 +67,7 @@ spec fn is_shown_alive(at: Moment, service: Service, pictures: [Moment]) -> Bool
     or (service.found is :dead and any later in pictures { at < later < service.at - 1h })
 }
 
-// The camera worked at this instant, and the server has all the pictures from that card.
+// The camera worked at this instant, and the server has just as many pictures as that card had.
 pub spec fn was_working(at: Moment, deployment: Deployment, pictures: [Moment]) -> Bool {
   any i in 0..deployment.services.size {
     service = deployment.services[i]
@@ -75,7 +75,7 @@ pub spec fn was_working(at: Moment, deployment: Deployment, pictures: [Moment]) 
     card = Period { start: left, end: service.at }
     card.has(at)
       and is_shown_alive(at, service, pictures)
-      and pictures.count(taken => card.has(taken)) >= service.pictures
+      and pictures.count(taken => card.has(taken)) == service.pictures
   }
 }
 

@@ -51,3 +51,29 @@ test "services have to follow the start and each other" {
   expect not are_in_order(hour(0), [service(0, :working, 0)])
   expect not are_in_order(hour(0), [service(1, :working, 0), service(1, :dead, 0)])
 }
+
+type Hour = Int where 0 <= it < 100
+type Few = Int where 0 <= it <= 2
+
+// This starts from what really happened, and knows none of the program's rules.
+test "whatever pictures a server loses or gains, no dead or unseen hour passes for a working one" (
+  triggers: List<Hour>,
+  died: Hour?,
+  lost_count: Few,
+  foreign: List<Hour>,
+) {
+  on_card = triggers.filter(n => n < (died else 100))
+  lost = on_card.first_items(lost_count)
+
+  // No count could show that the server has swapped some pictures for as many others.
+  if lost.size == foreign.size and not lost.is_empty() { return }
+
+  services = [service(100, if died is none { :working } else { :dead }, on_card.size)]
+  deployment = Deployment { site: "ridge", start: hour(0), services, is_removed: true }
+  on_server = on_card[lost.size..] + foreign
+  for span in deployment.spans(Timeline(on_server.map(n => hour(n)))) {
+    if span.state is not :working { continue }
+    expect span.period.end <= hour(died else 100)
+    expect not lost.any(n => span.period.has(hour(n)))
+  }
+}

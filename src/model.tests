@@ -77,9 +77,9 @@ fn random_camera(edit rng: random.Rng, dates: [Date], odd_night: Date, gap: Dura
     }
 
     found = if rng.below(3) == 0 { pick(edit rng, ["dead", "dead", "blocked"]) } else { "working" }
-    lost = if rng.below(10) == 0 { 1 } else { 0 }
+    miscount = if rng.below(8) == 0 { pick(edit rng, [-1, 1]) } else { 0 }
     taken = pictures.count(picture => left <= picture.at < at)
-    services.push(Service { at, found, pictures: taken + lost })
+    services.push(Service { at, found, pictures: max(0, taken + miscount) })
     left = at
   }
 
@@ -188,7 +188,7 @@ fn Camera.state(self, at: Moment) -> Text {
         or (service.found == "dead" and @pictures.any(next => at < next.at < service.at - 1h))
       if not is_alive { return "dead" }
       uploaded = @pictures.count(picture => left <= picture.at < service.at)
-      return if uploaded < service.pictures { "unreviewed" } else { "working" }
+      return if uploaded != service.pictures { "unreviewed" } else { "working" }
     }
 
     left = service.at
