@@ -39,8 +39,8 @@ SPEC.md is a brief, so each of these is a decision that the owner may want to ch
   A night is in the month of its evening, and half a hundredth is rounded up.
 - A visit that began before `--from`, or on a night that isn't counted, adds to no rate.
 - Every service but a removal is taken to leave the camera working.
-- A picture dated outside its deployment is left out, with a warning. A card with fewer pictures on
-  the server than its service counted also gets a warning.
+- A picture dated outside its deployment is left out, with a warning. A card with fewer or more
+  pictures on the server than its service counted also gets a warning.
 - A label for a picture that the camera server doesn't list is ignored.
 - A record that's sent twice counts once. These stop the run with exit code 1: two different records
   with one id, a picture from an unknown deployment, a service that's in the future or not after the

@@ -33,7 +33,7 @@ a table for each species, such as nights-stoat.csv:
 | `dead` | A camera at the site was dead or blocked for some of the night | no |
 | `no camera` | The site had no camera for some of the night | no |
 | `unchecked` | A camera hasn't been serviced since, so nobody knows if it worked | no |
-| `unreviewed` | A picture isn't settled, or some from that card are missing | no |
+| `unreviewed` | A picture isn't settled, or the server has fewer or more pictures than that card had | no |
 | `seen (dead)` and so on | The species was pictured, but the night can't be counted | no |
 
 `--species NAME` chooses a species, and can be repeated. `--quorum` and `--gap` are explained below.
@@ -69,7 +69,7 @@ The proofs cover every input, but say nothing of a run that crashes, as it would
 **Proved from the cameras' records and labels through to a table's rows** (src/absences.stet). A cell
 is 0 exactly when all of these hold, for the site beside it and the date above it:
 - The site had a camera all night. Each of its cameras is shown to have worked, by its own services
-  and pictures, and the server has as many pictures as its card had.
+  and pictures, and the server has exactly as many pictures as its card had.
 - Each picture from that site and night is settled by its own labels, and none shows the species.
 
 **Proved a step at a time:**

@@ -30,6 +30,7 @@ proof fn all_are_in_order(services: [Service]) {
 pub type State =
   | working
   | incomplete  // It worked, but the server doesn't have all of its pictures.
+  | surplus     // The server has more pictures than its card had, so they can't be trusted.
   | dead
   | unchecked  // Nobody has serviced it since.
 
@@ -126,8 +127,15 @@ pub fn Deployment.spans(self, pictures: Timeline) -> List<Span> {
   for i, service in @services {
     left = @left_before(i)
     died = alive_until(left, service, pictures)
-    has_all = pictures.during(Period { start: left, end: service.at }).size >= service.pictures
-    state: State = if has_all { :working } else { :incomplete }
+    uploaded = pictures.during(Period { start: left, end: service.at }).size
+    state: State = if uploaded < service.pictures {
+      :incomplete
+    } else if uploaded > service.pictures {
+      :surplus
+    } else {
+      :working
+    }
+
     spans.push(Span { period: Period { start: left, end: died }, state })
     spans.push(Span { period: Period { start: died, end: service.at }, state: :dead })
   }

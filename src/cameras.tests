@@ -36,8 +36,13 @@ test "a blocked camera's pictures don't show that it could see" {
 }
 
 test "a card that isn't fully uploaded leaves its time incomplete" {
-  expect history([service(100, :working, 2), service(200, :working, 1)], [50, 150, 160])
+  expect history([service(100, :working, 2), service(200, :working, 1)], [50, 150])
     == "incomplete from 0, working from 100"
+}
+
+test "one card's surplus doesn't make up for another's shortfall" {
+  expect history([service(100, :working, 2), service(200, :working, 1)], [50, 150, 160])
+    == "incomplete from 0, surplus from 100"
 }
 
 test "nothing is known of a camera after its last service" {

@@ -10,11 +10,12 @@ with scenarios
 fn july(day: Int, clock_time: Str) -> Text { "2026-07-{day.zero_pad(2)}T{clock_time}:00+12:00" }
 
 // One camera, which is put out on the 1st and found dead on the 7th.
+fn ridge_camera(on_card: Int) -> Text {
+  deployment("d1", "ridge", july(1, "09:00"), [service(july(7, "10:00"), "dead", on_card)], true)
+}
+
 fn sample_servers() -> Servers {
-  services = [service(july(7, "10:00"), "dead", 6)]
-  var servers = Servers {
-    deployments: [deployment("d1", "ridge", july(1, "09:00"), services, true)],
-  }
+  var servers = Servers { deployments: [ridge_camera(on_card: 6)] }
 
   // The stoat's visit crosses both midnight and a page boundary.
   times = [july(1, "23:40"), july(1, "23:55"), july(2, "00:10"), july(2, "21:00")]
@@ -86,9 +87,10 @@ test "the quorum and the gap can be changed" {
   })
 }
 
-// Adds a picture, and a label of it from each person.
+// Adds a picture to the camera's card, and a label of it from each person.
 fn add_picture(id: Str, at: Str, species: Str, people: [Str] = ["ana", "ben"]) {
   Peers.pictures.push(picture(id, "d1", at))
+  Peers.deployments[0] = ridge_camera(on_card: Peers.pictures.size)
   for person in people {
     Peers.labels.push(label(Peers.labels.size, id, person, "volunteer", july(30, "19:00"), species))
   }
@@ -140,6 +142,7 @@ test "a species gets a table even if it was only seen before or after those nigh
 test "a species gets no table from a picture that's unsettled, or left out with a warning" {
   add_picture("unsettled", july(3, "23:00"), `["cat"]`, ["ana"])
   add_picture("after the removal", july(7, "23:00"), `["dog"]`)
+  Peers.deployments[0] = ridge_camera(on_card: 7)
   stderr = "nights: warning: deployment d1: "
     + "left out 1 picture dated when the camera wasn't at its site\n"
   with_servers(() => expect run_command(week) == CommandResult { stdout: summary, stderr })

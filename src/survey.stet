@@ -201,9 +201,14 @@ fn warnings_about(id: Str, spans: [Span], strays: Int) -> List<Text> {
   }
 
   for span in spans {
-    if span.state is not :incomplete { continue }
+    problem = match span.state {
+      :incomplete => "pictures are missing from"
+      :surplus => "the server has more pictures than"
+      :working | :dead | :unchecked => continue
+    }
+
     since = time.Timestamp.of(span.period.start)
-    warnings.push("deployment {id}: pictures are missing from the card that went in at {since}")
+    warnings.push("deployment {id}: {problem} the card that went in at {since}")
   }
 
   warnings

@@ -5,9 +5,10 @@ const second_night = time.Date { year: 2026, month: 7, day: 2 }
 fn minute(n: Int) -> Moment { first_night.start_of_day() + 1m * n }
 
 // Returns a camera that worked for both nights. Each photo's id is its camera and its minute.
-fn camera(id: Str, site: Str, photos: [Int], on_card: Size = 0) -> Camera {
+fn camera(id: Str, site: Str, photos: [Int], on_card: Size? = none) -> Camera {
+  pictures = on_card else photos.size
   services: List<cameras.Service> = [
-    cameras.Service { at: minute(2 * 24 * 60), found: :working, pictures: on_card },
+    cameras.Service { at: minute(2 * 24 * 60), found: :working, pictures },
   ]
   Camera {
     id,
