@@ -1,12 +1,12 @@
-fn answer_for(species: Str) -> Answer? {
+fn read_label(last_field: Str) -> Label {
   label = `{"id": 1, "picture": "p1", "person": "ana", "role": "volunteer", `
-    + `"at": "2026-07-09T00:00:00Z", "species": `
-    + species
+    + `"at": "2026-07-09T00:00:00Z", `
+    + last_field
   var http = web.FakeHttp { replies: [web.reply(200, `{"next": null, "items": [` + label + `}]}`)] }
-  with Http = edit http {
-    read(pages.client_for("https://labels.example"))["p1"][0].answer
-  }
+  with Http = edit http { read(pages.client_for("https://labels.example"))["p1"][0] }
 }
+
+fn answer_for(species: Str) -> Answer? { read_label(`"species": ` + species).answer }
 
 test "the order, case and spacing of species don't matter" {
   expect answer_for(`["Stoat ", "rat", "stoat"]`) == some(["rat", "stoat"])
@@ -19,3 +19,7 @@ test "an empty list says that there's no animal, and a null says nothing" {
 }
 
 test "a blank species is refused" { expect answer_for(`[" "]`) fails pages.Failure.unreadable(_) }
+
+test "a label with no \"species\" isn't taken for \"can't tell\"" {
+  expect read_label(`"Species": ["stoat"]`) fails pages.Failure.unreadable(_)
+}
