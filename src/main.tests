@@ -219,6 +219,27 @@ test "records that contradict each other give no results" {
   })
 }
 
+test "no field but \"removed\" is given a value that its server didn't send" {
+  (list, names) = each(
+    ("deployments", "id site start services at found pictures"),
+    ("pictures", "id deployment taken_at"),
+    ("labels", "id picture person role at species"),
+  )
+  fields = names.words().list()
+  field = fields[each(0..fields.size)]
+  edit records = match list {
+    "deployments" => Peers.deployments
+    "pictures" => Peers.pictures
+    else => Peers.labels
+  }
+
+  records[0] = records[0].replace("\"{field}\":", `"misspelled":`)
+  with_servers(() => {
+    outcome = run_command(week)
+    expect outcome.exit_code == 3 and outcome.stderr.contains(field) and saved_files().is_empty()
+  })
+}
+
 test "a folder that can't be made exits with 4" {
   with_servers(() => expect run_command("missing/{week}").exit_code == 4)
 }
