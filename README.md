@@ -54,7 +54,8 @@ tables can't be saved.
 
 ## The servers
 Each list is `{"items": […], "next": …}`. `next` is null on the last page, and otherwise a text that's
-sent back as `?cursor=`. Times are RFC 3339, with an offset. demo/ has a sample of each list.
+sent back as `?cursor=`. Times are RFC 3339, with an offset. Only `removed` may be left out of a
+record. demo/ has a sample of each list.
 
 | List | A record's fields |
 |-|-|

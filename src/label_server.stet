@@ -13,8 +13,8 @@ data LabelRecord is Json {
   person: Text,
   role: Role,
   at: Moment,
-  species: List<SpeciesName>?,
-}
+  species: List<SpeciesName>??,  // Only a null says "can't tell", so it mustn't be left out.
+} where species is not none, "a label has no species field"
 
 // People type "Stoat" and "stoat " for the same animal, and they shouldn't split the vote.
 pub fn species_key(name: Str) -> Text { unicode.name_key(name) }
@@ -40,13 +40,13 @@ pub fn read(api: web.Client) -> Map<Text, List<Label>> {
 fn LabelRecord.label(self) -> Label {
   // Only the species' names are tidied.
   claim result.id == @id and result.person == @person and result.role == @role and result.at == @at
-  claim if @species is some(names) {
+  claim if @species is some(some(names)) {
     result.answer == species_keys(names)
   } else {
     result.answer is none
   }
 
-  answer = @species.map(names => species_keys(names))
+  answer: Answer? = if @species is some(some(names)) { species_keys(names) } else { none }
   Label { id: @id, person: @person, role: @role, at: @at, answer }
 }
 
