@@ -130,6 +130,11 @@ test "a label for a picture that isn't listed is ignored, however close its id" 
   with_servers(() => expect run_command(week) == CommandResult { stdout: summary })
 }
 
+test "a blank label doesn't count once its author has changed it" {
+  Peers.labels.push(label(99, "p0", "ana", "volunteer", july(9, "19:00"), `[""]`))
+  with_servers(() => expect run_command(week) == CommandResult { stdout: summary })
+}
+
 test "a species gets a table even if it was only seen before or after those nights" {
   with_servers(() => {
     (day, rats, stoats) = each((1, 0, 1), (4, 0, 0))
