@@ -1,4 +1,5 @@
 // These tests run the real main against two fake servers, on a simulated machine.
+import json
 import server/scenarios {
   CommandResult, Peers, checkpoint, peer_address, read_file, run_command, set_peer, write_file,
 }
@@ -132,6 +133,19 @@ test "a label for a picture that isn't listed is ignored, however close its id" 
 
 test "a blank label doesn't count once its author has changed it" {
   Peers.labels.push(label(99, "p0", "ana", "volunteer", july(9, "19:00"), `[""]`))
+  with_servers(() => expect run_command(week) == CommandResult { stdout: summary })
+}
+
+test "whatever was typed in a label that doesn't count, the results are the same" (
+  names: List<Text>,
+) {
+  (picture_id, person) = each(
+    ("p0", "ana"),  // She has changed it since.
+    ("p3", "cy"),   // An expert has ruled on this one.
+    ("unlisted", "cy"),
+  )
+  typed = json.encode(names)
+  Peers.labels.push(label(99, picture_id, person, "volunteer", july(9, "19:00"), typed))
   with_servers(() => expect run_command(week) == CommandResult { stdout: summary })
 }
 
