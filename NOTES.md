@@ -31,6 +31,7 @@ SPEC.md is a brief, so each of these is a decision that the owner may want to ch
   the vote. A ruling stands even if its author later labels the picture as a volunteer.
 - Species' names match whatever their case or the spaces around them, and are reported in lower case.
   Ids and the names of sites and people have to match exactly.
+- A blank name in a label is skipped. A label with nothing but blanks is a "can't tell".
 - Without `--species`, there's a table for each species in a settled picture of any date. A species
   that's asked for and is in none gets its table, and a warning.
 - Where several reasons apply to a night, its cell gives the first in README.md's table.

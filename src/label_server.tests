@@ -18,7 +18,10 @@ test "an empty list says that there's no animal, and a null says nothing" {
   expect answer_for("null") is none
 }
 
-test "a blank species is refused" { expect answer_for(`[" "]`) fails pages.Failure.unreadable(_) }
+test "a blank names no species, and isn't a vote for no animal" {
+  expect answer_for(`["stoat", ""]`) == some(["stoat"])
+  expect answer_for(`[" "]`) is none
+}
 
 test "a label with no \"species\" isn't taken for \"can't tell\"" {
   expect read_label(`"Species": ["stoat"]`) fails pages.Failure.unreadable(_)

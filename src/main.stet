@@ -13,12 +13,14 @@ import tasks
 import web
 import ./calendar { NightDate }
 import ./camera_server
-import ./label_server { SpeciesName }
+import ./label_server
 import ./labels { Quorum }
 import ./pages
 import ./report { Report }
 import ./survey { Survey }
 import ./visits { Gap }
+
+type SpeciesName = Text where not label_server.species_key(it).is_empty(), "can't be blank"
 
 // Counts animal visits against the nights when each camera was working, and saves the tables in
 // FOLDER, which must be new. CAMERAS_URL and LABELS_URL say where the two servers are.
