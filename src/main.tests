@@ -149,6 +149,19 @@ test "whatever was typed in a label that doesn't count, the results are the same
   with_servers(() => expect run_command(week) == CommandResult { stdout: summary })
 }
 
+// Adds an expert's ruling on a picture that had shown no animal.
+fn add_ruling(names: List<Text>) {
+  Peers.labels.push(label(99, "p5", "eru", "expert", july(30, "19:00"), json.encode(names)))
+}
+
+test "a long note in place of a species doesn't stop the tables from being saved" {
+  add_ruling(["too blurred, but it may be a young ferret; ".repeat(6)])
+  with_servers(() => {
+    expect run_command(week).exit_code == 0
+    expect ridge_row("stoat") == stoat_row
+  })
+}
+
 test "a species gets a table even if it was only seen before or after those nights" {
   with_servers(() => {
     (day, rats, stoats) = each((1, 0, 1), (4, 0, 0))
