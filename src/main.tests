@@ -162,6 +162,17 @@ test "a long note in place of a species doesn't stop the tables from being saved
   })
 }
 
+test "whatever species are called, and however alike, each has a table" (name: Text, copies: u8) {
+  stem = "x" + name.repeat(copies)
+  add_ruling(["{stem}1", "{stem}2"])
+  with_servers(() => {
+    // A folder can't be saved with two files of one name.
+    outcome = run_command(week)
+    expect outcome.exit_code == 0 and outcome.stdout.lines().size == summary.lines().size + 2
+    expect ridge_row("stoat") == stoat_row
+  })
+}
+
 test "a species gets a table even if it was only seen before or after those nights" {
   with_servers(() => {
     (day, rats, stoats) = each((1, 0, 1), (4, 0, 0))

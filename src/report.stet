@@ -57,6 +57,9 @@ pub fn Report.new(found: Survey, all_species: [Text], gap: visits.Gap) -> Report
     ),
   )
 
+  // No disk refuses a file for the length of its name.
+  claim every file in result.files { file.name.size <= 255 }
+
   var files = List<File>(), overall = List<Row>(), by_site = List<Row>(), by_month = List<Row>()
   for i, species in all_species {
     invariant overall == all_species[..i].map(done => overall_row(done, grid_of(found, done, gap)))
@@ -254,6 +257,8 @@ fn file_name(species: Str) -> Text {
 
 // Without the byte-order mark, Excel garbles the macrons in Māori names.
 fn csv_file(name: Str, rows: [Row]) -> File {
+  claim result.name == "{name}.csv"
+
   var sheet = csv.Writer.for_people(',', line_ending: :lf)
   for row in rows { sheet.write_row(row) }
   File { name: "{name}.csv", text: "\u{feff}" + sheet.take_text() }
