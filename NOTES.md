@@ -48,4 +48,5 @@ SPEC.md is a brief, so each of these is a decision that the owner may want to ch
   start, two services at one time, and a removal with no service.
 - A page is tried up to five times, for 30 seconds each. Redirects aren't followed.
 - The CSV files begin with a byte-order mark, for Excel. A name that a spreadsheet could run as a
-  formula gets a `'` before it. In a file's name, a species' punctuation is percent-encoded.
+  formula gets a `'` before it. In a file's name, a species' punctuation is percent-encoded. If
+  that name would be over 255 bytes, it's cut, and ends with `+` and a code for the species.

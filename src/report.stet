@@ -1,5 +1,7 @@
 // Lays out the results: a site-by-night table for each species, and the rates.
+import codec
 import csv
+import sha256
 import time { Date, YearMonth }
 import unicode
 import ./rates
@@ -243,16 +245,25 @@ fn rate_texts(cells: [Cell]) -> Row {
   ]
 }
 
+// This is what's left for the species, of the 255 bytes that a file's name can have.
+const max_name_bytes = 255 - "nights-.csv".size
+
 // Volunteers choose the species' names. This escapes what a file's name can't safely hold, in a way
 // that keeps different species apart, and leaves letters such as ū readable.
 fn file_name(species: Str) -> Text {
+  claim result.size <= max_name_bytes
+
   var name = ""
   for char in species.chars {
     text = "{char}"
     name.add(if char == ' ' or unicode.is_letter(char) { text } else { text.percent_encode() })
   }
 
-  name
+  if name.size <= max_name_bytes { return name }
+
+  // Any other + has been escaped, so this can't be a shorter species' name.
+  tag = "+" + codec.hex(sha256.sha256(species)[..8])
+  name.first_bytes(max_name_bytes - tag.size) + tag
 }
 
 // Without the byte-order mark, Excel garbles the macrons in Māori names.

@@ -104,3 +104,8 @@ test file_name {
   "stoat/weasel"   => "stoat%2Fweasel"
   "stoat%2Fweasel" => "stoat%252Fweasel"
 }
+
+test "a species' name is only cut if its file's name would be too long" {
+  expect file_name("a".repeat(244)) == "a".repeat(244)
+  expect file_name("a".repeat(245)).starts_with("a".repeat(227) + "+")
+}
