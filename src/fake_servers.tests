@@ -9,6 +9,8 @@ pub shared type Servers {
   pub labels: List<Text> = [],
   pub page_size: Size = 2,
   pub labels_delay: Duration = 0s,
+  pub labels_refusals: List<u16> = [],  // Each page of labels gets these statuses before it's sent.
+  pub labels_calls: Size = 0,
 }
 
 pub Servers is Peers {
@@ -20,10 +22,7 @@ pub Servers is Peers {
     match (request.peer[..], request.route) {
       ("cameras", ["GET", "deployments"]) => page(@deployments, @page_size, request)
       ("cameras", ["GET", "pictures"]) => page(@pictures, @page_size, request)
-      ("labels", ["GET", "labels"]) => FakeResponse {
-        ..page(@labels, @page_size, request),
-        delay_ms: @labels_delay.ms(),
-      }
+      ("labels", ["GET", "labels"]) => @labels_page(request)
       (_, ["GET", "moved", name]) => FakeResponse {
         status: 302,
         headers: [("location", "/{name}")],
@@ -31,6 +30,13 @@ pub Servers is Peers {
       else => FakeResponse { status: 404 }
     }
   }
+}
+
+fn Servers.labels_page(edit self, request: PeerRequest) -> FakeResponse {
+  attempt = @labels_calls % (@labels_refusals.size + 1)
+  @labels_calls += 1
+  if @labels_refusals.get(attempt) is some(status) { return FakeResponse { status } }
+  FakeResponse { ..page(@labels, @page_size, request), delay_ms: @labels_delay.ms() }
 }
 
 // Each page begins with the last record of the one before, as when a list grows while it's read.

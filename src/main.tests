@@ -246,6 +246,19 @@ test "a page may take up to thirty seconds" {
   with_servers(() => expect run_command(week).exit_code == exit_code)
 }
 
+// Makes the list of labels over a hundred pages long, without changing the results.
+fn lengthen_labels() {
+  for id in 100..300 {
+    Peers.labels.push(label(id, "unlisted", "cy", "volunteer", july(30, "19:00"), "[]"))
+  }
+}
+
+test "a long list is read from a server that refuses each page once" {
+  lengthen_labels()
+  Peers.labels_refusals = [503]
+  with_servers(() => expect run_command(week) == CommandResult { stdout: summary })
+}
+
 test "a redirect isn't followed" {
   with_servers(() => {
     outcome = run_command("LABELS_URL={peer_address("labels")}/moved {week}")
