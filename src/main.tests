@@ -259,6 +259,12 @@ test "a long list is read from a server that refuses each page once" {
   with_servers(() => expect run_command(week) == CommandResult { stdout: summary })
 }
 
+test "every page gets its five tries, however many the pages before it took" {
+  lengthen_labels()
+  Peers.labels_refusals = List.filled(each(1..=4), each(429, 500, 502, 503, 504))
+  with_servers(() => expect run_command(week) == CommandResult { stdout: summary })
+}
+
 test "a redirect isn't followed" {
   with_servers(() => {
     outcome = run_command("LABELS_URL={peer_address("labels")}/moved {week}")
