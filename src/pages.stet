@@ -12,9 +12,16 @@ data Page<T> { items: List<T>, next: Text?? }
 
 Page<T: Json> is Json
 
-// Reading changes nothing, so any call can be made again.
+// Reading changes nothing, so any call can be made again. A budget for retries would end a long
+// download from a busy server, and spare it little, since it's only asked for one page at a time.
 pub fn client_for(url: Url) -> web.Client {
-  retry = web.Retry { max_attempts: 5, statuses: [429, 500, 502, 503, 504], first_delay: 500ms }
+  retry = web.Retry {
+    max_attempts: 5,
+    statuses: [429, 500, 502, 503, 504],
+    first_delay: 500ms,
+    budget: false,
+  }
+
   web.Client { site: web.site(url), timeout: 30s, retry }
 }
 
