@@ -12,7 +12,7 @@ import time
 import urllib.parse
 
 SITES = int(os.environ.get("SITES", 100))
-CARDS, NIGHTS_PER_CARD, BURST, PAGE_SIZE = 60, 30, 5, 1000
+CARDS, NIGHTS_PER_CARD, BURST = 60, 30, 5
 NIGHTS = CARDS * NIGHTS_PER_CARD
 SPECIES = ["stoat", "kererū", "ship rat"] + [f"bird {n}" for n in range(17)]
 FIRST = datetime.datetime(2020, 1, 1, tzinfo=datetime.timezone(datetime.timedelta(hours=13)))
@@ -60,7 +60,7 @@ class Servers(http.server.BaseHTTPRequestHandler):
         url = urllib.parse.urlparse(self.path)
         records = lists[url.path]
         start = int(urllib.parse.parse_qs(url.query).get("cursor", ["0"])[0])
-        end = start + PAGE_SIZE
+        end = start + page_size
         following = json.dumps(str(end) if end < len(records) else None)
         body = f'{{"items": [{",".join(records[start:end])}], "next": {following}}}'.encode()
         self.send_response(200)
@@ -72,8 +72,8 @@ class Servers(http.server.BaseHTTPRequestHandler):
         pass
 
 
-def read_rows(name):
-    with open(f"results/{name}.csv", encoding="utf-8-sig", newline="") as file:
+def read_rows(folder, name):
+    with open(f"{folder}/{name}.csv", encoding="utf-8-sig", newline="") as file:
         return list(csv.reader(file))[1:]
 
 
@@ -81,15 +81,18 @@ server = http.server.ThreadingHTTPServer(("127.0.0.1", int(os.environ["PORT"])),
 threading.Thread(target=server.serve_forever, daemon=True).start()
 url = f"http://127.0.0.1:{server.server_port}"
 
-began = time.monotonic()
 dates = ["--from", moment(0, 0)[:10], "--to", moment(NIGHTS - 1, 0)[:10]]
 settings = {**os.environ, "CAMERAS_URL": url, "LABELS_URL": url}
-subprocess.run([os.environ["PROGRAM"], "results", *dates], env=settings, check=True, timeout=300)
-print(f"{len(lists['/pictures']):,} pictures took {time.monotonic() - began:.1f} s")
 
-rates = {row[0]: row[1:] for row in read_rows("rates")}
-assert sorted(rates) == sorted(SPECIES), rates
-for name in SPECIES:
-    assert [row[1:] for row in read_rows(f"nights-{name}")] == expected[name], name
-    visits = sum(row.count("1") for row in expected[name])
-    assert rates[name] == [str(visits), str(SITES * NIGHTS), "1.00", "0", "0"], rates[name]
+# A server may also send a whole list as one page, as the files in demo/ do.
+for folder, page_size in [("paged", 1000), ("whole", len(lists["/labels"]))]:
+    began = time.monotonic()
+    subprocess.run([os.environ["PROGRAM"], folder, *dates], env=settings, check=True, timeout=300)
+    print(f"{folder}: {len(lists['/pictures']):,} pictures took {time.monotonic() - began:.1f} s")
+
+    rates = {row[0]: row[1:] for row in read_rows(folder, "rates")}
+    assert sorted(rates) == sorted(SPECIES), rates
+    for name in SPECIES:
+        assert [row[1:] for row in read_rows(folder, f"nights-{name}")] == expected[name], name
+        visits = sum(row.count("1") for row in expected[name])
+        assert rates[name] == [str(visits), str(SITES * NIGHTS), "1.00", "0", "0"], rates[name]
