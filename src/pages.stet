@@ -1,5 +1,6 @@
 // Reads a whole list from a server that sends it a page at a time. Both servers page in this way.
 import json { Json }
+import system
 import web
 
 pub type Failure =
@@ -97,7 +98,17 @@ fn add_page<T: Copy + Owned + Equal, Id: Key + Copy + Owned + Shown>(
 
 fn read_page<T: Json + Owned>(api: web.Client, name: Str, cursor: Text?) -> Page<T> {
   path: Url = if cursor is some(place) { "/{name}?cursor={place}" } else { "/{name}" }
-  api.get_json<Page<T>>(path) catch e {
+
+  // A page can be as large as its list, which has to fit in memory anyway. It needn't come with its
+  // length, since an object that's cut short isn't JSON.
+  call = web.Request {
+    headers: [("accept", "application/json")],
+    max_body: system.no_limit,
+    decompress: true,
+    allow_close_delimited: true,
+  }
+
+  api.request(path, call).parse_json<Page<T>>() catch e {
     fail Failure.unreadable("can't read /{name}: {e.operator_message()}")
   }
 }

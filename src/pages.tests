@@ -58,3 +58,9 @@ test "a page is tried five times, and no more" {
   http = web.FakeHttp { replies: List.filled(5, refusal) + [web.reply(200, last_page)] }
   expect read_ids(edit http) fails Failure.unreadable(_)
 }
+
+test "a page is asked for as JSON" {
+  var http = web.FakeHttp { replies: [web.reply(200, last_page)] }
+  expect read_ids(edit http) == [3]
+  expect http.sent[0].header("accept") == "application/json"
+}
