@@ -76,8 +76,9 @@ is 0 exactly when all of these hold, for the site beside it and the date above i
 **Proved a step at a time:**
 - A list is only used if each page was read in turn, up to the last, and it has every record from
   them. If a list can't be read, nothing is saved.
-- Labels go to pictures, pictures to cameras and cameras to sites by their exact ids and names, and
-  no person's name is altered.
+- Labels go to pictures, pictures to cameras and cameras to sites by their exact ids and names. No
+  picture is counted twice against its card, and no person's name is altered.
+- A label is a vote for no animal only if its list of species is empty.
 - The latest expert's ruling overrides the vote. Otherwise each volunteer's latest answer is one vote,
   and a picture is settled exactly when the votes agree as described above.
 - Each date from `--from` to `--to` has one night, which begins as the one before ends. It runs from

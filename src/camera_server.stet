@@ -57,12 +57,21 @@ fn joined(
     }
   }
 
+  // It gets each just once, since they're counted against its cards.
+  claim if succeeds {
+    every _, camera in result { are_distinct(camera.photos) }
+  }
+
   var found = Map<Text, Camera>()
   for id, record in deployments {
     found[id] = Camera { id, deployment: checked(record, now), photos: [] }
   }
 
   for id, picture in pictures {
+    invariant every _, known in found {
+      are_distinct(known.photos) and every photo in known.photos { not _rest.has(photo.id) }
+    }
+
     edit camera = found.get(picture.deployment) else fail Failure.contradictory(
       "picture {id} is from an unknown deployment, {picture.deployment}"
     )
@@ -70,6 +79,12 @@ fn joined(
   }
 
   found
+}
+
+spec fn are_distinct(photos: [Photo]) -> Bool {
+  every j, photo in photos {
+    every i in 0..j { photos[i].id != photo.id }
+  }
 }
 
 spec fn is_as_recorded(deployment: Deployment, record: DeploymentRecord) -> Bool {
