@@ -7,13 +7,31 @@ SPEC.md is a brief, so each of these is a decision that the owner may want to ch
 - **What is a night?** Noon to noon on New Zealand's clocks, since stoats also move by day. A night
   that was watched only in part, such as the one when a camera was put out, isn't a working night.
 - **What is agreement?** At least two volunteers, who are also two thirds of those with an answer.
+  So two who saw nothing make an absence, even if a third saw a stoat, or eight more can't tell.
+  Such pictures could wait for an expert instead.
+- **Can one person have two names?** "Ana" and "ana" are two volunteers, and can settle a picture
+  between them. If people type their own names, those should match as species' names do.
+- **Does "mustelid" or "unknown" rule out a stoat?** Yes, since any name is a species of its own, so
+  the stoat's table gets a 0. A list of the group's species would let other names wait for review.
+- **What if a label is dated in the future?** It stays the latest, so its author can't correct it,
+  and there's no warning. It could be skipped, or the ids could decide the order.
 - **What if experts differ?** The latest ruling stands.
-- **When did a dead camera die?** Just after its last picture, as far as anyone can show.
+- **When did a dead camera die?** Just after its last picture, as far as anyone can show. Only the
+  hour before the service is distrusted. If a slow clock, such as one left on winter time, dates the
+  picture of whoever revived it earlier than that, all its dead nights become absences, with no
+  warning. Distrusting a whole day would be safer, and would cost some working nights.
+- **How far can the service records be trusted?** A card counts only if the server has exactly as
+  many pictures, so one picture that a drifting clock moves across a service costs both cards'
+  nights. Nothing shows a picture that was swapped for another, or a start that's a year too early,
+  and either can make false absences. A longest time between services would catch the second.
 - **What if one of a site's two cameras is dead?** SPEC.md says that a night with a dead camera is
-  never an absence, so the night isn't counted, even though the other camera worked.
+  never an absence, so the night isn't counted, even though the other camera worked. Likewise a lost
+  camera that's never marked as removed leaves its site `unchecked` for good.
 - **Is a night with unreviewed pictures a working night?** No: its visits and the night itself are
   both left out of the rate. A night with no pictures needs no review, so a backlog makes the rate
-  too low. The number of such nights is shown beside every rate.
+  too low. It can look like a decline: a month's 25.81 falls to 14.81 if half of its eight visits
+  await review. The number of such nights is shown beside every rate. The alternative is to count
+  none of a card's nights until all of its pictures are reviewed.
 
 ## Rules that must always hold
 1. A night when a camera was dead, or nobody knows if it worked, is never recorded as an absence.
@@ -46,7 +64,10 @@ SPEC.md is a brief, so each of these is a decision that the owner may want to ch
 - A record that's sent twice counts once. These stop the run with exit code 1: two different records
   with one id, a picture from an unknown deployment, a service that's in the future or not after the
   start, two services at one time, and a removal with no service.
-- A page is tried up to five times, for 30 seconds each. Redirects aren't followed.
+- A page can be of any size, and is tried up to five times, for 30 seconds each. It's tried again
+  after a timeout, a lost connection or a 429, 500, 502, 503 or 504, unless the server asks for a
+  wait of minutes. One that's cut short is only tried again if the server had given its length.
+  Redirects aren't followed.
 - The CSV files begin with a byte-order mark, for Excel. A name that a spreadsheet could run as a
   formula gets a `'` before it. In a file's name, a species' punctuation is percent-encoded. If
   that name would be over 255 bytes, it's cut, and ends with `+` and a code for the species.

@@ -66,6 +66,7 @@ record. demo/ has a sample of each list.
 
 ## What's proved, and what's tested
 The proofs cover every input, but say nothing of a run that crashes, as it would if memory ran out.
+They take the servers' records as true, and NOTES.md says which mistakes in those can go unnoticed.
 
 **Proved from the cameras' records and labels through to a table's rows** (src/absences.stet). A cell
 is 0 exactly when all of these hold, for the site beside it and the date above it:
@@ -95,7 +96,7 @@ The proof that no night is empty rests on that. A test tries every date from the
 
 **Only tested:**
 - Reading: the options and their defaults, HTTP and its retries, JSON, handing each list on to be
-  matched, which records are refused, and which spellings are one species.
+  matched, which records are refused, and which spellings are one species or blank.
 - That the time zone is New Zealand's, which species get a table, which reason a cell gives, whether
   it says `seen`, and the warnings.
 - Writing: turning rows into CSV, the files' names, the order of the months, the printed rates, and
