@@ -306,6 +306,40 @@ test "a folder that can't be made exits with 4" {
   with_servers(() => expect run_command("missing/{week}").exit_code == 4)
 }
 
+// ## Wrong clocks
+
+const five_nights = "out --from 2026-07-01 --to 2026-07-05 --species stoat"
+
+// Replaces the sample with one camera, which is put out on the 1st and has no pictures yet.
+fn start_over(services: [Text], removed: Bool = false) {
+  Peers.deployments = [deployment("d1", "ridge", july(1, "09:00"), services, removed)]
+  Peers.pictures = []
+  Peers.labels = []
+}
+
+// Adds a picture from that camera, which two volunteers agree on.
+fn add_agreed(at: Str, species: Str) {
+  id = "p{Peers.pictures.size}"
+  Peers.pictures.push(picture(id, "d1", at))
+  for person in ["ana", "ben"] {
+    Peers.labels.push(label(Peers.labels.size, id, person, "volunteer", july(30, "19:00"), species))
+  }
+}
+
+test "only a picture from more than a day before its service shows a dead camera's life" {
+  (at, cells) = each(
+    (july(6, "12:55"), "dead,dead,dead,dead,dead"),
+    (july(5, "14:00"), "dead,dead,dead,dead,dead"),
+    (july(5, "13:59"), "0,0,0,0,dead"),
+  )
+  start_over([service(july(6, "14:00"), "dead", 1)])
+  add_agreed(at, `["person"]`)
+  with_servers(() => {
+    expect run_command(five_nights).exit_code == 0
+    expect ridge_row("stoat") == "ridge,{cells}"
+  })
+}
+
 // ## Failures at any point
 
 test "whatever goes wrong with the servers, the results are right or there are none" {
