@@ -39,6 +39,19 @@ spec fn was_ruled_out(
   }
 }
 
+// The camera was next found dead, and may have been dead by this instant, for all that its photos
+// show. Each is dated no later than this, or could be from the service: people may be there for an
+// hour before it, and the clock may be two hours slow.
+spec fn may_have_been_dead(camera: Camera, at: Moment) -> Bool {
+  services = camera.deployment.services
+  any service in services {
+    service.found is :dead
+      and at < service.at
+      and services.all(other => not (at < other.at < service.at))
+      and camera.photos.all(photo => photo.at <= at or photo.at + 2h >= service.at - 1h)
+  }
+}
+
 // Settling doesn't crash, as it would if memory ran out. It may still leave a photo unreviewed.
 spec fn settling_returns(
   all_cameras: [Camera],
@@ -80,6 +93,15 @@ pub proof fn zero_means_absent(
   claim (row[1 + column] == "0")
     == (was_watched(row[0], night, all_cameras)
       and was_ruled_out(species, row[0], night, all_cameras, labels_by_photo, quorum))
+
+  // Whatever those rules say, a slow clock never turns a dead camera's night into an absence.
+  claim every camera in all_cameras {
+    every at: Moment {
+      if night.has(at) and camera.was_at(row[0], at) and may_have_been_dead(camera, at) {
+        row[1 + column] != "0"
+      }
+    }
+  }
 
   spans_show_watching(row[0], night, site.spans, all_cameras)
   pictures_rule_out(species, row[0], night, site.pictures, all_cameras, labels_by_photo, quorum)

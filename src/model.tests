@@ -72,7 +72,7 @@ fn random_camera(edit rng: random.Rng, dates: [Date], odd_night: Date, gap: Dura
   for _ in 0..1 + rng.below(4) {
     at = later(edit rng, left, 48 + 30 * dates.size)
     if rng.below(4) == 0 {
-      handled_at = at - 1h * rng.below(2)
+      handled_at = at - pick(edit rng, [0h, 1h, 3h, 24h])
       pictures.push(random_picture(edit rng, near(edit rng, handled_at)))
     }
 
@@ -185,7 +185,7 @@ fn Camera.state(self, at: Moment) -> Text {
   for service in @services {
     if at < service.at {
       is_alive = service.found == "working"
-        or (service.found == "dead" and @pictures.any(next => at < next.at < service.at - 1h))
+        or (service.found == "dead" and @pictures.any(next => at < next.at < service.at - 24h))
       if not is_alive { return "dead" }
       uploaded = @pictures.count(picture => left <= picture.at < service.at)
       return if uploaded != service.pictures { "unreviewed" } else { "working" }
