@@ -16,10 +16,6 @@ SPEC.md is a brief, so each of these is a decision that the owner may want to ch
 - **What if a label is dated in the future?** It stays the latest, so its author can't correct it,
   and there's no warning. It could be skipped, or the ids could decide the order.
 - **What if experts differ?** The latest ruling stands.
-- **When did a dead camera die?** Just after its last picture, as far as anyone can show. Only the
-  hour before the service is distrusted. If a slow clock, such as one left on winter time, dates the
-  picture of whoever revived it earlier than that, all its dead nights become absences, with no
-  warning. Distrusting a whole day would be safer, and would cost some working nights.
 - **How far can the service records be trusted?** A card counts only if the server has exactly as
   many pictures, so one picture that a drifting clock moves across a service costs both cards'
   nights. Nothing shows a picture that was swapped for another, or a start that's a year too early,
@@ -34,7 +30,8 @@ SPEC.md is a brief, so each of these is a decision that the owner may want to ch
   none of a card's nights until all of its pictures are reviewed.
 
 ## Rules that must always hold
-1. A night when a camera was dead, or nobody knows if it worked, is never recorded as an absence.
+1. A night when a camera was dead, or nobody knows if it worked, is never recorded as an absence,
+   even with a clock that's up to two hours slow.
 2. A night with a picture that's unreviewed, or that shows the animal, is never recorded as an
    absence.
 3. Each volunteer has one vote on a picture, and it's their latest label.

@@ -48,8 +48,9 @@ tables can't be saved.
 - **Visits.** Pictures of a species at one site are one visit until there's a pause of more than 30
   minutes (`--gap`). A visit belongs to the night when it began.
 - **Cameras.** One that's found working has worked since it was last left. One that's found dead
-  worked until its last picture, not counting the hour before the service, when it may have pictured
-  whoever revived it. One that's found blocked saw nothing since it was last left.
+  worked until its last picture that's dated more than 24 hours before the service. A later one may
+  be of whoever revived it, by a slow clock. One that's found blocked saw nothing since it was last
+  left.
 - **Nights** run from noon to noon in New Zealand, and have the date of their evening.
 
 ## The servers
@@ -73,6 +74,9 @@ is 0 exactly when all of these hold, for the site beside it and the date above i
 - The site had a camera all night. Each of its cameras is shown to have worked, by its own services
   and pictures, and the server has exactly as many pictures as its card had.
 - Each picture from that site and night is settled by its own labels, and none shows the species.
+
+It's also proved that a cell isn't 0 if a camera that was next found dead was dead for some of the
+night, with a clock up to two hours slow and people there for up to an hour before the service.
 
 **Proved a step at a time:**
 - A list is only used if each page was read in turn, up to the last, and it has every record from

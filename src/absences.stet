@@ -105,6 +105,21 @@ pub proof fn zero_means_absent(
 
   spans_show_watching(row[0], night, site.spans, all_cameras)
   pictures_rule_out(species, row[0], night, site.pictures, all_cameras, labels_by_photo, quorum)
+  prove every camera in all_cameras {
+    every at: Moment {
+      if camera.was_working(at) { not may_have_been_dead(camera, at) }
+    }
+  } by {
+    doubt_is_heeded(camera)
+  }
+}
+
+proof fn doubt_is_heeded(camera: Camera) {
+  claim every at: Moment {
+    if camera.was_working(at) { not may_have_been_dead(camera, at) }
+  }
+
+  cameras.all_are_in_order(camera.deployment.services)
 }
 
 proof fn spans_show_watching(site: Str, night: Period, spans: [Span], all_cameras: [Camera]) {

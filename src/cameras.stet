@@ -19,7 +19,7 @@ pub fn are_in_order(start: Moment, services: [Service]) -> Bool {
   }
 }
 
-proof fn all_are_in_order(services: [Service]) {
+pub proof fn all_are_in_order(services: [Service]) {
   require every i in 1..services.size { services[i - 1].at < services[i].at }
 
   claim every j in 0..services.size {
@@ -36,9 +36,9 @@ pub type State =
 
 pub data Span { period: Period, state: State }
 
-// Whoever revives a dead camera is soon in its pictures, and by the camera's clock that can be just
+// Whoever revives a dead camera is soon in its pictures, and by a slow clock that can be hours
 // before the service. So pictures this close to a service are no sign that it had been alive.
-const handling_time: Duration = 1h
+const distrusted_time: Duration = 24h
 
 const end_of_time = Moment.checked_from_micros(1 << 59) else panic("that's the latest Moment")
 
@@ -65,7 +65,7 @@ pub fn Deployment.period(self) -> Period {
 // There's evidence that the camera worked at this instant, which is in the time before `service`.
 spec fn is_shown_alive(at: Moment, service: Service, pictures: [Moment]) -> Bool {
   service.found is :working
-    or (service.found is :dead and any later in pictures { at < later < service.at - 1h })
+    or (service.found is :dead and any later in pictures { at < later < service.at - 24h })
 }
 
 // The camera worked at this instant, and the server has just as many pictures as that card had.
@@ -93,7 +93,7 @@ fn alive_until(left: Moment, service: Service, pictures: Timeline) -> Moment {
     :working => service.at
     :blocked => left
     :dead =>
-      pictures.during(Period { start: left, end: service.at - handling_time }).last() else left
+      pictures.during(Period { start: left, end: service.at - distrusted_time }).last() else left
   }
 }
 

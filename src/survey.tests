@@ -60,7 +60,7 @@ test "a picture that wasn't on a dead camera's card doesn't bring it to life" {
   var dead = camera("a", "ridge", [30 * 60])
   dead.deployment = Deployment {
     ..dead.deployment,
-    services: [cameras.Service { at: minute(2 * 24 * 60), found: :dead, pictures: 0 }],
+    services: [cameras.Service { at: minute(3 * 24 * 60), found: :dead, pictures: 0 }],
   }
 
   expect survey_with_stoats([dead], ["a1800"]).stoat_row(0)
