@@ -62,8 +62,10 @@ pub fn deployment(id: Str, site: Str, start: Str, services: [Text], removed: Boo
     .finish()
 }
 
-pub fn picture(id: Str, deployment_id: Str, at: Str) -> Text {
-  json.object().put("id", id).put("deployment", deployment_id).put("taken_at", at).finish()
+// `card` is JSON, and is left out if it's none.
+pub fn picture(id: Str, deployment_id: Str, at: Str, card: Text? = none) -> Text {
+  fields = json.object().put("id", id).put("deployment", deployment_id).put("taken_at", at)
+  if card is some(value) { fields.raw("card", value).finish() } else { fields.finish() }
 }
 
 // `species` is JSON.

@@ -318,9 +318,9 @@ fn start_over(services: [Text], removed: Bool = false) {
 }
 
 // Adds a picture from that camera, which two volunteers agree on.
-fn add_agreed(at: Str, species: Str) {
+fn add_agreed(at: Str, species: Str, card: Text? = none) {
   id = "p{Peers.pictures.size}"
-  Peers.pictures.push(picture(id, "d1", at))
+  Peers.pictures.push(picture(id, "d1", at, card))
   for person in ["ana", "ben"] {
     Peers.labels.push(label(Peers.labels.size, id, person, "volunteer", july(30, "19:00"), species))
   }
@@ -337,6 +337,71 @@ test "only a picture from more than a day before its service shows a dead camera
   with_servers(() => {
     expect run_command(five_nights).exit_code == 0
     expect ridge_row("stoat") == "ridge,{cells}"
+  })
+}
+
+// Returns the JSON that names the card which came out at 14:00 on that day.
+fn card_of(day: Int) -> Text { json.quote(july(day, "14:00")) }
+
+// The first card has a stoat. The second has whoever put it in, at this time on the 3rd.
+fn two_cards(person_at: Str, first_card: Text?, second_card: Text?) {
+  start_over([service(july(3, "14:00"), "working", 1), service(july(6, "14:00"), "working", 1)])
+  add_agreed(july(2, "22:00"), `["stoat"]`, first_card)
+  add_agreed(july(3, person_at), `["person"]`, second_card)
+}
+
+test "a picture that names its card can be dated up to two hours before that went in" {
+  two_cards(each("13:58", "12:00"), card_of(3), each(card_of(6), `"2026-07-06T02:00:00Z"`))
+  with_servers(() => {
+    outcome = run_command(five_nights)
+    expect outcome.exit_code == 0 and outcome.stderr == ""
+    expect ridge_row("stoat") == "ridge,0,1,0,0,0"
+  })
+}
+
+test "a picture that's dated further out costs just its own card's nights, with a warning" {
+  two_cards("11:59", card_of(3), card_of(6))
+  with_servers(() => {
+    expect run_command(five_nights).stderr
+      == "nights: warning: deployment d1: "
+        + "the clock was wrong for the card that went in at 2026-07-03T02:00:00Z: "
+        + "left out 1 picture dated more than two hours outside its time\n"
+    expect ridge_row("stoat") == "ridge,0,1,unreviewed,unreviewed,unreviewed"
+  })
+}
+
+test "if a picture's card is left out or null, its time decides" {
+  card: Text? = each(none, some("null"))
+  two_cards("13:58", card, card)
+  with_servers(() => {
+    expect run_command(five_nights).exit_code == 0
+    expect ridge_row("stoat")
+      == "ridge,unreviewed,seen (unreviewed),unreviewed,unreviewed,unreviewed"
+  })
+}
+
+test "a card that's no service of the picture's own deployment gives no results" {
+  // These are no service at all, the deployment's start, and another deployment's service.
+  card = each(july(3, "14:01"), july(1, "09:00"), july(4, "14:00"))
+  two_cards("13:58", card_of(3), json.quote(card))
+  services = [service(july(4, "14:00"), "working", 0)]
+  Peers.deployments.push(deployment("d2", "ridge", july(1, "09:00"), services, false))
+  with_servers(() => {
+    outcome = run_command(five_nights)
+    expect outcome.exit_code == 1 and outcome.stderr.contains("picture p1 ")
+    expect saved_files().is_empty()
+  })
+}
+
+test "a picture that names its card counts even just after its camera was removed" {
+  start_over([service(july(3, "14:00"), "working", 1)], removed: true)
+  add_agreed(july(3, "14:10"), `["stoat"]`, card_of(3))
+  services = [service(july(6, "14:00"), "working", 0)]
+  Peers.deployments.push(deployment("d2", "ridge", july(3, "14:00"), services, false))
+  with_servers(() => {
+    outcome = run_command(five_nights)
+    expect outcome.exit_code == 0 and outcome.stderr == ""
+    expect ridge_row("stoat") == "ridge,0,0,1,0,0"
   })
 }
 
