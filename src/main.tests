@@ -3,6 +3,7 @@ import json
 import server/scenarios {
   CommandResult, Peers, checkpoint, peer_address, read_file, run_command, set_peer, write_file,
 }
+import time
 import ./fake_servers { Servers, deployment, label, picture, service }
 import ./model
 
@@ -402,6 +403,37 @@ test "a picture that names its card counts even just after its camera was remove
     outcome = run_command(five_nights)
     expect outcome.exit_code == 0 and outcome.stderr == ""
     expect ridge_row("stoat") == "ridge,0,0,1,0,0"
+  })
+}
+
+type MinutesFast = Int where -120 <= it <= 120
+type OneOfSix = Int where 0 <= it < 6
+
+// This starts from what really happened, and knows none of the program's rules.
+test "however its clock drifts, a card's nights are lost just if one of its pictures is" (
+  drifts: [MinutesFast; 6],
+  lost: OneOfSix?,
+) {
+  // Each of three cards has whoever put it in, and whoever took it out.
+  changes = [july(1, "09:00"), july(2, "14:00"), july(4, "14:00"), july(6, "14:00")]
+  start_over(changes[1..].map(at => service(at, "working", 2)))
+  for i, drift in drifts {
+    if i == lost { continue }
+    (went_in, came_out) = (changes[i / 2], changes[i / 2 + 1])
+    taken = time.parse(if i % 2 == 0 { went_in } else { came_out }) else panic("it's a time")
+    add_agreed("{taken + 1m * drift}", `["person"]`, json.quote(came_out))
+  }
+
+  cells = match lost {
+    none => "0,0,0,0,0"
+    some(0 | 1) => "unreviewed,unreviewed,0,0,0"
+    some(2 | 3) => "0,unreviewed,unreviewed,unreviewed,0"
+    some(_) => "0,0,0,unreviewed,unreviewed"
+  }
+
+  with_servers(() => {
+    expect run_command(five_nights).exit_code == 0
+    expect ridge_row("stoat") == "ridge,{cells}"
   })
 }
 

@@ -7,7 +7,7 @@ import ./fake_servers { Servers }
 
 type Service { at: Moment, found: Text, pictures: Int }
 type Label { person: Text, role: Text, at: Moment, species: Text }
-type Picture { at: Moment, labels: List<Label> }
+type Picture { at: Moment, labels: List<Label>, card: Moment? = none }
 
 type Camera {
   site: Text,
@@ -68,6 +68,8 @@ fn random_camera(edit rng: random.Rng, dates: [Date], odd_night: Date, gap: Dura
     pictures.push(random_picture(edit rng, taken_at))
   }
 
+  // None of a camera's pictures name their cards, or some of them, or all.
+  named_halves = rng.below(3)
   var services = List<Service>(), left = start
   for _ in 0..1 + rng.below(4) {
     at = later(edit rng, left, 48 + 30 * dates.size)
@@ -76,9 +78,19 @@ fn random_camera(edit rng: random.Rng, dates: [Date], odd_night: Date, gap: Dura
       pictures.push(random_picture(edit rng, near(edit rng, handled_at)))
     }
 
+    for edit picture in pictures {
+      if picture.is_on(left, at) and rng.below(2) < named_halves { picture.card = at }
+    }
+
+    if rng.below(2) < named_halves {
+      drift = pick(edit rng, [0m, 0m, 5m, 5m, 90m, 90m, 2h, 2h, 30h])
+      dated = near(edit rng, pick(edit rng, [left - drift, at + drift]))
+      pictures.push(Picture { ..random_picture(edit rng, dated), card: at })
+    }
+
     found = if rng.below(3) == 0 { pick(edit rng, ["dead", "dead", "blocked"]) } else { "working" }
     miscount = if rng.below(8) == 0 { pick(edit rng, [-1, 1]) } else { 0 }
-    taken = pictures.count(picture => left <= picture.at < at)
+    taken = pictures.count(picture => picture.is_on(left, at))
     services.push(Service { at, found, pictures: max(0, taken + miscount) })
     left = at
   }
@@ -137,7 +149,15 @@ pub fn World.servers(self, seed: u32) -> Servers {
     )
     for j, picture in camera.pictures {
       id = "p{i}-{j}"
-      servers.pictures.push(fake_servers.picture(id, "d{i}", timestamp(edit rng, picture.at)))
+      card: Text? = if picture.card is some(came_out) {
+        "\"{timestamp(edit rng, came_out)}\""
+      } else if rng.below(2) == 0 {
+        "null"
+      } else {
+        none
+      }
+
+      servers.pictures.push(fake_servers.picture(id, "d{i}", timestamp(edit rng, picture.at), card))
       for label in picture.labels {
         typed = label.species.replace("stoat", pick(edit rng, ["stoat", "Stoat", " STOAT "]))
         at = timestamp(edit rng, label.at)
@@ -179,16 +199,30 @@ fn Picture.shows(self, quorum: Int) -> Text {
   "null"
 }
 
+fn Picture.is_on(self, went_in: Moment, came_out: Moment) -> Bool {
+  if @card is none { went_in <= @at < came_out } else { @card == came_out }
+}
+
+fn Camera.is_left_out(self, picture: Picture) -> Bool {
+  came_out = picture.card else return @state(picture.at) == "away"
+  went_in = @services.last_where(service => service.at < came_out)?.at else @start
+  went_in - picture.at > 2h or picture.at - came_out > 2h
+}
+
 fn Camera.state(self, at: Moment) -> Text {
   if at < @start { return "away" }
   var left = @start
   for service in @services {
     if at < service.at {
+      on_card = @pictures.filter(picture => picture.is_on(left, service.at))
       is_alive = service.found == "working"
-        or (service.found == "dead" and @pictures.any(next => at < next.at < service.at - 24h))
+        or (service.found == "dead" and on_card.any(next => at < next.at < service.at - 24h))
       if not is_alive { return "dead" }
-      uploaded = @pictures.count(picture => left <= picture.at < service.at)
-      return if uploaded != service.pictures { "unreviewed" } else { "working" }
+      if on_card.any(picture => picture.card is not none and @is_left_out(picture)) {
+        return "unreviewed"
+      }
+
+      return if on_card.size != service.pictures { "unreviewed" } else { "working" }
     }
 
     left = service.at
@@ -208,7 +242,7 @@ fn World.cell(self, site: Str, date: Date, species: Str) -> Text {
   var sightings = Set<Moment>(), doubts = Set<Text>()
   for camera in cameras {
     for picture in camera.pictures {
-      if camera.state(picture.at) == "away" { continue }
+      if camera.is_left_out(picture) { continue }
       shows = picture.shows(@quorum)
       if shows.contains(species) { sightings.add(picture.at) }
       if shows == "null" and start <= picture.at < end { doubts.add("unreviewed") }
@@ -241,7 +275,7 @@ fn World.sites(self) -> List<Text> { Set.of(@cameras.map(camera => camera.site))
 
 pub fn World.was_seen(self, species: Str) -> Bool {
   @cameras.any(camera => camera.pictures.any(picture => {
-    camera.state(picture.at) != "away" and picture.shows(@quorum).contains(species)
+    not camera.is_left_out(picture) and picture.shows(@quorum).contains(species)
   }))
 }
 
