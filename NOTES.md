@@ -16,10 +16,9 @@ SPEC.md is a brief, so each of these is a decision that the owner may want to ch
 - **What if a label is dated in the future?** It stays the latest, so its author can't correct it,
   and there's no warning. It could be skipped, or the ids could decide the order.
 - **What if experts differ?** The latest ruling stands.
-- **How far can the service records be trusted?** A card counts only if the server has exactly as
-  many pictures, so one picture that a drifting clock moves across a service costs both cards'
-  nights. Nothing shows a picture that was swapped for another, or a start that's a year too early,
-  and either can make false absences. A longest time between services would catch the second.
+- **How far can the service records be trusted?** Nothing shows a picture that was swapped for
+  another, or a start that's a year too early, and either can make false absences. A longest time
+  between services would catch the second.
 - **What if one of a site's two cameras is dead?** SPEC.md says that a night with a dead camera is
   never an absence, so the night isn't counted, even though the other camera worked. Likewise a lost
   camera that's never marked as removed leaves its site `unchecked` for good.
@@ -55,12 +54,15 @@ SPEC.md is a brief, so each of these is a decision that the owner may want to ch
   A night is in the month of its evening, and half a hundredth is rounded up.
 - A visit that began before `--from`, or on a night that isn't counted, adds to no rate.
 - Every service but a removal is taken to leave the camera working.
-- A picture dated outside its deployment is left out, with a warning. A card with fewer or more
-  pictures on the server than its service counted also gets a warning.
+- A picture with no `card` that's dated outside its deployment is left out, with a warning. A card
+  with fewer or more pictures on the server than its service counted also gets a warning.
+- A picture that's left out for its card's wrong clock is still counted against that card, so it
+  isn't also reported as missing. That card's dead nights stay `dead`.
 - A label for a picture that the camera server doesn't list is ignored.
 - A record that's sent twice counts once. These stop the run with exit code 1: two different records
-  with one id, a picture from an unknown deployment, a service that's in the future or not after the
-  start, two services at one time, and a removal with no service.
+  with one id, a picture from an unknown deployment, a `card` that's no service of its deployment, a
+  service that's in the future or not after the start, two services at one time, and a removal with
+  no service.
 - A page can be of any size, and is tried up to five times, for 30 seconds each. It's tried again
   after a timeout, a lost connection or a 429, 500, 502, 503 or 504, unless the server asks for a
   wait of minutes. One that's cut short is only tried again if the server had given its length.

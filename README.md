@@ -33,7 +33,7 @@ a table for each species, such as nights-stoat.csv:
 | `dead` | A camera at the site was dead or blocked for some of the night | no |
 | `no camera` | The site had no camera for some of the night | no |
 | `unchecked` | A camera hasn't been serviced since, so nobody knows if it worked | no |
-| `unreviewed` | A picture isn't settled, or the server has fewer or more pictures than that card had | no |
+| `unreviewed` | A picture isn't settled, or the server has fewer or more pictures than that card had, or its clock was wrong | no |
 | `seen (dead)` and so on | The species was pictured, but the night can't be counted | no |
 
 `--species NAME` chooses a species, and can be repeated. `--quorum` and `--gap` are explained below.
@@ -51,18 +51,24 @@ tables can't be saved.
   worked until its last picture that's dated more than 24 hours before the service. A later one may
   be of whoever revived it, by a slow clock. One that's found blocked saw nothing since it was last
   left.
+- **Cards.** A card's nights only count if the server has exactly as many pictures from it as its
+  service says. A picture with `card` is counted against that card alone, and is a sign of life for
+  no other. It may be dated up to two hours before the card went in or after it came out, and its
+  night and visit still go by its date. One that's further out is left out, and its card's nights
+  are `unreviewed`, with a warning. Without `card`, a picture's time says which card it was on, so a
+  clock that's minutes out can cost two cards' nights.
 - **Nights** run from noon to noon in New Zealand, and have the date of their evening.
 
 ## The servers
 Each list is `{"items": […], "next": …}`. `next` is null on the last page, and otherwise a text that's
-sent back as `?cursor=`. Times are RFC 3339, with an offset. Only `removed` may be left out of a
-record. demo/ has a sample of each list.
+sent back as `?cursor=`. Times are RFC 3339, with an offset. Only `removed` and `card` may be
+left out of a record. demo/ has a sample of each list.
 
 | List | A record's fields |
 |-|-|
 | CAMERAS_URL/deployments | `id`, `site`, `start`, `services`, and `"removed": true` if the last service took the camera away |
 | each of `services` | `at`, `found` (`working`, `dead` or `blocked`), and `pictures`: how many the camera took from when it was last left until `at` |
-| CAMERAS_URL/pictures | `id`, `deployment`, `taken_at` |
+| CAMERAS_URL/pictures | `id`, `deployment`, `taken_at`, and `card`: the `at` of the service when its card came out, in any offset, or null |
 | LABELS_URL/labels | `id` (a number), `picture`, `person`, `role` (`volunteer` or `expert`), `at`, and `species`: a list of names, `[]` for no animal, or null for "can't tell". A changed label is a new record |
 
 ## What's proved, and what's tested

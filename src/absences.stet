@@ -5,7 +5,7 @@ import ./cameras { Span }
 import ./labels { Quorum }
 import ./report
 import ./sites { Picture }
-import ./survey { Camera, LabelsByPhoto, Survey }
+import ./survey { Camera, LabelsByPhoto, Survey, shows }
 import ./timeline { Period }
 import ./visits { Gap }
 
@@ -32,8 +32,11 @@ spec fn was_ruled_out(
 ) -> Bool {
   every camera in all_cameras {
     every photo in camera.photos {
-      if night.has(photo.at) and camera.was_at(site, photo.at) {
-        photo.shows(labels_by_photo, quorum) is some(answer) and answer.all(name => name != species)
+      if night.has(photo.at)
+          and camera.deployment.site == site
+          and camera.deployment.accepts(photo) {
+        shows(photo, labels_by_photo, quorum) is some(answer)
+          and answer.all(name => name != species)
       }
     }
   }
@@ -59,7 +62,7 @@ spec fn settling_returns(
   quorum: Quorum,
 ) -> Bool {
   every camera in all_cameras {
-    every photo in camera.photos { photo.shows(labels_by_photo, quorum) returns _ }
+    every photo in camera.photos { shows(photo, labels_by_photo, quorum) returns _ }
   }
 }
 
@@ -145,8 +148,8 @@ proof fn pictures_rule_out(
 
   prove every camera in all_cameras {
     every photo in camera.photos {
-      if camera.was_at(site, photo.at) {
-        pictures.has(Picture { at: photo.at, shows: photo.shows(labels_by_photo, quorum) })
+      if camera.deployment.site == site and camera.deployment.accepts(photo) {
+        pictures.has(Picture { at: photo.at, shows: shows(photo, labels_by_photo, quorum) })
       }
     }
   }

@@ -1,9 +1,10 @@
 // The server that has the deployments, with their service records, and the pictures' times.
 import json { Json }
+import time
 import web
-import ./cameras { Deployment, Service }
+import ./cameras { Deployment, Photo, Service }
 import ./pages { Failure }
-import ./survey { Camera, Photo }
+import ./survey { Camera }
 
 data DeploymentRecord is Json {
   id: Text,
@@ -13,11 +14,11 @@ data DeploymentRecord is Json {
   removed: Bool = false,
 }
 
-data PictureRecord is Json { id: Text, deployment: Text, taken_at: Moment }
+data PictureRecord is Json { id: Text, deployment: Text, taken_at: Moment, card: Moment? }
 
 pub fn read(api: web.Client) -> List<Camera> {
-  // Pictures come first, so that an upload meanwhile can't bring one with an unknown deployment. It
-  // can bring a service without its pictures, but the service's count of them shows that.
+  // Pictures come first, so that an upload meanwhile can't bring one with an unknown deployment or
+  // card. It can bring a service without its pictures, but the service's count of them shows that.
   pictures = pages.read_all<PictureRecord, Text>(api, "pictures", picture => picture.id)
   deployments = pages.read_all<DeploymentRecord, Text>(api, "deployments", record => record.id)
   joined(deployments, pictures, Clock.now()).values()
@@ -43,7 +44,7 @@ fn joined(
   claim if succeeds {
     every id, picture in pictures {
       result.get(picture.deployment) is some(camera)
-        and camera.photos.has(Photo { id, at: picture.taken_at })
+        and camera.photos.has(Photo { id, at: picture.taken_at, card: picture.card })
     }
   }
 
@@ -53,6 +54,7 @@ fn joined(
         pictures.get(photo.id) is some(picture)
           and picture.deployment == id
           and picture.taken_at == photo.at
+          and picture.card == photo.card
       }
     }
   }
@@ -75,7 +77,15 @@ fn joined(
     edit camera = found.get(picture.deployment) else fail Failure.contradictory(
       "picture {id} is from an unknown deployment, {picture.deployment}"
     )
-    camera.photos.push(Photo { id, at: picture.taken_at })
+    photo = Photo { id, at: picture.taken_at, card: picture.card }
+    if photo.card is some(came_out) and camera.deployment.service_of(photo) is none {
+      fail Failure.contradictory(
+        "picture {id} is from a card that came out at {time.Timestamp.of(came_out)}, "
+          + "but deployment {camera.id} has no service then"
+      )
+    }
+
+    camera.photos.push(photo)
   }
 
   found

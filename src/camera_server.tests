@@ -1,5 +1,3 @@
-import time
-
 fn page(items: Str) -> Text { `{"next": null, "items": [` + items + "]\}" }
 
 // Reads a server with one deployment, d1, which was put out on 1 July 2026.
@@ -36,6 +34,11 @@ test "records that can't be true are refused" {
   expect read_one([july], picture.replace("d1", "d2")) fails Failure.contradictory(
     "picture p1 is from an unknown deployment, d2"
   )
+}
+
+test "a card has to be a time, with an offset" {
+  card = each(`""`, "1", `"2026-07-09T00:00:00"`)
+  expect read_one([july], picture.replace("\}", ", \"card\": {card}\}")) fails Failure.unreadable(_)
 }
 
 test "a service can be a minute ago, but not a minute from now" {

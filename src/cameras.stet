@@ -1,4 +1,4 @@
-// Works out when a camera was functioning, from its service records and its pictures' times.
+// Works out when a camera was functioning, from its service records and its photos.
 import json { Json }
 import ./timeline { Period, Timeline }
 
@@ -8,6 +8,9 @@ pub type Finding = working | dead | blocked
 
 // `pictures` is how many the camera had taken since it was last left.
 pub data Service is Json { at: Moment, found: Finding, pictures: Size }
+
+// `at` is by the camera's clock. `card` is when its card came out, if the server says so.
+pub data Photo { id: Text, at: Moment, card: Moment? = none }
 
 // One camera's stay at one site. If it was removed, that was at its last service.
 pub data Deployment { site: Text, start: Moment, services: List<Service>, is_removed: Bool }
@@ -31,6 +34,7 @@ pub type State =
   | working
   | incomplete  // It worked, but the server doesn't have all of its pictures.
   | surplus     // The server has more pictures than its card had, so they can't be trusted.
+  | misdated    // The clock was too far out to say which nights its pictures are from.
   | dead
   | unchecked  // Nobody has serviced it since.
 
@@ -39,6 +43,9 @@ pub data Span { period: Period, state: State }
 // Whoever revives a dead camera is soon in its pictures, and by a slow clock that can be hours
 // before the service. So pictures this close to a service are no sign that it had been alive.
 const distrusted_time: Duration = 24h
+
+// A photo that names its card may be dated this long before that went in, or after it came out.
+const max_drift: Duration = 2h
 
 const end_of_time = Moment.checked_from_micros(1 << 59) else panic("that's the latest Moment")
 
@@ -62,21 +69,117 @@ pub fn Deployment.period(self) -> Period {
   }
 }
 
-// There's evidence that the camera worked at this instant, which is in the time before `service`.
-spec fn is_shown_alive(at: Moment, service: Service, pictures: [Moment]) -> Bool {
-  service.found is :working
-    or (service.found is :dead and any later in pictures { at < later < service.at - 24h })
+// Returns the time in the camera of the card that came out at the service with this index.
+pub fn Deployment.card(self, service: Size) -> Period {
+  require service < @services.size
+
+  claim result.start == if service == 0 { @start } else { @services[service - 1].at }
+  claim result.end == @services[service].at
+
+  Period { start: @left_before(service), end: @services[service].at }
 }
 
-// The camera worked at this instant, and the server has just as many pictures as that card had.
-pub spec fn was_working(at: Moment, deployment: Deployment, pictures: [Moment]) -> Bool {
-  any i in 0..deployment.services.size {
-    service = deployment.services[i]
-    left = if i == 0 { deployment.start } else { deployment.services[i - 1].at }
-    card = Period { start: left, end: service.at }
+pub spec fn is_on(photo: Photo, card: Period) -> Bool {
+  if photo.card is none { card.has(photo.at) } else { photo.card == card.end }
+}
+
+fn is_near(at: Moment, card: Period) -> Bool {
+  claim result == (card.start - at <= 2h and at - card.end <= 2h)
+
+  card.start - at <= max_drift and at - card.end <= max_drift
+}
+
+// Returns the index of the service when the photo's card came out, if there was one.
+pub fn Deployment.service_of(self, photo: Photo) -> Size? {
+  claim if result is some(i) { i < @services.size }
+  claim every i in 0..@services.size { (result == i) == is_on(photo, @card(i)) }
+
+  proof all_are_in_order(@services)
+  if photo.card is some(came_out) {
+    named = @services.partition_point(service => service.at < came_out)
+    return if @services.get(named)?.at == came_out { named } else { none }
+  }
+
+  next = @services.partition_point(service => service.at <= photo.at)
+  if photo.at >= @start and next < @services.size { next } else { none }
+}
+
+// Any other photo was taken somewhere else, or by a clock that was too far out.
+pub fn Deployment.accepts(self, photo: Photo) -> Bool {
+  claim result
+    == if photo.card is none {
+      @period().has(photo.at)
+    } else {
+      any i in 0..@services.size { is_on(photo, @card(i)) and is_near(photo.at, @card(i)) }
+    }
+
+  if photo.card is none { return @period().has(photo.at) }
+  @service_of(photo) is some(i) and is_near(photo.at, @card(i))
+}
+
+// Returns the times of the photos on each service's card.
+fn Deployment.times_by_card(self, photos: [Photo]) -> List<List<Moment>> {
+  claim result.size == @services.size
+  claim every i, times in result { times == times_on(@card(i), photos) }
+
+  var by_card = List.filled(@services.size, List<Moment>())
+  for done, photo in photos {
+    invariant by_card.size == @services.size
+    invariant every i, times in by_card { times == times_on(@card(i), photos[..done]) }
+
+    if @service_of(photo) is some(i) { by_card[i].push(photo.at) }
+  }
+
+  by_card
+}
+
+spec fn times_on(card: Period, photos: [Photo]) -> List<Moment> {
+  photos.filter(photo => is_on(photo, card)).map(photo => photo.at)
+}
+
+// A card, the service when it came out, and the times of the pictures that the server has from it.
+pub data Card { period: Period, service: Service, uploaded: Timeline }
+
+pub fn Deployment.cards(self, photos: [Photo]) -> List<Card> {
+  claim result.size == @services.size
+  claim every i, card in result {
+    card.period == @card(i)
+      and card.service == @services[i]
+      and is_permutation(card.uploaded.times, times_on(@card(i), photos))
+  }
+
+  times = @times_by_card(photos)
+  List.filled_by(@services.size, i => {
+    Card { period: @card(i), service: @services[i], uploaded: Timeline(times[i]) }
+  })
+}
+
+pub fn Card.misdated_count(self) -> Size { @uploaded.times.count(at => not is_near(at, @period)) }
+
+// Returns the camera's state for as long as it was alive with this card in it.
+fn Card.state(self) -> State {
+  if @misdated_count() > 0 { return :misdated }
+  if @uploaded.times.size < @service.pictures { return :incomplete }
+  if @uploaded.times.size > @service.pictures { return :surplus }
+  :working
+}
+
+// There's evidence that the camera worked at this instant, from the card that `service` took out.
+spec fn is_shown_alive(at: Moment, service: Service, on_card: [Moment]) -> Bool {
+  service.found is :working
+    or (service.found is :dead and any later in on_card { at < later < service.at - 24h })
+}
+
+// The camera worked at this instant. The server has just as many pictures from that card as it had,
+// and none is dated far from the card's time.
+pub spec fn was_working(at: Moment, deployment: Deployment, photos: [Photo]) -> Bool {
+  any i, service in deployment.services {
+    card = deployment.card(i)
+    on_card = times_on(card, photos)
     card.has(at)
-      and is_shown_alive(at, service, pictures)
-      and pictures.count(taken => card.has(taken)) == service.pictures
+      and is_shown_alive(at, service, on_card)
+      and on_card.size == service.pictures
+      and on_card.all(taken => is_near(taken, card))
   }
 }
 
@@ -98,11 +201,11 @@ fn alive_until(left: Moment, service: Service, pictures: Timeline) -> Moment {
 }
 
 // Divides the deployment's time by the state that its camera was in. Some spans may be empty.
-pub fn Deployment.spans(self, pictures: Timeline) -> List<Span> {
+pub fn Deployment.spans(self, photos: [Photo]) -> List<Span> {
   // A camera is only said to work when there's evidence of that.
   claim every span in result {
     every at: Moment {
-      if span.state is :working and span.period.has(at) { was_working(at, self, pictures.times) }
+      if span.state is :working and span.period.has(at) { was_working(at, self, photos) }
     }
   }
 
@@ -110,7 +213,7 @@ pub fn Deployment.spans(self, pictures: Timeline) -> List<Span> {
   claim every span in result {
     every at: Moment {
       if span.period.has(at) {
-        @period().has(at) and (span.state is :working or not was_working(at, self, pictures.times))
+        @period().has(at) and (span.state is :working or not was_working(at, self, photos))
       }
     }
   }
@@ -124,20 +227,14 @@ pub fn Deployment.spans(self, pictures: Timeline) -> List<Span> {
 
   var spans = List<Span>()
   proof all_are_in_order(@services)
-  for i, service in @services {
-    left = @left_before(i)
-    died = alive_until(left, service, pictures)
-    uploaded = pictures.during(Period { start: left, end: service.at }).size
-    state: State = if uploaded < service.pictures {
-      :incomplete
-    } else if uploaded > service.pictures {
-      :surplus
-    } else {
-      :working
+  for done, card in @cards(photos) {
+    invariant every at: Moment {
+      if @start <= at < @left_before(done) { spans.any(span => span.period.has(at)) }
     }
 
-    spans.push(Span { period: Period { start: left, end: died }, state })
-    spans.push(Span { period: Period { start: died, end: service.at }, state: :dead })
+    died = alive_until(card.period.start, card.service, card.uploaded)
+    spans.push(Span { period: Period { start: card.period.start, end: died }, state: card.state() })
+    spans.push(Span { period: Period { start: died, end: card.period.end }, state: :dead })
   }
 
   if not @is_removed {

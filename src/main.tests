@@ -282,7 +282,7 @@ test "records that contradict each other give no results" {
   })
 }
 
-test "no field but \"removed\" is given a value that its server didn't send" {
+test "no field but \"removed\" or \"card\" is given a value that its server didn't send" {
   (list, names) = each(
     ("deployments", "id site start services at found pictures"),
     ("pictures", "id deployment taken_at"),

@@ -62,7 +62,7 @@ fn doubt_about(night: Period, spans: [Span], unsettled: Timeline) -> Doubt? {
   if states.has(:dead) { return :dead }
   if not is_covered(night, spans) { return :no_camera }
   if states.has(:unchecked) { return :unchecked }
-  if states.has(:incomplete) or states.has(:surplus) { return :unreviewed }
+  if states.any(state => state is :incomplete | :surplus | :misdated) { return :unreviewed }
   if not unsettled.during(night).is_empty() { return :unreviewed }
   none
 }

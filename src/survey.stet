@@ -1,12 +1,9 @@
 // Brings the two servers' records together, site by site.
 import time
 import ./calendar { NightDate }
-import ./cameras { Deployment, Span }
+import ./cameras { Deployment, Photo, Span }
 import ./labels { Answer, Label, Quorum }
 import ./sites { Picture, Site }
-import ./timeline { Timeline }
-
-pub data Photo { id: Text, at: Moment }
 
 // A deployment, and all the pictures that the server has from it.
 pub data Camera { id: Text, deployment: Deployment, photos: List<Photo> }
@@ -19,7 +16,7 @@ pub spec fn Camera.was_at(self, site: Str, at: Moment) -> Bool {
 }
 
 pub spec fn Camera.was_working(self, at: Moment) -> Bool {
-  cameras.was_working(at, @deployment, @photos.map(photo => photo.at))
+  cameras.was_working(at, @deployment, @photos)
 }
 
 fn Camera.spans(self) -> List<Span> {
@@ -33,33 +30,30 @@ fn Camera.spans(self) -> List<Span> {
     }
   }
 
-  @deployment.spans(Timeline(@photos.map(photo => photo.at)))
+  @deployment.spans(@photos)
 }
 
 // Returns none for a photo that still needs review.
-pub fn Photo.shows(self, labels_by_photo: LabelsByPhoto, quorum: Quorum) -> Answer? {
+pub fn shows(photo: Photo, labels_by_photo: LabelsByPhoto, quorum: Quorum) -> Answer? {
   // A photo is settled by all of its own labels, and by no others.
-  claim if labels_by_photo.has(@id) {
-    result == labels.settle(labels_by_photo[@id], quorum)
+  claim if labels_by_photo.has(photo.id) {
+    result == labels.settle(labels_by_photo[photo.id], quorum)
   } else {
     result is none
   }
 
-  labels.settle(try labels_by_photo.get(@id), quorum)
+  labels.settle(try labels_by_photo.get(photo.id), quorum)
 }
 
-// A picture from any other time than the deployment's was taken somewhere else, or by a clock that
-// was wrong.
 fn Camera.pictures(self, labels_by_photo: LabelsByPhoto, quorum: Quorum) -> List<Picture> {
   claim every picture: Picture {
     result.has(picture) == @took(picture, labels_by_photo, quorum)
   }
 
-  deployed = @deployment.period()
   var pictures = List<Picture>()
   for photo in @photos {
-    if not deployed.has(photo.at) { continue }
-    pictures.push(Picture { at: photo.at, shows: photo.shows(labels_by_photo, quorum) })
+    if not @deployment.accepts(photo) { continue }
+    pictures.push(Picture { at: photo.at, shows: shows(photo, labels_by_photo, quorum) })
   }
 
   pictures
@@ -71,8 +65,10 @@ spec fn Camera.took(
   labels_by_photo: LabelsByPhoto,
   quorum: Quorum,
 ) -> Bool {
-  @deployment.period().has(picture.at) and any photo in @photos {
-    photo.at == picture.at and photo.shows(labels_by_photo, quorum) == picture.shows
+  any photo in @photos {
+    @deployment.accepts(photo)
+      and photo.at == picture.at
+      and shows(photo, labels_by_photo, quorum) == picture.shows
   }
 }
 
@@ -150,13 +146,11 @@ pub fn Survey.new(
       are_pictures_of(name, site.pictures, all_cameras[..i], labels_by_photo, quorum)
     }
 
-    spans = camera.spans()
-    pictures = camera.pictures(labels_by_photo, quorum)
-    warnings.append(warnings_about(camera.id, spans, strays: camera.photos.size - pictures.size))
+    warnings.append(camera.problems().map(problem => "deployment {camera.id}: {problem}"))
 
     edit site = records.get_or_insert(camera.deployment.site, SiteRecords {})
-    site.spans.append(spans)
-    site.pictures.append(pictures)
+    site.spans.append(camera.spans())
+    site.pictures.append(camera.pictures(labels_by_photo, quorum))
   }
 
   named_sites = records.keys()
@@ -193,23 +187,31 @@ fn species_at(named_sites: [(Text, Site)]) -> List<Text> {
   species.keys().sorted()
 }
 
-fn warnings_about(id: Str, spans: [Span], strays: Int) -> List<Text> {
-  var warnings = List<Text>()
+fn Camera.problems(self) -> List<Text> {
+  var problems = List<Text>()
+  strays = @photos.count(photo => photo.card is none and not @deployment.accepts(photo))
   if strays > 0 {
-    pictures = strays.with_noun("picture", "pictures")
-    warnings.push("deployment {id}: left out {pictures} dated when the camera wasn't at its site")
+    problems.push("{left_out(strays)} dated when the camera wasn't at its site")
   }
 
-  for span in spans {
-    problem = match span.state {
-      :incomplete => "pictures are missing from"
-      :surplus => "the server has more pictures than"
-      :working | :dead | :unchecked => continue
+  for card in @deployment.cards(@photos) {
+    name = "the card that went in at {time.Timestamp.of(card.period.start)}"
+    uploaded = card.uploaded.times.size
+    if uploaded < card.service.pictures { problems.push("pictures are missing from {name}") }
+    if uploaded > card.service.pictures {
+      problems.push("the server has more pictures than {name}")
     }
 
-    since = time.Timestamp.of(span.period.start)
-    warnings.push("deployment {id}: {problem} the card that went in at {since}")
+    misdated = card.misdated_count()
+    if misdated > 0 {
+      problems.push(
+        "the clock was wrong for {name}: "
+          + "{left_out(misdated)} dated more than two hours outside its time"
+      )
+    }
   }
 
-  warnings
+  problems
 }
+
+fn left_out(count: Size) -> Text { "left out {count.with_noun("picture", "pictures")}" }
