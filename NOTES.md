@@ -55,7 +55,8 @@ SPEC.md is a brief, so each of these is a decision that the owner may want to ch
 - A visit that began before `--from`, or on a night that isn't counted, adds to no rate.
 - Every service but a removal is taken to leave the camera working.
 - A picture with no `card` that's dated outside its deployment is left out, with a warning. A card
-  with fewer or more pictures on the server than its service counted also gets a warning.
+  with fewer or more pictures on the server than its service counted also gets a warning, with both
+  counts.
 - A picture that's left out for its card's wrong clock is still counted against that card, so it
   isn't also reported as missing. That card's dead nights stay `dead`.
 - A label for a picture that the camera server doesn't list is ignored.

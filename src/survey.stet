@@ -196,10 +196,11 @@ fn Camera.problems(self) -> List<Text> {
 
   for card in @deployment.cards(@photos) {
     name = "the card that went in at {time.Timestamp.of(card.period.start)}"
-    uploaded = card.uploaded.times.size
-    if uploaded < card.service.pictures { problems.push("pictures are missing from {name}") }
-    if uploaded > card.service.pictures {
-      problems.push("the server has more pictures than {name}")
+    (uploaded, taken) = (card.uploaded.times.size, card.service.pictures)
+    counts = "the card had {taken}, and the server has {uploaded}"
+    if uploaded < taken { problems.push("pictures are missing from {name}: {counts}") }
+    if uploaded > taken {
+      problems.push("the server has more pictures than {name}: {counts}")
     }
 
     misdated = card.misdated_count()

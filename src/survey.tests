@@ -52,7 +52,8 @@ test "a picture that a wrong clock moves out of the deployment leaves no absence
   expect found.stoat_row(0) == [:doubted(:unreviewed, false), :doubted(:unreviewed, false)]
   expect found.warnings == [
     "deployment a: left out 1 picture dated when the camera wasn't at its site",
-    "deployment a: pictures are missing from the card that went in at 2026-07-01T00:00:00Z",
+    "deployment a: pictures are missing from the card that went in at 2026-07-01T00:00:00Z: "
+      + "the card had 1, and the server has 0",
   ]
 }
 
@@ -74,6 +75,18 @@ test "pictures that were uploaded twice don't make up for one that's missing" {
   found = survey_with_stoats([twice], ["a60", "a61", "b60", "b61"])
   expect found.stoat_row(0) == [:doubted(:unreviewed, true), :doubted(:unreviewed, false)]
   expect found.warnings == [
-    "deployment a: the server has more pictures than the card that went in at 2026-07-01T00:00:00Z",
+    "deployment a: the server has more pictures than the card that went in at 2026-07-01T00:00:00Z: "
+      + "the card had 3, and the server has 4",
+  ]
+}
+
+test "a card with both a wrong count and a wrong clock gets a warning for each" {
+  var muddled = camera("a", "ridge", [-500, -121, -120], on_card: 5)
+  for edit photo in muddled.photos { photo.card = minute(2 * 24 * 60) }
+  expect survey_with_stoats([muddled], []).warnings == [
+    "deployment a: pictures are missing from the card that went in at 2026-07-01T00:00:00Z: "
+      + "the card had 5, and the server has 3",
+    "deployment a: the clock was wrong for the card that went in at 2026-07-01T00:00:00Z: "
+      + "left out 2 pictures dated more than two hours outside its time",
   ]
 }
