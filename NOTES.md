@@ -38,6 +38,7 @@ SPEC.md is a brief, so each of these is a decision that the owner may want to ch
 5. A visit counts once, however many pictures it has, and whatever midnight or page it crosses.
 6. A rate divides the visits on working nights by those same nights.
 7. If a server can't be read to the end, there are no results, and never results from a part.
+8. Where pictures name their cards, a card with one missing never gives an absence.
 
 ## Other rules
 - Of two labels with the same time, the one with the higher id is the later.

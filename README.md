@@ -78,17 +78,23 @@ They take the servers' records as true, and NOTES.md says which mistakes in thos
 **Proved from the cameras' records and labels through to a table's rows** (src/absences.stet). A cell
 is 0 exactly when all of these hold, for the site beside it and the date above it:
 - The site had a camera all night. Each of its cameras is shown to have worked, by its own services
-  and pictures, and the server has exactly as many pictures as its card had.
+  and its card's pictures. The server has exactly as many pictures as that card had, and none is
+  dated more than two hours outside the card's time.
 - Each picture from that site and night is settled by its own labels, and none shows the species.
+  This leaves out a picture that's dated too far outside its card, or with no `card`, outside its
+  deployment.
 
-It's also proved that a cell isn't 0 if a camera that was next found dead was dead for some of the
-night, with a clock up to two hours slow and people there for up to an hour before the service.
+It's also proved that a cell isn't 0 if, for some of the night, one of the site's cameras:
+- Was dead, and was next found so. Its clock may be up to two hours slow, and people may be there for
+  up to an hour before the service.
+- Held a card that the server has too few pictures from, if all that camera's pictures have `card`.
 
 **Proved a step at a time:**
 - A list is only used if each page was read in turn, up to the last, and it has every record from
   them. If a list can't be read, nothing is saved.
 - Labels go to pictures, pictures to cameras and cameras to sites by their exact ids and names. No
-  picture is counted twice against its card, and no person's name is altered.
+  picture is counted twice against its card, a `card` that's no service is refused, and no person's
+  name is altered.
 - A label is a vote for no animal only if its list of species is empty.
 - The latest expert's ruling overrides the vote. Otherwise each volunteer's latest answer is one vote,
   and a picture is settled exactly when the votes agree as described above.

@@ -1,7 +1,7 @@
 // Proves the program's main rule from end to end: from the servers' records to a 0 in a table.
 // Nothing here runs.
 import ./calendar { NightDate }
-import ./cameras { Span }
+import ./cameras { Service, Span }
 import ./labels { Quorum }
 import ./report
 import ./sites { Picture }
@@ -42,17 +42,31 @@ spec fn was_ruled_out(
   }
 }
 
+spec fn is_next(service: Service, camera: Camera, at: Moment) -> Bool {
+  at < service.at and camera.deployment.services.all(other => not (at < other.at < service.at))
+}
+
 // The camera was next found dead, and may have been dead by this instant, for all that its photos
 // show. Each is dated no later than this, or could be from the service: people may be there for an
 // hour before it, and the clock may be two hours slow.
 spec fn may_have_been_dead(camera: Camera, at: Moment) -> Bool {
-  services = camera.deployment.services
-  any service in services {
-    service.found is :dead
-      and at < service.at
-      and services.all(other => not (at < other.at < service.at))
+  any service in camera.deployment.services {
+    is_next(service, camera, at)
+      and service.found is :dead
       and camera.photos.all(photo => photo.at <= at or photo.at + 2h >= service.at - 1h)
   }
+}
+
+// The camera's photos all name their cards, and the server lacks one from the card that was in it.
+spec fn lacks_a_photo(camera: Camera, at: Moment) -> Bool {
+  camera.photos.all(photo => photo.card is not none) and any service in camera.deployment.services {
+    is_next(service, camera, at)
+      and camera.photos.count(photo => photo.card == service.at) < service.pictures
+  }
+}
+
+spec fn is_in_doubt(camera: Camera, at: Moment) -> Bool {
+  may_have_been_dead(camera, at) or lacks_a_photo(camera, at)
 }
 
 // Settling doesn't crash, as it would if memory ran out. It may still leave a photo unreviewed.
@@ -97,10 +111,11 @@ pub proof fn zero_means_absent(
     == (was_watched(row[0], night, all_cameras)
       and was_ruled_out(species, row[0], night, all_cameras, labels_by_photo, quorum))
 
-  // Whatever those rules say, a slow clock never turns a dead camera's night into an absence.
+  // Whatever those rules say, neither a dead camera with a slow clock nor a card that lacks a photo
+  // ever gives an absence.
   claim every camera in all_cameras {
     every at: Moment {
-      if night.has(at) and camera.was_at(row[0], at) and may_have_been_dead(camera, at) {
+      if night.has(at) and camera.was_at(row[0], at) and is_in_doubt(camera, at) {
         row[1 + column] != "0"
       }
     }
@@ -110,7 +125,7 @@ pub proof fn zero_means_absent(
   pictures_rule_out(species, row[0], night, site.pictures, all_cameras, labels_by_photo, quorum)
   prove every camera in all_cameras {
     every at: Moment {
-      if camera.was_working(at) { not may_have_been_dead(camera, at) }
+      if camera.was_working(at) { not is_in_doubt(camera, at) }
     }
   } by {
     doubt_is_heeded(camera)
@@ -119,7 +134,7 @@ pub proof fn zero_means_absent(
 
 proof fn doubt_is_heeded(camera: Camera) {
   claim every at: Moment {
-    if camera.was_working(at) { not may_have_been_dead(camera, at) }
+    if camera.was_working(at) { not is_in_doubt(camera, at) }
   }
 
   cameras.all_are_in_order(camera.deployment.services)

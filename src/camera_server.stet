@@ -59,7 +59,16 @@ fn joined(
     }
   }
 
-  // It gets each just once, since they're counted against its cards.
+  // A card that a picture names is one of its own camera's.
+  claim if succeeds {
+    every _, camera in result {
+      every photo in camera.photos {
+        photo.card is none or camera.deployment.services.any(service => photo.card == service.at)
+      }
+    }
+  }
+
+  // A camera gets each picture just once, since they're counted against its cards.
   claim if succeeds {
     every _, camera in result { are_distinct(camera.photos) }
   }
