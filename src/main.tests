@@ -437,6 +437,58 @@ test "however its clock drifts, a card's nights are lost just if one of its pict
   })
 }
 
+// ## Vague names
+
+// The camera's only picture is from the night of the 2nd.
+fn one_picture(species: Str) {
+  start_over([service(july(6, "14:00"), "working", 1)])
+  add_agreed(july(2, "22:00"), species)
+}
+
+test "an answer with a vague name in it leaves its picture unsettled" {
+  one_picture(each(`["Mustelid"]`, `["Mustelid", "stoat"]`))
+  with_servers(() => {
+    vague = each("--vague mustelid", "--vague unknown --vague ' MUSTELID'")
+    expect run_command("{five_nights} {vague}").exit_code == 0
+    expect ridge_row("stoat") == "ridge,0,unreviewed,0,0,0"
+  })
+}
+
+test "a name is only vague if --vague gives it" {
+  one_picture(`["Mustelid"]`)
+  with_servers(() => {
+    expect run_command("{five_nights} {each("", "--vague must")}").exit_code == 0
+    expect ridge_row("stoat") == "ridge,0,0,0,0,0"
+  })
+}
+
+test "an expert can settle a vague vote, and a vague ruling still overrides the vote" {
+  (voted, ruled, cell) = each(
+    (`["Mustelid"]`, `["stoat"]`, "1"),
+    (`["stoat"]`, `["Mustelid"]`, "unreviewed"),
+    ("[]", `["Mustelid"]`, "unreviewed"),
+  )
+  one_picture(voted)
+  Peers.labels.push(label(99, "p0", "eru", "expert", july(31, "19:00"), ruled))
+  with_servers(() => {
+    expect run_command("{five_nights} --vague mustelid").exit_code == 0
+    expect ridge_row("stoat") == "ridge,0,{cell},0,0,0"
+  })
+}
+
+test "a vague name can't be blank or a chosen species, and that's checked before the settings" {
+  (options, message) = each(
+    ("--vague ' '", "blank"),
+    ("--vague", "value"),
+    ("--species stoat --vague mustelid --vague 'Stoat '", "both"),
+    ("--species stoat --vague mustelid --vague unknown", "CAMERAS_URL"),
+  )
+  scenarios.run(main, autostart: false, () => {
+    outcome = run_command("out --from 2026-07-01 --to 2026-07-05 {options}")
+    expect outcome.exit_code == 2 and outcome.stdout == "" and outcome.stderr.contains(message)
+  })
+}
+
 // ## Failures at any point
 
 test "whatever goes wrong with the servers, the results are right or there are none" {
