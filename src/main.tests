@@ -544,7 +544,7 @@ test "the tables and rates match a plain model" (seed: u32) {
   world = model.World(seed)
   with Peers = world.servers(seed) {
     with_servers(() => {
-      all_species: List<Str> = ["rat", "stoat", "weka"]
+      all_species: List<Str> = ["mustelid", "rat", "stoat", "unknown", "weka"]
       is_asked = each(false, true)
       asked = if is_asked {
         "--species weka --species Stoat --species rat --species RAT"
@@ -554,7 +554,10 @@ test "the tables and rates match a plain model" (seed: u32) {
 
       expect run_command("out {world.options()} {asked}").exit_code == 0
 
-      reported = all_species.filter(species => is_asked or world.was_seen(species))
+      reported = all_species.filter(species => {
+        if is_asked { species is "rat" | "stoat" | "weka" } else { world.was_seen(species) }
+      })
+
       expect all_species.filter(species => read_file("out/nights-{species}.csv") is not none)
         == reported
       for name, rows in world.files(reported) { expect rows_of(name) == rows }

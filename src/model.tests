@@ -17,7 +17,13 @@ type Camera {
   pictures: List<Picture>,
 }
 
-pub type World { pub readonly dates: List<Date>, gap: Duration, quorum: Int, cameras: List<Camera> }
+pub type World {
+  pub readonly dates: List<Date>,
+  gap: Duration,
+  quorum: Int,
+  vague: List<Text>,
+  cameras: List<Camera>,
+}
 
 // ## Making a world
 
@@ -36,7 +42,8 @@ fn later(edit rng: random.Rng, since: Moment, hours: Int) -> Moment {
 // Most people give a picture's true answer, so that many nights can be counted.
 fn random_picture(edit rng: random.Rng, at: Moment) -> Picture {
   answers: List<Str> = [`["stoat"]`, `["stoat"]`, `["rat"]`, `["rat","stoat"]`, "[]", "null"]
-  truth = if rng.below(20) == 0 { `["weka"]` } else { pick(edit rng, answers[..5]) }
+  rare: List<Str> = [`["weka"]`, `["mustelid"]`, `["mustelid","rat"]`, `["stoat","unknown"]`]
+  truth = pick(edit rng, if rng.below(5) == 0 { rare } else { answers[..5] })
   var labels = List<Label>()
   label_count = if rng.below(6) == 0 { rng.below(3) } else { 4 + rng.below(8) }
   for _ in 0..label_count {
@@ -47,7 +54,7 @@ fn random_picture(edit rng: random.Rng, at: Moment) -> Picture {
       (pick(edit rng, ["ana", "Ana", "ben", "cy", "di"]), "volunteer")
     }
 
-    species = if rng.below(6) == 0 { pick(edit rng, answers) } else { truth }
+    species = if rng.below(6) == 0 { pick(edit rng, answers + rare[1..2]) } else { truth }
     labels.push(Label { person, role, at: at + 1h * rng.below(4), species })
   }
 
@@ -116,7 +123,12 @@ pub fn World.new(seed: u32) -> World {
   dates = List.filled_by(night_count, i => days_after(first, i))
   gap = pick(edit rng, [0s, 90s, 30m, 6h, 30h])
   for _ in 0..4 { cameras.push(random_camera(edit rng, dates, odd_night, gap)) }
-  World { dates, gap, quorum: 1 + rng.below(3), cameras }
+  var vague = List<Text>()
+  for name in ["mustelid", "unknown"] {
+    if rng.below(2) == 0 { vague.push(name) }
+  }
+
+  World { dates, gap, quorum: 1 + rng.below(3), vague, cameras }
 }
 
 fn days_after(date: Date, days: Int) -> Date { date.plus_days(days) else panic("it's near 2025") }
@@ -125,7 +137,8 @@ fn days_after(date: Date, days: Int) -> Date { date.plus_days(days) else panic("
 pub fn World.options(self) -> Text {
   gap = if @gap == 30m { "" } else { " --gap {@gap.seconds()}s" }
   quorum = if @quorum == 2 { "" } else { " --quorum {@quorum}" }
-  "--from {@dates[0]} --to {@dates[@dates.size - 1]}{gap}{quorum}"
+  vague = @vague.map(name => " --vague {name.upper_ascii()}").join("")
+  "--from {@dates[0]} --to {@dates[@dates.size - 1]}{gap}{quorum}{vague}"
 }
 
 fn timestamp(edit rng: random.Rng, at: Moment) -> Text {
@@ -184,7 +197,12 @@ fn noon(date: Date) -> Moment {
 }
 
 // Returns "null" for a picture that isn't settled.
-fn Picture.shows(self, quorum: Int) -> Text {
+fn World.shows(self, picture: Picture) -> Text {
+  answer = picture.winner(@quorum)
+  if @vague.any(name => answer.contains(name)) { "null" } else { answer }
+}
+
+fn Picture.winner(self, quorum: Int) -> Text {
   in_order = @labels.sorted_by(label => label.at)
   if in_order.last_where(label => label.role == "expert") is some(ruling) { return ruling.species }
 
@@ -243,7 +261,7 @@ fn World.cell(self, site: Str, date: Date, species: Str) -> Text {
   for camera in cameras {
     for picture in camera.pictures {
       if camera.is_left_out(picture) { continue }
-      shows = picture.shows(@quorum)
+      shows = @shows(picture)
       if shows.contains(species) { sightings.add(picture.at) }
       if shows == "null" and start <= picture.at < end { doubts.add("unreviewed") }
     }
@@ -275,7 +293,7 @@ fn World.sites(self) -> List<Text> { Set.of(@cameras.map(camera => camera.site))
 
 pub fn World.was_seen(self, species: Str) -> Bool {
   @cameras.any(camera => camera.pictures.any(picture => {
-    not camera.is_left_out(picture) and picture.shows(@quorum).contains(species)
+    not camera.is_left_out(picture) and @shows(picture).contains(species)
   }))
 }
 
