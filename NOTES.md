@@ -11,8 +11,6 @@ SPEC.md is a brief, so each of these is a decision that the owner may want to ch
   Such pictures could wait for an expert instead.
 - **Can one person have two names?** "Ana" and "ana" are two volunteers, and can settle a picture
   between them. If people type their own names, those should match as species' names do.
-- **Does "mustelid" or "unknown" rule out a stoat?** Yes, since any name is a species of its own, so
-  the stoat's table gets a 0. A list of the group's species would let other names wait for review.
 - **What if a label is dated in the future?** It stays the latest, so its author can't correct it,
   and there's no warning. It could be skipped, or the ids could decide the order.
 - **What if experts differ?** The latest ruling stands.
@@ -39,13 +37,15 @@ SPEC.md is a brief, so each of these is a decision that the owner may want to ch
 6. A rate divides the visits on working nights by those same nights.
 7. If a server can't be read to the end, there are no results, and never results from a part.
 8. Where pictures name their cards, a card with one missing never gives an absence.
+9. A picture whose answer is vague never leaves its night an absence.
 
 ## Other rules
 - Of two labels with the same time, the one with the higher id is the later.
 - A volunteer's "can't tell" withdraws their vote. An expert's leaves the picture unreviewed, whatever
   the vote. A ruling stands even if its author later labels the picture as a volunteer.
 - Species' names match whatever their case or the spaces around them, and are reported in lower case.
-  Ids and the names of sites and people have to match exactly.
+  So do vague names. Ids and the names of sites and people have to match exactly.
+- A picture whose answer is vague counts for no species, even one that's named beside the vague name.
 - A blank name in a label is skipped. A label with nothing but blanks is a "can't tell".
 - Without `--species`, there's a table for each species in a settled picture of any date. A species
   that's asked for and is in none gets its table, and a warning.

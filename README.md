@@ -36,15 +36,21 @@ a table for each species, such as nights-stoat.csv:
 | `unreviewed` | A picture isn't settled, or the server has fewer or more pictures than that card had, or its clock was wrong | no |
 | `seen (dead)` and so on | The species was pictured, but the night can't be counted | no |
 
-`--species NAME` chooses a species, and can be repeated. `--quorum` and `--gap` are explained below.
-If a server needs a bearer token, set CAMERAS_TOKEN or LABELS_TOKEN. The exit code is 1 if records
-contradict each other, 2 for a wrong option or setting, 3 if a server can't be read, and 4 if the
-tables can't be saved.
+`--species NAME` chooses a species, and can be repeated. `--vague NAME`, which can be too, gives a
+name that doesn't rule other species out. No name can be given to both.
+
+    tmp/main tmp/stoats --from 2026-07-01 --to 2026-07-05 --species stoat --vague mustelid --vague unknown
+
+`--quorum` and `--gap` are explained below. If a server needs a bearer token, set CAMERAS_TOKEN or
+LABELS_TOKEN. The exit code is 1 if records contradict each other, 2 for a wrong option or setting,
+3 if a server can't be read, and 4 if the tables can't be saved.
 
 ## How it counts
 - **Labels.** The latest expert's ruling settles a picture. Without one, it's settled when at least
   two volunteers (`--quorum`) list the same species, and they're at least two thirds of those with an
-  answer. Only each volunteer's latest label counts.
+  answer. Only each volunteer's latest label counts. If the answer that wins, by vote or by ruling,
+  has a `--vague` name in it, the picture stays unsettled. Without that option, "mustelid" is a
+  species like any other, and leaves a 0 in the stoat's table.
 - **Visits.** Pictures of a species at one site are one visit until there's a pause of more than 30
   minutes (`--gap`). A visit belongs to the night when it began.
 - **Cameras.** One that's found working has worked since it was last left. One that's found dead
@@ -84,7 +90,8 @@ is 0 exactly when all of these hold, for the site beside it and the date above i
   This leaves out a picture that's dated too far outside its card, or with no `card`, outside its
   deployment.
 
-It's also proved that a cell isn't 0 if, for some of the night, one of the site's cameras:
+It's also proved that a cell isn't 0 if one of those pictures' winning answers is vague, or if, for
+some of the night, one of the site's cameras:
 - Was dead, and was next found so. Its clock may be up to two hours slow, and people may be there for
   up to an hour before the service.
 - Held a card that the server has too few pictures from, if all that camera's pictures have `card`.
@@ -97,7 +104,8 @@ It's also proved that a cell isn't 0 if, for some of the night, one of the site'
   name is altered.
 - A label is a vote for no animal only if its list of species is empty.
 - The latest expert's ruling overrides the vote. Otherwise each volunteer's latest answer is one vote,
-  and a picture is settled exactly when the votes agree as described above.
+  and an answer wins exactly when the votes agree as described above. It settles the picture unless
+  it's vague.
 - Each date from `--from` to `--to` has one night, which begins as the one before ends. It runs from
   noon to noon by the built-in time zone, though for the years 0 and 9999 that's only tested.
 - A night is counted exactly when the site's cameras worked throughout and its pictures are all

@@ -2,7 +2,7 @@
 // Nothing here runs.
 import ./calendar { NightDate }
 import ./cameras { Service, Span }
-import ./labels { Quorum }
+import ./labels { Rules }
 import ./report
 import ./sites { Picture }
 import ./survey { Camera, LabelsByPhoto, Survey, shows }
@@ -28,15 +28,14 @@ spec fn was_ruled_out(
   night: Period,
   all_cameras: [Camera],
   labels_by_photo: LabelsByPhoto,
-  quorum: Quorum,
+  rules: Rules,
 ) -> Bool {
   every camera in all_cameras {
     every photo in camera.photos {
       if night.has(photo.at)
           and camera.deployment.site == site
           and camera.deployment.accepts(photo) {
-        shows(photo, labels_by_photo, quorum) is some(answer)
-          and answer.all(name => name != species)
+        shows(photo, labels_by_photo, rules) is some(answer) and answer.all(name => name != species)
       }
     }
   }
@@ -73,10 +72,10 @@ spec fn is_in_doubt(camera: Camera, at: Moment) -> Bool {
 spec fn settling_returns(
   all_cameras: [Camera],
   labels_by_photo: LabelsByPhoto,
-  quorum: Quorum,
+  rules: Rules,
 ) -> Bool {
   every camera in all_cameras {
-    every photo in camera.photos { shows(photo, labels_by_photo, quorum) returns _ }
+    every photo in camera.photos { shows(photo, labels_by_photo, rules) returns _ }
   }
 }
 
@@ -85,7 +84,7 @@ spec fn settling_returns(
 pub proof fn zero_means_absent(
   all_cameras: [Camera],
   labels_by_photo: LabelsByPhoto,
-  quorum: Quorum,
+  rules: Rules,
   first: NightDate,
   last: NightDate,
   species: Str,
@@ -93,13 +92,13 @@ pub proof fn zero_means_absent(
   site_index: Size,
   column: Size,
 ) {
-  spec found = Survey(all_cameras, labels_by_photo, quorum, first, last)
+  spec found = Survey(all_cameras, labels_by_photo, rules, first, last)
 
   require site_index < found.sites.size and column < found.dates.size
 
   // A run that crashes saves no table.
   require report.night_rows(found, report.grid_of(found, species, gap)) returns _
-  require settling_returns(all_cameras, labels_by_photo, quorum)
+  require settling_returns(all_cameras, labels_by_photo, rules)
 
   spec rows = report.night_rows(found, report.grid_of(found, species, gap))
   spec row = rows[1 + site_index]
@@ -109,7 +108,7 @@ pub proof fn zero_means_absent(
     and calendar.is_night_of(night, found.dates[column])
   claim (row[1 + column] == "0")
     == (was_watched(row[0], night, all_cameras)
-      and was_ruled_out(species, row[0], night, all_cameras, labels_by_photo, quorum))
+      and was_ruled_out(species, row[0], night, all_cameras, labels_by_photo, rules))
 
   // Whatever those rules say, neither a dead camera with a slow clock nor a card that lacks a photo
   // ever gives an absence.
@@ -121,8 +120,22 @@ pub proof fn zero_means_absent(
     }
   }
 
+  // Nor does a photo whose winning answer has a vague name in it.
+  claim every camera in all_cameras {
+    every photo in camera.photos {
+      if night.has(photo.at)
+          and camera.deployment.site == row[0]
+          and camera.deployment.accepts(photo)
+          and labels_by_photo.get(photo.id) is some(given)
+          and labels.winning_answer(given, rules.quorum) is some(answer)
+          and rules.vague.any(name => answer.has(name)) {
+        row[1 + column] != "0"
+      }
+    }
+  }
+
   spans_show_watching(row[0], night, site.spans, all_cameras)
-  pictures_rule_out(species, row[0], night, site.pictures, all_cameras, labels_by_photo, quorum)
+  pictures_rule_out(species, row[0], night, site.pictures, all_cameras, labels_by_photo, rules)
   prove every camera in all_cameras {
     every at: Moment {
       if camera.was_working(at) { not is_in_doubt(camera, at) }
@@ -153,18 +166,18 @@ proof fn pictures_rule_out(
   pictures: [Picture],
   all_cameras: [Camera],
   labels_by_photo: LabelsByPhoto,
-  quorum: Quorum,
+  rules: Rules,
 ) {
-  require settling_returns(all_cameras, labels_by_photo, quorum)
-  require survey.are_pictures_of(site, pictures, all_cameras, labels_by_photo, quorum)
+  require settling_returns(all_cameras, labels_by_photo, rules)
+  require survey.are_pictures_of(site, pictures, all_cameras, labels_by_photo, rules)
 
   claim (sites.was_reviewed(night, pictures) and not sites.was_pictured(species, night, pictures))
-    == was_ruled_out(species, site, night, all_cameras, labels_by_photo, quorum)
+    == was_ruled_out(species, site, night, all_cameras, labels_by_photo, rules)
 
   prove every camera in all_cameras {
     every photo in camera.photos {
       if camera.deployment.site == site and camera.deployment.accepts(photo) {
-        pictures.has(Picture { at: photo.at, shows: shows(photo, labels_by_photo, quorum) })
+        pictures.has(Picture { at: photo.at, shows: shows(photo, labels_by_photo, rules) })
       }
     }
   }

@@ -15,6 +15,9 @@ pub data Label { id: Int, person: Text, role: Role, at: Moment, answer: Answer? 
 // The fewest volunteers who can settle a picture.
 pub type Quorum = Int where it >= 1
 
+// A vague name, such as "mustelid", doesn't say which species a picture shows.
+pub data Rules { quorum: Quorum, vague: List<Text> = [] }
+
 // The id decides between labels of the same instant, so the order of arrival never matters.
 fn Label.is_after(self, other: Label) -> Bool {
   claim result == is_later(self, other)
@@ -114,8 +117,7 @@ fn votes(labels: [Label]) -> List<Answer> {
   answers
 }
 
-// Returns what the picture shows, or none if it still needs review.
-pub fn settle(labels: [Label], quorum: Quorum) -> Answer? {
+pub fn winning_answer(labels: [Label], quorum: Quorum) -> Answer? {
   // An expert's ruling overrides the vote, even a ruling that the picture can't be made out.
   claim if labels.any(label => label.role is :expert) {
     any ruling in labels { is_latest_ruling(ruling, labels) and result == ruling.answer }
@@ -123,7 +125,7 @@ pub fn settle(labels: [Label], quorum: Quorum) -> Answer? {
     result == agreed_answer(votes(labels), quorum)
   }
 
-  // A picture is never settled by an answer that its author has since changed.
+  // An answer that its author has since changed never wins.
   claim if result is some(answer) {
     any label in labels {
       label.answer == answer
@@ -133,4 +135,18 @@ pub fn settle(labels: [Label], quorum: Quorum) -> Answer? {
 
   if latest_ruling(labels) is some(ruling) { return ruling.answer }
   agreed_answer(votes(labels), quorum)
+}
+
+// Returns what the picture shows, or none if it still needs review.
+pub fn settle(labels: [Label], rules: Rules) -> Answer? {
+  // Vague names have no say in which answer wins, and no other answer takes a vague one's place.
+  spec winner = winning_answer(labels, rules.quorum)
+  claim if winner is some(answer) and every name in rules.vague { not answer.has(name) } {
+    result == winner
+  } else {
+    result is none
+  }
+
+  answer = try winning_answer(labels, rules.quorum)
+  if answer.any(name => rules.vague.has(name)) { none } else { answer }
 }

@@ -14,7 +14,7 @@ import web
 import ./calendar { NightDate }
 import ./camera_server
 import ./label_server
-import ./labels { Quorum }
+import ./labels { Quorum, Rules }
 import ./pages
 import ./report { Report }
 import ./survey { Survey }
@@ -29,12 +29,30 @@ data Options {
   first: NightDate,            // the first night, by the date of its evening
   last: NightDate,             // the last night
   species: List<SpeciesName>,  // report on this species, and not on all that were seen
+  vague: List<SpeciesName>,    // leave a picture unsettled if its answer has this name
   quorum: Quorum = 2,          // the fewest volunteers who can settle a picture
   gap: Gap = 30m,              // the longest pause between pictures of one visit
-} where first <= last, "--from is after --to"
+}
+  where first <= last, "--from is after --to",
+    not share_a_name(species, vague), "a name can't be given to both --species and --vague"
 
 Options is cli.Cli {
-  folder as "FOLDER", first as "--from DATE", last as "--to DATE", species as "--species NAME"
+  folder as "FOLDER",
+  first as "--from DATE",
+  last as "--to DATE",
+  species as "--species NAME",
+  vague as "--vague NAME"
+}
+
+fn share_a_name(species: [Text], vague: [Text]) -> Bool {
+  keys = label_server.species_keys(vague)
+  label_server.species_keys(species).any(key => keys.has(key))
+}
+
+fn Options.rules(self) -> Rules {
+  claim result.quorum == @quorum and result.vague == label_server.species_keys(@vague)
+
+  Rules { quorum: @quorum, vague: label_server.species_keys(@vague) }
 }
 
 table Problem   | exit_code: u8 {
@@ -74,7 +92,7 @@ fn read_survey(options: Options) -> Survey {
   claim if succeeds {
     last camera_server.read returned cameras
       and last label_server.read returned labels_by_photo
-      and result == Survey(cameras, labels_by_photo, options.quorum, options.first, options.last)
+      and result == Survey(cameras, labels_by_photo, options.rules(), options.first, options.last)
   }
 
   (cameras_api, labels_api) = connect() catch e {
@@ -85,7 +103,7 @@ fn read_survey(options: Options) -> Survey {
     () => camera_server.read(cameras_api) catch e { fail server_failure("camera server", e) },
     () => label_server.read(labels_api) catch e { fail server_failure("label server", e) },
   )
-  Survey(cameras, labels_by_photo, options.quorum, options.first, options.last)
+  Survey(cameras, labels_by_photo, options.rules(), options.first, options.last)
 }
 
 // The folder appears whole or not at all, so it never mixes two runs' tables.

@@ -2,7 +2,7 @@
 import time
 import ./calendar { NightDate }
 import ./cameras { Deployment, Photo, Span }
-import ./labels { Answer, Label, Quorum }
+import ./labels { Answer, Label, Rules }
 import ./sites { Picture, Site }
 
 // A deployment, and all the pictures that the server has from it.
@@ -34,41 +34,36 @@ fn Camera.spans(self) -> List<Span> {
 }
 
 // Returns none for a photo that still needs review.
-pub fn shows(photo: Photo, labels_by_photo: LabelsByPhoto, quorum: Quorum) -> Answer? {
+pub fn shows(photo: Photo, labels_by_photo: LabelsByPhoto, rules: Rules) -> Answer? {
   // A photo is settled by all of its own labels, and by no others.
   claim if labels_by_photo.has(photo.id) {
-    result == labels.settle(labels_by_photo[photo.id], quorum)
+    result == labels.settle(labels_by_photo[photo.id], rules)
   } else {
     result is none
   }
 
-  labels.settle(try labels_by_photo.get(photo.id), quorum)
+  labels.settle(try labels_by_photo.get(photo.id), rules)
 }
 
-fn Camera.pictures(self, labels_by_photo: LabelsByPhoto, quorum: Quorum) -> List<Picture> {
+fn Camera.pictures(self, labels_by_photo: LabelsByPhoto, rules: Rules) -> List<Picture> {
   claim every picture: Picture {
-    result.has(picture) == @took(picture, labels_by_photo, quorum)
+    result.has(picture) == @took(picture, labels_by_photo, rules)
   }
 
   var pictures = List<Picture>()
   for photo in @photos {
     if not @deployment.accepts(photo) { continue }
-    pictures.push(Picture { at: photo.at, shows: shows(photo, labels_by_photo, quorum) })
+    pictures.push(Picture { at: photo.at, shows: shows(photo, labels_by_photo, rules) })
   }
 
   pictures
 }
 
-spec fn Camera.took(
-  self,
-  picture: Picture,
-  labels_by_photo: LabelsByPhoto,
-  quorum: Quorum,
-) -> Bool {
+spec fn Camera.took(self, picture: Picture, labels_by_photo: LabelsByPhoto, rules: Rules) -> Bool {
   any photo in @photos {
     @deployment.accepts(photo)
       and photo.at == picture.at
-      and shows(photo, labels_by_photo, quorum) == picture.shows
+      and shows(photo, labels_by_photo, rules) == picture.shows
   }
 }
 
@@ -94,11 +89,11 @@ pub spec fn are_pictures_of(
   pictures: [Picture],
   all_cameras: [Camera],
   labels_by_photo: LabelsByPhoto,
-  quorum: Quorum,
+  rules: Rules,
 ) -> Bool {
   every picture: Picture {
     pictures.has(picture) == any camera in all_cameras {
-      camera.deployment.site == site and camera.took(picture, labels_by_photo, quorum)
+      camera.deployment.site == site and camera.took(picture, labels_by_photo, rules)
     }
   }
 }
@@ -106,7 +101,7 @@ pub spec fn are_pictures_of(
 pub fn Survey.new(
   all_cameras: [Camera],
   labels_by_photo: LabelsByPhoto,
-  quorum: Quorum,
+  rules: Rules,
   first: NightDate,
   last: NightDate,
 ) -> Survey {
@@ -128,7 +123,7 @@ pub fn Survey.new(
   // A site has the records of all its own cameras, and of no others.
   claim every (name, site) in result.sites { are_spans_of(name, site.spans, all_cameras) }
   claim every (name, site) in result.sites {
-    are_pictures_of(name, site.pictures, all_cameras, labels_by_photo, quorum)
+    are_pictures_of(name, site.pictures, all_cameras, labels_by_photo, rules)
   }
 
   // The dates have no say in which species are listed.
@@ -143,14 +138,14 @@ pub fn Survey.new(
 
     invariant every name, site in records { are_spans_of(name, site.spans, all_cameras[..i]) }
     invariant every name, site in records {
-      are_pictures_of(name, site.pictures, all_cameras[..i], labels_by_photo, quorum)
+      are_pictures_of(name, site.pictures, all_cameras[..i], labels_by_photo, rules)
     }
 
     warnings.append(camera.problems().map(problem => "deployment {camera.id}: {problem}"))
 
     edit site = records.get_or_insert(camera.deployment.site, SiteRecords {})
     site.spans.append(camera.spans())
-    site.pictures.append(camera.pictures(labels_by_photo, quorum))
+    site.pictures.append(camera.pictures(labels_by_photo, rules))
   }
 
   named_sites = records.keys()

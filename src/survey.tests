@@ -21,7 +21,7 @@ fn survey_with_stoats(all_cameras: [Camera], stoats: [Str]) -> Survey {
   ruling = Label { id: 1, person: "eru", role: :expert, at: minute(0), answer: some(["stoat"]) }
   var rulings = Map<Text, List<Label>>()
   for id in stoats { rulings[id] = [ruling] }
-  Survey(all_cameras, rulings, 2, first_night, second_night)
+  Survey(all_cameras, rulings, Rules { quorum: 2 }, first_night, second_night)
 }
 
 fn Survey.stoat_row(self, site: Size) -> List<sites.Cell> { @sites[site].1.row("stoat", 30m) }
