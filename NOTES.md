@@ -11,8 +11,6 @@ SPEC.md is a brief, so each of these is a decision that the owner may want to ch
   Such pictures could wait for an expert instead.
 - **Can one person have two names?** "Ana" and "ana" are two volunteers, and can settle a picture
   between them. If people type their own names, those should match as species' names do.
-- **What if a label is dated in the future?** It stays the latest, so its author can't correct it,
-  and there's no warning. It could be skipped, or the ids could decide the order.
 - **What if experts differ?** The latest ruling stands.
 - **How far can the service records be trusted?** Nothing shows a picture that was swapped for
   another, or a start that's a year too early, and either can make false absences. A longest time
@@ -61,6 +59,9 @@ SPEC.md is a brief, so each of these is a decision that the owner may want to ch
 - A picture that's left out for its card's wrong clock is still counted against that card, so it
   isn't also reported as missing. That card's dead nights stay `dead`.
 - A label for a picture that the camera server doesn't list is ignored.
+- A label that's dated in the future still counts, and stays its author's latest. If any are more than
+  24 hours after the run began, one warning gives how many, and the lowest id. That's of all the
+  server's labels, even those that were overruled or whose pictures aren't listed.
 - A record that's sent twice counts once. These stop the run with exit code 1: two different records
   with one id, a picture from an unknown deployment, a `card` that's no service of its deployment, a
   service that's in the future or not after the start, two services at one time, and a removal with

@@ -87,7 +87,7 @@ fn connect() -> (web.Client, web.Client) {
   (cameras_api, labels_api)
 }
 
-fn read_survey(options: Options) -> Survey {
+fn read_survey(options: Options, began: Moment) -> Survey {
   // The survey is of all that both servers sent, with the options that were given.
   claim if succeeds {
     last camera_server.read returned cameras
@@ -103,6 +103,8 @@ fn read_survey(options: Options) -> Survey {
     () => camera_server.read(cameras_api) catch e { fail server_failure("camera server", e) },
     () => label_server.read(labels_api) catch e { fail server_failure("label server", e) },
   )
+  if label_server.warning_about_future(labels_by_photo, began) is some(warning) { warn(warning) }
+
   Survey(cameras, labels_by_photo, options.rules(), options.first, options.last)
 }
 
@@ -121,10 +123,14 @@ fn run(options: Options) {
 
   // What's saved is the report on that survey.
   claim before Report.new(reported, _, gap) {
-    last read_survey(options) returned found and identical(reported, found) and gap == options.gap
+    last read_survey(options, _) returned found
+      and identical(reported, found)
+      and gap == options.gap
   }
 
   claim before save(_, files) { last Report.new returned results and files == results.files }
+
+  began = Clock.now()
 
   // This spares the user a long download that couldn't be saved.
   folder = options.folder.path()
@@ -133,7 +139,7 @@ fn run(options: Options) {
     fail Failure { problem: :bad_setup, message: "{folder} already exists" }
   }
 
-  found = read_survey(options)
+  found = read_survey(options, began)
   for warning in found.warnings { warn(warning) }
 
   asked = label_server.species_keys(options.species)

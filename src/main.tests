@@ -437,6 +437,31 @@ test "however its clock drifts, a card's nights are lost just if one of its pict
   })
 }
 
+test "labels from the future still count, and get one warning between them" {
+  one_picture(`["stoat"]`)
+  for (id, picture_id) in [(100, "p0"), (20, "unlisted"), (30, "p0")] {
+    at = "{Clock.now() + 25h + 1h * id}"
+    Peers.labels.push(label(id, picture_id, "ana", "volunteer", at, `["rat"]`))
+  }
+
+  with_servers(() => {
+    outcome = run_command("out --from 2026-07-01 --to 2026-07-02 --species stoat")
+    expect outcome.exit_code == 0 and ridge_row("stoat") == "ridge,0,unreviewed"
+    expect outcome.stderr.lines() == [
+      "nights: warning: 3 labels are dated more than 24 hours in the future, "
+        + "and can't be corrected by a new label: the lowest id is 20",
+      `nights: warning: no settled picture shows "stoat"`,
+    ]
+  })
+}
+
+test "the future is measured from when the run began, however long its download takes" {
+  Peers.labels_delay = 29s
+  (ahead, is_warned) = each((24h - 1m, false), (24h + 1m, true))
+  Peers.labels.push(label(99, "p0", "ana", "volunteer", "{Clock.now() + ahead}", `["stoat"]`))
+  with_servers(() => expect run_command(week).stderr.contains("future") == is_warned)
+}
+
 // ## Vague names
 
 // The camera's only picture is from the night of the 2nd.
