@@ -1,28 +1,14 @@
 # Notes
 
 ## Open questions
-SPEC.md is a brief, so each of these is a decision that the owner may want to change.
-
-- **What do the two servers speak?** SPEC.md names no API. README.md defines a small one.
-- **What is a night?** Noon to noon on New Zealand's clocks, since stoats also move by day. A night
-  that was watched only in part, such as the one when a camera was put out, isn't a working night.
-- **What is agreement?** At least two volunteers, who are also two thirds of those with an answer.
-  So two who saw nothing make an absence, even if a third saw a stoat, or eight more can't tell.
-  Such pictures could wait for an expert instead.
-- **Can one person have two names?** "Ana" and "ana" are two volunteers, and can settle a picture
-  between them. If people type their own names, those should match as species' names do.
-- **What if experts differ?** The latest ruling stands.
-- **How far can the service records be trusted?** Nothing shows a picture that was swapped for
-  another, or a start that's a year too early, and either can make false absences. A longest time
-  between services would catch the second.
-- **What if one of a site's two cameras is dead?** SPEC.md says that a night with a dead camera is
-  never an absence, so the night isn't counted, even though the other camera worked. Likewise a lost
-  camera that's never marked as removed leaves its site `unchecked` for good.
-- **Is a night with unreviewed pictures a working night?** No: its visits and the night itself are
-  both left out of the rate. A night with no pictures needs no review, so a backlog makes the rate
-  too low. It can look like a decline: a month's 25.81 falls to 14.81 if half of its eight visits
-  await review. The number of such nights is shown beside every rate. The alternative is to count
-  none of a card's nights until all of its pictures are reviewed.
+- **Should a review backlog lower the rate?** It does, and the owner has kept that for now. A night
+  with unreviewed pictures is left out of the rate, along with its visits, but a night with no
+  pictures needs no review. The alternative is to count none of a card's nights until all of its
+  pictures are reviewed.
+- **What if a dead camera's clock was fast?** It's taken to have lived until its last picture's date.
+  If it died at 11:00 and that picture is dated 12:30, the night that ended at noon can be a 0,
+  though its last hour wasn't watched. Taking two hours off that date would prevent it, but would
+  also lose the night before a picture at 13:59, which the owner has asked to count.
 
 ## Rules that must always hold
 1. A night when a camera was dead, or nobody knows if it worked, is never recorded as an absence,
@@ -38,6 +24,16 @@ SPEC.md is a brief, so each of these is a decision that the owner may want to ch
 9. A picture whose answer is vague never leaves its night an absence.
 
 ## Other rules
+- The servers speak the API in README.md.
+- A night is from noon to noon. One that was watched only in part, such as the one when a camera was
+  put out, isn't a working night.
+- Two thirds of the answers are agreement, so two who saw nothing make an absence, even if a third
+  saw a stoat, or eight more can't tell. If experts differ, the latest ruling stands.
+- People's names are account names, so "Ana" and "ana" are two volunteers.
+- One dead camera spoils its site's night, even if another there worked.
+- A lost camera leaves its site `unchecked` until it's written off, as README.md describes.
+- The records are trusted on a deployment's start, and on which pictures are a card's if the count is
+  right.
 - Of two labels with the same time, the one with the higher id is the later.
 - A volunteer's "can't tell" withdraws their vote. An expert's leaves the picture unreviewed, whatever
   the vote. A ruling stands even if its author later labels the picture as a volunteer.

@@ -65,6 +65,19 @@ LABELS_TOKEN. The exit code is 1 if records contradict each other, 2 for a wrong
   clock that's minutes out can cost two cards' nights.
 - **Nights** run from noon to noon in New Zealand, and have the date of their evening.
 
+## What to watch for
+- **A review backlog makes the rate too low.** Nights with pictures are left out until they're
+  reviewed, while nights with none count at once. It can look like a decline: a month's 25.81 falls
+  to 14.81 if half of its eight visits await review. Check `unreviewed_nights` beside the rate.
+- **A wrong start or a swapped picture can't be detected.** If a deployment's `start` is too early, or
+  the server has some other picture in place of one from a card, there can be false absences, with
+  no warning.
+- **A lost camera leaves its site `unchecked`,** even after another is put there. To write it off,
+  give it a last service, found `blocked` with 0 pictures, and `"removed": true`. The site's nights
+  are then `dead` from when it was last left until that service.
+- **A label that's dated in the future can't be corrected** by a new one. If any are dated more than
+  24 hours after the run began, a warning gives how many, and the lowest id.
+
 ## The servers
 Each list is `{"items": […], "next": …}`. `next` is null on the last page, and otherwise a text that's
 sent back as `?cursor=`. Times are RFC 3339, with an offset. Only `removed` and `card` may be
@@ -79,7 +92,7 @@ left out of a record. demo/ has a sample of each list.
 
 ## What's proved, and what's tested
 The proofs cover every input, but say nothing of a run that crashes, as it would if memory ran out.
-They take the servers' records as true, and NOTES.md says which mistakes in those can go unnoticed.
+They take the servers' records as true, and "What to watch for" says which mistakes go unnoticed.
 
 **Proved from the cameras' records and labels through to a table's rows** (src/absences.stet). A cell
 is 0 exactly when all of these hold, for the site beside it and the date above it:
@@ -92,8 +105,8 @@ is 0 exactly when all of these hold, for the site beside it and the date above i
 
 It's also proved that a cell isn't 0 if one of those pictures' winning answers is vague, or if, for
 some of the night, one of the site's cameras:
-- Was dead, and was next found so. Its clock may be up to two hours slow, and people may be there for
-  up to an hour before the service.
+- Was dead, and was next found so. Its clock may be up to two hours slow, though not fast, and people
+  may be there for up to an hour before the service.
 - Held a card that the server has too few pictures from, if all that camera's pictures have `card`.
 
 **Proved a step at a time:**
@@ -127,8 +140,9 @@ The proof that no night is empty rests on that. A test tries every date from the
   saving the folder.
 
 The tests compare every saved row with a plain model's, on random surveys that cross months, years,
-a leap day and both changes of the clocks, with several experts, quorums and gaps. They also run the
-command through failing servers, kills and power cuts, after which there are all of the tables or none.
+a leap day and both changes of the clocks, with several experts, quorums, gaps, wrong clocks and vague
+names. They also run the command through failing servers, kills and power cuts, after which there are
+all of the tables or none.
 
 All the records are held in memory. A million pictures with three million labels took 10 seconds and
 1.4 GB, by test/large.py with SITES=600.

@@ -192,6 +192,17 @@ test "a species gets no table from a picture that's unsettled, or left out with 
   with_servers(() => expect run_command(week) == CommandResult { stdout: summary, stderr })
 }
 
+test "a lost camera leaves its site unchecked until it's written off" {
+  is_written_off = each(false, true)
+  services: List<Text> = if is_written_off { [service(july(2, "10:00"), "blocked", 0)] } else { [] }
+  Peers.deployments.push(deployment("lost", "ridge", july(1, "09:00"), services, is_written_off))
+  with_servers(() => {
+    expect run_command("out --from 2026-07-01 --to 2026-07-02").exit_code == 0
+    expect ridge_row("stoat")
+      == if is_written_off { "ridge,seen (dead),0" } else { "ridge,seen (unchecked),unchecked" }
+  })
+}
+
 test "a species that was never seen can be asked for, and may be a typing mistake" {
   with_servers(() => {
     outcome = run_command("{week} --species Ferret")
