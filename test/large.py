@@ -31,12 +31,15 @@ def add_label(picture, person, at, name):
 
 
 # Each visit is a burst around midnight. Ana first gets it wrong, and then agrees with Ben.
-def add_visit(site, night, name):
+# Every other site's pictures name their cards.
+def add_visit(site, night, name, card_out):
     expected[name][site][night] = "1"
     for shot in range(BURST):
         picture = f"{site}-{night}-{shot}"
         taken_at = moment(night, 23, 40 + 20 * shot)
         record = {"id": picture, "deployment": f"d{site}", "taken_at": taken_at}
+        if site % 2:
+            record["card"] = card_out
         lists["/pictures"].append(json.dumps(record))
         add_label(picture, "ana", moment(night + 40, 9), "weasel")
         add_label(picture, "ana", moment(night + 41, 9), name)
@@ -47,9 +50,9 @@ for site in range(SITES):
     services = []
     for card in range(CARDS):
         nights = range(card * NIGHTS_PER_CARD + 1, (card + 1) * NIGHTS_PER_CARD, 5)
-        for night in nights:
-            add_visit(site, night, SPECIES[(site + night // 5) % len(SPECIES)])
         at = moment((card + 1) * NIGHTS_PER_CARD, 15)
+        for night in nights:
+            add_visit(site, night, SPECIES[(site + night // 5) % len(SPECIES)], at)
         services.append({"at": at, "found": "working", "pictures": len(nights) * BURST})
     record = {"id": f"d{site}", "site": f"site {site:04}", "start": moment(0, 9)}
     lists["/deployments"].append(json.dumps({**record, "services": services}))
