@@ -124,7 +124,6 @@ fn Deployment.times_by_card(self, photos: [Photo]) -> List<List<Moment>> {
 
   var by_card = List.filled(@services.size, List<Moment>())
   for done, photo in photos {
-    invariant by_card.size == @services.size
     invariant every i, times in by_card { times == times_on(@card(i), photos[..done]) }
 
     if @service_of(photo) is some(i) { by_card[i].push(photo.at) }
