@@ -1,18 +1,11 @@
 # Notes
 
 ## Open questions
-- **Should a review backlog lower the rate?** It does, and the owner has kept that for now. A night
-  with unreviewed pictures is left out of the rate, along with its visits, but a night with no
-  pictures needs no review. The alternative is to count none of a card's nights until all of its
-  pictures are reviewed.
-- **What if a dead camera's clock was fast?** It's taken to have lived until its last picture's date.
-  If it died at 11:00 and that picture is dated 12:30, the night that ended at noon can be a 0,
-  though its last hour wasn't watched. Taking two hours off that date would prevent it, but would
-  also lose the night before a picture at 13:59, which the owner has asked to count.
+None.
 
 ## Rules that must always hold
 1. A night when a camera was dead, or nobody knows if it worked, is never recorded as an absence,
-   even with a clock that's up to two hours slow.
+   even with a clock that's up to two hours slow. A dead camera's fast clock is trusted.
 2. A night with a picture that's unreviewed, or that shows the animal, is never recorded as an
    absence.
 3. Each volunteer has one vote on a picture, and it's their latest label.
@@ -22,6 +15,10 @@
 7. If a server can't be read to the end, there are no results, and never results from a part.
 8. Where pictures name their cards, a card with one missing never gives an absence.
 9. A picture whose answer is vague never leaves its night an absence.
+10. However the unsettled pictures are later settled, each count in a comparison stays within its
+    range, and only a `needs review` verdict can change.
+11. Once every picture in review.csv is settled, no site is open for the reported species.
+12. A night when a camera wasn't known to be working is never compared, and nor is its partner.
 
 ## Other rules
 - The servers speak the API in README.md.
@@ -48,6 +45,16 @@
 - A rate with no working nights is `NA`. An overall or monthly rate pools the nights of all sites.
   A night is in the month of its evening, and half a hundredth is rounded up.
 - A visit that began before `--from`, or on a night that isn't counted, adds to no rate.
+- A review backlog lowers the rates. Only a comparison, by `--against`, allows for it.
+- A comparison pairs nights by their places in the two periods, so a leap day in one shifts the dates
+  that are paired after it, and a night of 23 or 25 hours is paired like any other.
+- Each period's range is found by itself, even if the periods are so close that one unsettled picture
+  bears on both.
+- change-by-site.csv has every site, even one that had no camera in either period.
+- A comparison is of the species that get a table. So without `--species`, if no picture is settled as
+  an animal, its tables have only their headings.
+- In review.csv, ids are ordered as text, so p10 is before p9. An expert's "can't tell" or vague answer
+  is a `ruling`, and a volunteer's "can't tell" isn't an answer.
 - Every service but a removal is taken to leave the camera working.
 - A picture with no `card` that's dated outside its deployment is left out, with a warning. A card
   with fewer or more pictures on the server than its service counted also gets a warning, with both
