@@ -5,7 +5,7 @@ import ./cameras { Service, Span }
 import ./labels { Rules }
 import ./report
 import ./sites { Picture }
-import ./survey { Camera, LabelsByPhoto, Survey, shows }
+import ./survey { Camera, LabelsByPhoto, Survey, status_of }
 import ./timeline { Period }
 import ./visits { Gap }
 
@@ -35,7 +35,8 @@ spec fn was_ruled_out(
       if night.has(photo.at)
           and camera.deployment.site == site
           and camera.deployment.accepts(photo) {
-        shows(photo, labels_by_photo, rules) is some(answer) and answer.all(name => name != species)
+        status_of(photo, labels_by_photo, rules) is :settled(answer)
+          and answer.all(name => name != species)
       }
     }
   }
@@ -75,7 +76,7 @@ spec fn settling_returns(
   rules: Rules,
 ) -> Bool {
   every camera in all_cameras {
-    every photo in camera.photos { shows(photo, labels_by_photo, rules) returns _ }
+    every photo in camera.photos { status_of(photo, labels_by_photo, rules) returns _ }
   }
 }
 
@@ -177,7 +178,11 @@ proof fn pictures_rule_out(
   prove every camera in all_cameras {
     every photo in camera.photos {
       if camera.deployment.site == site and camera.deployment.accepts(photo) {
-        pictures.has(Picture { at: photo.at, shows: shows(photo, labels_by_photo, rules) })
+        pictures.has(Picture {
+          id: photo.id,
+          at: photo.at,
+          status: status_of(photo, labels_by_photo, rules),
+        })
       }
     }
   }

@@ -137,16 +137,27 @@ pub fn winning_answer(labels: [Label], quorum: Quorum) -> Answer? {
   agreed_answer(votes(labels), quorum)
 }
 
-// Returns what the picture shows, or none if it still needs review.
-pub fn settle(labels: [Label], rules: Rules) -> Answer? {
+// Why a picture still needs review.
+pub type Holdup = ruling | vague | too_few | split
+
+pub type Status = settled(Answer) | unsettled(Holdup)
+
+// Returns what the picture shows, or why it still needs review.
+pub fn settle(labels: [Label], rules: Rules) -> Status {
   // Vague names have no say in which answer wins, and no other answer takes a vague one's place.
   spec winner = winning_answer(labels, rules.quorum)
   claim if winner is some(answer) and every name in rules.vague { not answer.has(name) } {
-    result == winner
+    result == :settled(answer)
   } else {
-    result is none
+    result is :unsettled(_)
   }
 
-  answer = try winning_answer(labels, rules.quorum)
-  if answer.any(name => rules.vague.has(name)) { none } else { answer }
+  won = winning_answer(labels, rules.quorum)
+  if won is some(answer) and not answer.any(name => rules.vague.has(name)) {
+    return :settled(answer)
+  }
+
+  if labels.any(label => label.role is :expert) { return :unsettled(:ruling) }
+  if won is not none { return :unsettled(:vague) }
+  :unsettled(if votes(labels).size < rules.quorum { :too_few } else { :split })
 }

@@ -65,7 +65,29 @@ test "a vague answer is still a vote, and only unsettles a picture if it wins" {
   rules = Rules { quorum: 2, vague: ["mustelid"] }
   mustelid: Answer = ["mustelid"]
   three = [vote(1, "ana", stoat), vote(2, "ben", stoat), vote(3, "cy", mustelid)]
-  expect settle(three, rules) == stoat
-  expect settle(three[..] + [vote(4, "di", mustelid)], rules) is none
-  expect settle(three[..] + [vote(4, "ben", mustelid)], rules) is none
+  expect settle(three, rules) == :settled(stoat)
+  expect settle(three[..] + [vote(4, "di", mustelid)], rules) is :unsettled(:split)
+  expect settle(three[..] + [vote(4, "ben", mustelid)], rules) is :unsettled(:vague)
+}
+
+fn holdup(labels: [Label], quorum: Quorum = 2) -> Holdup? {
+  :unsettled(why) = settle(labels, Rules { quorum, vague: ["mustelid"] }) else return none
+  why
+}
+
+test "a ruling that settles nothing is the holdup, whatever the vote" {
+  volunteers = [vote(1, "ana", stoat), vote(2, "ben", each(stoat, rat))][..each(0..=2)]
+  answer: Answer? = each(none, some(["mustelid"]))
+  expect holdup(volunteers + [ruling(3, "eru", answer)]) == :ruling
+}
+
+test "a vote has too few if fewer than the quorum have an answer, and otherwise it's split" {
+  two = [vote(1, "ana", stoat), vote(2, "ben", rat)]
+  expect holdup([]) == :too_few
+  expect holdup([vote(1, "ana", ["mustelid"])]) == :too_few
+  expect holdup([vote(1, "ana", stoat), vote(2, "ana", rat)]) == :too_few
+  expect holdup(two[..] + [vote(3, "ben", none)]) == :too_few
+  expect holdup(two, quorum: 3) == :too_few
+  expect holdup(two) == :split
+  expect holdup(two[..] + [vote(3, "cy", stoat)], quorum: 3) == :split
 }

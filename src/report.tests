@@ -4,6 +4,8 @@ import ./cameras { Span }
 import ./sites { Picture, Site }
 import ./timeline { Period }
 
+fn stoat_at(at: Moment) -> Picture { Picture { id: "{at}", at, status: :settled(["stoat"]) } }
+
 // Three nights around the end of July. The ridge's camera sees a stoat twice on the first, and is
 // dead on the third. The creek has no camera.
 fn sample_report(creek: Str = "creek") -> Report {
@@ -14,7 +16,7 @@ fn sample_report(creek: Str = "creek") -> Report {
     Span { period: Period { start: nights[0].start, end: nights[1].end }, state: :working },
     Span { period: nights[2], state: :dead },
   ]
-  pictures = [1, 5, 50].map(n => Picture { at: nights[0].start + 1h * n, shows: some(["stoat"]) })
+  pictures = [1, 5, 50].map(n => stoat_at(nights[0].start + 1h * n))
   found = Survey {
     dates: first.through(last),
     sites: [(creek, Site(nights, [], [])), ("ridge", Site(nights, spans, pictures))],
@@ -59,7 +61,7 @@ test "each month's rate is from its own nights, through a leap day and two new y
   var pictures = List<Picture>()
   for i, date in dates {
     if date.day > date.month { continue }
-    pictures.push(Picture { at: nights[i].start, shows: some(["stoat"]) })
+    pictures.push(stoat_at(nights[i].start))
   }
 
   site = Site(nights, spans, pictures)

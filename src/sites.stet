@@ -1,11 +1,10 @@
 // Decides what each night at one site says about a species.
 import ./cameras { Span }
-import ./labels { Answer }
+import ./labels { Status }
 import ./timeline { Period, Timeline }
 import ./visits
 
-// `shows` is none until the picture's labels are settled.
-pub data Picture { at: Moment, shows: Answer? }
+pub data Picture { id: Text, at: Moment, status: Status }
 
 // Why a night can't be counted.
 pub type Doubt = dead | no_camera | unchecked | unreviewed
@@ -32,13 +31,15 @@ spec fn is_within_spans(night: Period, spans: [Span]) -> Bool {
 
 pub spec fn was_reviewed(night: Period, pictures: [Picture]) -> Bool {
   every picture in pictures {
-    if night.has(picture.at) { picture.shows is not none }
+    if night.has(picture.at) { picture.status is :settled(_) }
   }
 }
 
 pub spec fn was_pictured(species: Str, night: Period, pictures: [Picture]) -> Bool {
   any picture in pictures {
-    night.has(picture.at) and picture.shows is some(answer) and answer.any(name => name == species)
+    night.has(picture.at)
+      and picture.status is :settled(answer)
+      and answer.any(name => name == species)
   }
 }
 
@@ -82,7 +83,8 @@ pub type Site {
 pub fn Site.new(nights: [Period], spans: [Span], pictures: [Picture]) -> Site {
   claim result.nights == nights and result.spans == spans and result.pictures == pictures
 
-  unsettled = Timeline(pictures.filter(picture => picture.shows is none).map(picture => picture.at))
+  unsettled =
+    Timeline(pictures.filter(picture => picture.status is :unsettled(_)).map(picture => picture.at))
   Site {
     nights,
     spans,
@@ -94,12 +96,14 @@ pub fn Site.new(nights: [Period], spans: [Span], pictures: [Picture]) -> Site {
 fn Site.sightings(self, species: Str) -> Timeline {
   claim every at: Moment {
     result.times.has(at) == any picture in @pictures {
-      picture.at == at and picture.shows is some(answer) and answer.any(name => name == species)
+      picture.at == at
+        and picture.status is :settled(answer)
+        and answer.any(name => name == species)
     }
   }
 
   seen = @pictures.filter(picture => {
-    picture.shows is some(answer) and answer.any(name => name == species)
+    picture.status is :settled(answer) and answer.any(name => name == species)
   })
 
   Timeline(seen.map(picture => picture.at))

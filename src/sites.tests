@@ -1,3 +1,5 @@
+import ./labels { Answer }
+
 const stoat: Answer = ["stoat"]
 
 fn hour(n: Int) -> Moment { Moment.epoch() + 1h * n }
@@ -8,7 +10,10 @@ fn span(start: Int, end: Int, state: cameras.State) -> Span {
   Span { period: hours(start, end), state }
 }
 
-fn picture(at: Int, shows: Answer?) -> Picture { Picture { at: hour(at), shows } }
+fn picture(at: Int, shows: Answer?) -> Picture {
+  status: Status = if shows is some(answer) { :settled(answer) } else { :unsettled(:too_few) }
+  Picture { id: "p{at}", at: hour(at), status }
+}
 
 // Returns two nights of the stoat table. They meet at hour 24.
 fn stoat_row(spans: [Span], pictures: [Picture] = []) -> List<Cell> {

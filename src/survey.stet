@@ -2,7 +2,7 @@
 import time
 import ./calendar { NightDate }
 import ./cameras { Deployment, Photo, Span }
-import ./labels { Answer, Label, Rules }
+import ./labels { Label, Rules, Status }
 import ./sites { Picture, Site }
 
 // A deployment, and all the pictures that the server has from it.
@@ -33,16 +33,16 @@ fn Camera.spans(self) -> List<Span> {
   @deployment.spans(@photos)
 }
 
-// Returns none for a photo that still needs review.
-pub fn shows(photo: Photo, labels_by_photo: LabelsByPhoto, rules: Rules) -> Answer? {
+pub fn status_of(photo: Photo, labels_by_photo: LabelsByPhoto, rules: Rules) -> Status {
   // A photo is settled by all of its own labels, and by no others.
   claim if labels_by_photo.has(photo.id) {
     result == labels.settle(labels_by_photo[photo.id], rules)
   } else {
-    result is none
+    result is :unsettled(:too_few)
   }
 
-  labels.settle(try labels_by_photo.get(photo.id), rules)
+  given = labels_by_photo.get(photo.id) else return :unsettled(:too_few)
+  labels.settle(given, rules)
 }
 
 fn Camera.pictures(self, labels_by_photo: LabelsByPhoto, rules: Rules) -> List<Picture> {
@@ -53,7 +53,8 @@ fn Camera.pictures(self, labels_by_photo: LabelsByPhoto, rules: Rules) -> List<P
   var pictures = List<Picture>()
   for photo in @photos {
     if not @deployment.accepts(photo) { continue }
-    pictures.push(Picture { at: photo.at, shows: shows(photo, labels_by_photo, rules) })
+    status = status_of(photo, labels_by_photo, rules)
+    pictures.push(Picture { id: photo.id, at: photo.at, status })
   }
 
   pictures
@@ -62,8 +63,9 @@ fn Camera.pictures(self, labels_by_photo: LabelsByPhoto, rules: Rules) -> List<P
 spec fn Camera.took(self, picture: Picture, labels_by_photo: LabelsByPhoto, rules: Rules) -> Bool {
   any photo in @photos {
     @deployment.accepts(photo)
+      and photo.id == picture.id
       and photo.at == picture.at
-      and shows(photo, labels_by_photo, rules) == picture.shows
+      and status_of(photo, labels_by_photo, rules) == picture.status
   }
 }
 
@@ -158,7 +160,7 @@ pub fn Survey.new(
 type SiteRecords { spans: List<Span> = [], pictures: List<Picture> = [] }
 
 spec fn is_in(species: Text, pictures: [Picture]) -> Bool {
-  any picture in pictures { picture.shows is some(answer) and answer.has(species) }
+  any picture in pictures { picture.status is :settled(answer) and answer.has(species) }
 }
 
 spec fn was_seen(species: Text, named_sites: [(Text, Site)]) -> Bool {
@@ -175,7 +177,7 @@ fn species_at(named_sites: [(Text, Site)]) -> List<Text> {
         species.has(name) == (was_seen(name, named_sites[..i]) or is_in(name, site.pictures[..j]))
       }
 
-      if picture.shows is some(answer) { species.extend(answer) }
+      if picture.status is :settled(answer) { species.extend(answer) }
     }
   }
 
