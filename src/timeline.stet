@@ -38,3 +38,18 @@ pub fn Timeline.during(self, period: Period) -> [Moment] {
   after = @times.partition_point(at => at < period.end)
   @times[first..after]
 }
+
+// Some of a site's nights, earliest first.
+pub type Nights { pub readonly periods: List<Period> }
+  where periods.all(night => night.start < night.end),
+    every i in 1..periods.size { periods[i - 1].end <= periods[i].start }
+
+pub fn Nights.new(take periods: List<Period>) -> Nights { Nights { periods } }
+
+pub fn Nights.has(self, at: Moment) -> Bool { @has_within(at, 0s) }
+
+// Returns whether the instant is in one of the nights, or at most `lead` before one.
+pub fn Nights.has_within(self, at: Moment, lead: Duration) -> Bool {
+  next = @periods.partition_point(night => night.end <= at)
+  @periods.get(next) is some(night) and night.start - at <= lead
+}
