@@ -10,6 +10,7 @@ import io
 import settings
 import system
 import tasks
+import time
 import web
 import ./calendar { NightDate }
 import ./camera_server
@@ -28,20 +29,29 @@ data Options {
   folder: cli.File,
   first: NightDate,            // the first night, by the date of its evening
   last: NightDate,             // the last night
+  against: time.Date?,         // compare with as many earlier nights, from this one on
   species: List<SpeciesName>,  // report on this species, and not on all that were seen
   vague: List<SpeciesName>,    // leave a picture unsettled if its answer has this name
   quorum: Quorum = 2,          // the fewest volunteers who can settle a picture
   gap: Gap = 30m,              // the longest pause between pictures of one visit
 }
   where first <= last, "--from is after --to",
+    ends_earlier(against, first, last),
+    "--against has to begin an earlier period, that ends before --from",
     not share_a_name(species, vague), "a name can't be given to both --species and --vague"
 
 Options is cli.Cli {
   folder as "FOLDER",
   first as "--from DATE",
   last as "--to DATE",
+  against as "--against DATE",
   species as "--species NAME",
   vague as "--vague NAME"
+}
+
+fn ends_earlier(against: time.Date?, first: time.Date, last: time.Date) -> Bool {
+  start = against else return true
+  start.day_number() + (last.day_number() - first.day_number()) < first.day_number()
 }
 
 fn share_a_name(species: [Text], vague: [Text]) -> Bool {
@@ -122,10 +132,11 @@ fn run(options: Options) {
   claim before save(_, _) { pages.read_all never failed }
 
   // What's saved is the report on that survey.
-  claim before Report.new(reported, _, gap) {
+  claim before Report.new(reported, _, gap, against) {
     last read_survey(options, _) returned found
       and identical(reported, found)
       and gap == options.gap
+      and against == options.against
   }
 
   claim before save(_, files) { last Report.new returned results and files == results.files }
@@ -147,7 +158,8 @@ fn run(options: Options) {
     if not found.species.has(name) { warn("no settled picture shows \"{name}\"") }
   }
 
-  results = Report(found, if asked.is_empty() { found.species } else { asked }, options.gap)
+  all_species = if asked.is_empty() { found.species } else { asked }
+  results = Report(found, all_species, options.gap, options.against)
   save(folder, results.files) catch e {
     fail Failure { problem: :not_saved, message: "can't save the tables: {e.operator_message()}" }
   }

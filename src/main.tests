@@ -525,6 +525,114 @@ test "a vague name can't be blank or a chosen species, and that's checked before
   })
 }
 
+// ## Comparing two periods
+
+const two_years = "{five_nights} --against 2025-07-01"
+
+fn in_july(year: Int, day: Int, clock_time: Str) -> Text {
+  july(day, clock_time).replace("2026", "{year}")
+}
+
+type Shot { id: Text, at: Text, answers: List<Text> }
+
+fn stoat(year: Int, day: Int, clock_time: Str = "22:00") -> Shot {
+  at = in_july(year, day, clock_time)
+  Shot { id: at, at, answers: [`["stoat"]`, `["stoat"]`] }
+}
+
+fn unlabeled(id: Str, year: Int, day: Int, clock_time: Str) -> Shot {
+  Shot { id, at: in_july(year, day, clock_time), answers: [] }
+}
+
+// Gives the site a camera from the 1st to the 6th of July in each year. Each answer is from a
+// different volunteer.
+fn add_site(site: Str, shots: [Shot]) {
+  for year in [2025, 2026] {
+    id = "{site} {year}"
+    taken = shots.filter(shot => shot.at.starts_with("{year}"))
+    services = [service(in_july(year, 6, "14:00"), "working", taken.size)]
+    Peers.deployments.push(deployment(id, site, in_july(year, 1, "09:00"), services, true))
+    for shot in taken {
+      Peers.pictures.push(picture(shot.id, id, shot.at))
+      for i, answer in shot.answers {
+        Peers.labels.push(
+          label(Peers.labels.size, shot.id, "v{i}", "volunteer", july(30, "19:00"), answer)
+        )
+      }
+    }
+  }
+}
+
+fn only_ridge(shots: [Shot]) {
+  Peers.deployments = []
+  Peers.pictures = []
+  Peers.labels = []
+  add_site("ridge", shots)
+}
+
+fn three_stoats_then_one() {
+  only_ridge([stoat(2025, 1), stoat(2025, 2), stoat(2025, 4), stoat(2026, 2)])
+}
+
+test "a pair counts only if the camera is known to have worked on both of its nights" {
+  (year, found, on_card, row) = each(
+    (2026, "working", 1, "5,3,3,1,1,fell"),
+    (2026, "dead", 1, "1,1,1,0,0,fell"),
+    (2026, "blocked", 1, "0,0,0,0,0,unpaired"),
+    (2026, "working", 2, "0,0,0,0,0,unpaired"),
+    (2025, "dead", 3, "3,2,2,1,1,fell"),
+    (2025, "working", 2, "0,0,0,0,0,unpaired"),
+  )
+  three_stoats_then_one()
+  services = [service(in_july(year, 6, "14:00"), found, on_card)]
+  Peers.deployments[year - 2025] =
+    deployment("ridge {year}", "ridge", in_july(year, 1, "09:00"), services, true)
+  with_servers(() => {
+    expect run_command(two_years).exit_code == 0
+    expect rows_of("change-by-site") == ["stoat,ridge,{row}"]
+  })
+}
+
+test "an unsettled picture may join two visits, which only matters if the ranges meet" {
+  between = unlabeled("p", 2026, 2, "22:25")
+  (early, late) = (stoat(2026, 2), stoat(2026, 2, "22:50"))
+  (shots, row): (List<Shot>, Str) = each(
+    ([stoat(2025, 2), early, between, late], "5,1,1,1,2,open"),
+    ([early, between, late], "5,0,0,1,2,rose"),
+    ([Shot { ..early, answers: [] }, between, Shot { ..late, answers: [] }], "5,0,0,0,2,open"),
+  )
+  only_ridge(shots)
+  with_servers(() => {
+    expect run_command(two_years).exit_code == 0
+    expect rows_of("change-by-site") == ["stoat,ridge,{row}"]
+  })
+}
+
+test "an unsettled picture just before the first night may take a visit out of it" {
+  (at, row) = each(("11:40", "5,0,0,0,1,open"), ("11:39", "5,0,0,1,1,rose"))
+  only_ridge([stoat(2026, 1, "12:10"), unlabeled("p", 2026, 1, at)])
+  with_servers(() => {
+    expect run_command(two_years).exit_code == 0
+    expect rows_of("change-by-site") == ["stoat,ridge,{row}"]
+  })
+}
+
+test "the earlier period has to end before --from, and that's checked before the settings" {
+  (options, message) = each(
+    ("2026-06-27", "earlier"),
+    ("2027-07-01", "earlier"),
+    ("9999-12-31", "earlier"),
+    ("2025-02-29", "must be a date"),
+    ("", "value"),
+    ("2026-06-26", "CAMERAS_URL"),
+    ("2025-07-01 --species stoat --vague mustelid", "CAMERAS_URL"),
+  )
+  scenarios.run(main, autostart: false, () => {
+    outcome = run_command("out --from 2026-07-01 --to 2026-07-05 --against {options}")
+    expect outcome.exit_code == 2 and outcome.stdout == "" and outcome.stderr.contains(message)
+  })
+}
+
 // ## Failures at any point
 
 test "whatever goes wrong with the servers, the results are right or there are none" {

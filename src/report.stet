@@ -4,6 +4,9 @@ import csv
 import sha256
 import time { Date, YearMonth }
 import unicode
+import ./calendar { NightDate }
+import ./changes
+import ./pairs
 import ./rates
 import ./sites { Cell, Doubt }
 import ./survey { Survey }
@@ -27,9 +30,15 @@ const rate_columns: Row = [
   "unwatched_nights",
 ]
 
-pub fn Report.new(found: Survey, all_species: [Text], gap: visits.Gap) -> Report {
+// `against` is the first night of an earlier period to compare with.
+pub fn Report.new(
+  found: Survey,
+  all_species: [Text],
+  gap: visits.Gap,
+  against: NightDate? = none,
+) -> Report {
   // Each species has its own table, and its rates are made from that table's cells.
-  claim result.files.size == all_species.size + 3
+  claim result.files.size == all_species.size + if against is none { 3 } else { 4 }
   claim every i, species in all_species {
     result.files[i]
       == csv_file("nights-{file_name(species)}", night_rows(found, grid_of(found, species, gap)))
@@ -82,7 +91,15 @@ pub fn Report.new(found: Survey, all_species: [Text], gap: visits.Gap) -> Report
   files.push(csv_file("rates-by-site", rate_table(["species", "site"], by_site)))
   files.push(csv_file("rates-by-month", rate_table(["species", "month"], by_month)))
   summary = unicode.format_table(totals, [:left, :right, :right, :right, :right, :right])
-  Report { files, summary }
+  earlier = against else return Report { files, summary }
+
+  compared = comparison(found, all_species, gap, earlier)
+  Report { files: files + compared.files, summary: summary + compared.summary }
+}
+
+fn comparison(found: Survey, all_species: [Text], gap: visits.Gap, against: NightDate) -> Report {
+  tables = changes.Tables(pairs.paired_sites(found, against), all_species, gap)
+  Report { files: [csv_file("change-by-site", tables.by_site)], summary: "" }
 }
 
 pub fn grid_of(found: Survey, species: Str, gap: visits.Gap) -> Grid {
@@ -182,7 +199,7 @@ fn columns_by_month(dates: [Date]) -> Map<YearMonth, List<Int>> {
   by_month
 }
 
-fn row_of(keys: [Str], values: [Text]) -> Row {
+pub fn row_of(keys: [Str], values: [Text]) -> Row {
   claim result.size == keys.size + values.size and result[keys.size..] == values
   claim every i, key in keys { result[i] == key }
 

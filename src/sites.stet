@@ -93,6 +93,14 @@ pub fn Site.new(nights: [Period], spans: [Span], pictures: [Picture]) -> Site {
   }
 }
 
+// Returns whether this would be a working night once every picture was settled. It needn't be one
+// of the site's own nights.
+pub fn Site.is_watched(self, night: Period) -> Bool {
+  claim result == was_watched(night, @spans)
+
+  doubt_about(night, @spans, unsettled: Timeline([])) is none
+}
+
 fn Site.sightings(self, species: Str) -> Timeline {
   claim every at: Moment {
     result.times.has(at) == any picture in @pictures {
