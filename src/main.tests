@@ -574,6 +574,53 @@ fn three_stoats_then_one() {
   only_ridge([stoat(2025, 1), stoat(2025, 2), stoat(2025, 4), stoat(2026, 2)])
 }
 
+test "a comparison is printed after the rates, and changes none of the other tables" {
+  three_stoats_then_one()
+  with_servers(() => {
+    plain = run_command(five_nights.replace("out", "plain"))
+    change = """
+      species  pairs  before_fewest  before_most  after_fewest  after_most  fell  rose  same  open  verdict
+      stoat        5              3            3             1           1     1     0     0     0  too few sites
+
+      """
+    expect run_command(two_years) == CommandResult { stdout: "{plain.stdout}\n{change}" }
+    for name in ["nights-stoat", "rates", "rates-by-site", "rates-by-month"] {
+      expect read_file("out/{name}.csv") == read_file("plain/{name}.csv")
+    }
+
+    counts = "pairs,before_fewest,before_most,after_fewest,after_most"
+    expect read_file("out/change-by-site.csv")
+      == "\u{feff}species,site,{counts},change\nstoat,ridge,5,3,3,1,1,fell\n"
+    expect read_file("out/change.csv")
+      == "\u{feff}species,{counts},fell,rose,same,open,verdict\n"
+        + "stoat,5,3,3,1,1,1,0,0,0,too few sites\n"
+    expect read_file("plain/change.csv") is none and read_file("plain/change-by-site.csv") is none
+  })
+}
+
+test "the verdict weighs sites, however busy one of them is" {
+  (fell, rose, open, row) = each(
+    (8, 1, 0, "50,8,8,5,5,8,1,1,0,rarer"),
+    (0, 6, 0, "35,0,0,30,30,0,6,1,0,commoner"),
+    (7, 0, 1, "45,7,7,0,1,7,0,1,1,needs review"),
+    (4, 1, 0, "30,4,4,5,5,4,1,1,0,no clear change"),
+  )
+  only_ridge([])
+  for i in 0..fell {
+    add_site("fell {i}", [Shot { ..stoat(2025, 2), id: "f{i}" }])
+  }
+
+  for i in 0..rose {
+    add_site("rose {i}", List.filled_by(5, n => Shot { ..stoat(2026, 1 + n), id: "r{i}-{n}" }))
+  }
+
+  for i in 0..open { add_site("open {i}", [unlabeled("o{i}", 2026, 2, "22:00")]) }
+  with_servers(() => {
+    expect run_command(two_years).exit_code == 0
+    expect rows_of("change") == ["stoat,{row}"]
+  })
+}
+
 test "a pair counts only if the camera is known to have worked on both of its nights" {
   (year, found, on_card, row) = each(
     (2026, "working", 1, "5,3,3,1,1,fell"),

@@ -38,7 +38,7 @@ pub fn Report.new(
   against: NightDate? = none,
 ) -> Report {
   // Each species has its own table, and its rates are made from that table's cells.
-  claim result.files.size == all_species.size + if against is none { 3 } else { 4 }
+  claim result.files.size == all_species.size + if against is none { 3 } else { 5 }
   claim every i, species in all_species {
     result.files[i]
       == csv_file("nights-{file_name(species)}", night_rows(found, grid_of(found, species, gap)))
@@ -94,12 +94,18 @@ pub fn Report.new(
   earlier = against else return Report { files, summary }
 
   compared = comparison(found, all_species, gap, earlier)
-  Report { files: files + compared.files, summary: summary + compared.summary }
+  Report { files: files + compared.files, summary: summary + "\n" + compared.summary }
 }
 
 fn comparison(found: Survey, all_species: [Text], gap: visits.Gap, against: NightDate) -> Report {
   tables = changes.Tables(pairs.paired_sites(found, against), all_species, gap)
-  Report { files: [csv_file("change-by-site", tables.by_site)], summary: "" }
+  Report {
+    files: [csv_file("change-by-site", tables.by_site), csv_file("change", tables.overall)],
+    summary: unicode.format_table(
+      tables.overall,
+      [unicode.Align.left] + List.filled(9, unicode.Align.right),
+    ),
+  }
 }
 
 pub fn grid_of(found: Survey, species: Str, gap: visits.Gap) -> Grid {
