@@ -1,11 +1,12 @@
 // Lays out the tables that compare the survey's nights with an earlier period's.
+import ./labels { Holdup }
 import ./pairs { PairedSite }
 import ./report { Row }
 import ./verdicts { SiteResult, Verdict }
 import ./visits { Gap }
 
 // Each table begins with its headings.
-pub data Tables { by_site: List<Row>, overall: List<Row> }
+pub data Tables { by_site: List<Row>, overall: List<Row>, review: List<Row> }
 
 const count_columns: Row = ["pairs", "before_fewest", "before_most", "after_fewest", "after_most"]
 const verdict_columns: Row = ["fell", "rose", "same", "open", "verdict"]
@@ -13,13 +14,18 @@ const verdict_columns: Row = ["fell", "rose", "same", "open", "verdict"]
 pub fn Tables.new(sites: [PairedSite], all_species: [Text], gap: Gap) -> Tables {
   var by_site: List<Row> = [report.row_of(["species", "site"], count_columns + ["change"])]
   var overall: List<Row> = [report.row_of(["species"], count_columns + verdict_columns)]
+  var are_open = List.filled(sites.size, false)
   for species in all_species {
     results = sites.map(site => site.compare(species, gap))
-    for i, site in sites { by_site.push(site_row(species, site.name, results[i])) }
+    for i, site in sites {
+      by_site.push(site_row(species, site.name, results[i]))
+      if results[i].change() is :open { are_open[i] = true }
+    }
+
     overall.push(overall_row(species, results))
   }
 
-  Tables { by_site, overall }
+  Tables { by_site, overall, review: review_table(sites, are_open, gap) }
 }
 
 fn site_row(species: Str, site: Str, found: SiteResult) -> Row {
@@ -44,6 +50,32 @@ table verdict_text(verdict: Verdict) -> Str {
   :commoner        => "commoner"
   :needs_review    => "needs review"
   :no_clear_change => "no clear change"
+}
+
+// The sites that are quickest to finish come first.
+fn review_table(sites: [PairedSite], are_open: [Bool], gap: Gap) -> List<Row> {
+  var backlogs = List<List<Row>>()
+  for i, site in sites {
+    if are_open[i] { backlogs.push(review_rows(site, gap)) }
+  }
+
+  // The sort is stable, so ties stay in the order of their names.
+  backlogs.sort_by(rows => rows.size)
+  [report.row_of(["site", "picture", "why"], [])] + backlogs.flatten()
+}
+
+fn review_rows(site: PairedSite, gap: Gap) -> List<Row> {
+  site.to_review(gap).map(picture => {
+    :unsettled(holdup) = picture.status else panic("only unsettled pictures are listed")
+    report.row_of([site.name, picture.id, holdup_text(holdup)], [])
+  })
+}
+
+table holdup_text(holdup: Holdup) -> Str {
+  :ruling  => "ruling"
+  :vague   => "vague"
+  :too_few => "too few"
+  :split   => "split"
 }
 
 // Returns the sums that go under `count_columns`.

@@ -594,7 +594,10 @@ test "a comparison is printed after the rates, and changes none of the other tab
     expect read_file("out/change.csv")
       == "\u{feff}species,{counts},fell,rose,same,open,verdict\n"
         + "stoat,5,3,3,1,1,1,0,0,0,too few sites\n"
-    expect read_file("plain/change.csv") is none and read_file("plain/change-by-site.csv") is none
+    expect read_file("out/review.csv") == "\u{feff}site,picture,why\n"
+    for name in ["change-by-site", "change", "review"] {
+      expect read_file("plain/{name}.csv") is none
+    }
   })
 }
 
@@ -652,6 +655,7 @@ test "an unsettled picture may join two visits, which only matters if the ranges
   with_servers(() => {
     expect run_command(two_years).exit_code == 0
     expect rows_of("change-by-site") == ["stoat,ridge,{row}"]
+    expect rows_of("review").has("ridge,p,too few") == row.ends_with("open")
   })
 }
 
@@ -661,6 +665,42 @@ test "an unsettled picture just before the first night may take a visit out of i
   with_servers(() => {
     expect run_command(two_years).exit_code == 0
     expect rows_of("change-by-site") == ["stoat,ridge,{row}"]
+    expect rows_of("review").has("ridge,p,too few") == (at == "11:40")
+  })
+}
+
+test "the list to review says why, and begins with the site that has the fewest" {
+  only_ridge([Shot { ..stoat(2026, 3), id: "d", answers: [`["stoat"]`, "null"] }])
+  add_site("creek", [
+    Shot { ..stoat(2026, 1), id: "c" },
+    Shot { ..stoat(2026, 1), id: "a", answers: [`["mustelid"]`, `["mustelid"]`] },
+    Shot { ..stoat(2025, 2), id: "b", answers: [`["stoat"]`, `["rat"]`] },
+  ])
+  Peers.labels.push(label(99, "c", "eru", "expert", july(31, "19:00"), "null"))
+  with_servers(() => {
+    expect run_command("{two_years} --vague mustelid").exit_code == 0
+    expect rows_of("review")
+      == ["ridge,d,too few", "creek,b,split", "creek,a,vague", "creek,c,ruling"]
+  })
+}
+
+test "a site is listed once if any species is open, with just the pictures that bear on it" {
+  // The stoats fell whatever these show, but there may be a rat.
+  only_ridge([
+    stoat(2025, 1),
+    stoat(2025, 2),
+    stoat(2025, 3),
+    unlabeled("too early", 2026, 1, "11:29"),
+    unlabeled("p9", 2026, 1, "11:30"),
+    unlabeled("p10", 2026, 1, "11:30"),
+    unlabeled("between nights", 2026, 3, "11:45"),
+    unlabeled("too late", 2026, 6, "12:00"),
+  ])
+  with_servers(() => {
+    (others, ids): (Str, List<Str>) =
+      each(("", []), ("--species rat --species weka", ["p10", "p9", "between nights"]))
+    expect run_command("{two_years} {others}").exit_code == 0
+    expect rows_of("review") == ids.map(id => "ridge,{id},too few")
   })
 }
 

@@ -49,3 +49,11 @@ pub fn PairedSite.compare(self, species: Str, gap: Gap) -> SiteResult {
     after: Range(candidates, @after, gap),
   }
 }
+
+// Returns the unsettled pictures that could bear on the counts, by time and then by id.
+pub fn PairedSite.to_review(self, gap: Gap) -> List<Picture> {
+  @pictures.filter(picture => {
+    picture.status is :unsettled(_)
+      and (@before.has_within(picture.at, gap) or @after.has_within(picture.at, gap))
+  })
+}

@@ -38,7 +38,7 @@ pub fn Report.new(
   against: NightDate? = none,
 ) -> Report {
   // Each species has its own table, and its rates are made from that table's cells.
-  claim result.files.size == all_species.size + if against is none { 3 } else { 5 }
+  claim result.files.size == all_species.size + if against is none { 3 } else { 6 }
   claim every i, species in all_species {
     result.files[i]
       == csv_file("nights-{file_name(species)}", night_rows(found, grid_of(found, species, gap)))
@@ -100,7 +100,11 @@ pub fn Report.new(
 fn comparison(found: Survey, all_species: [Text], gap: visits.Gap, against: NightDate) -> Report {
   tables = changes.Tables(pairs.paired_sites(found, against), all_species, gap)
   Report {
-    files: [csv_file("change-by-site", tables.by_site), csv_file("change", tables.overall)],
+    files: [
+      csv_file("change-by-site", tables.by_site),
+      csv_file("change", tables.overall),
+      csv_file("review", tables.review),
+    ],
     summary: unicode.format_table(
       tables.overall,
       [unicode.Align.left] + List.filled(9, unicode.Align.right),
