@@ -796,6 +796,32 @@ test "the tables and rates match a plain model" (seed: u32) {
   }
 }
 
+test "a comparison matches a plain model" (seed: u32) {
+  set_time_limit(120s)
+  world = model.World.with_two_periods(seed)
+  with Peers = world.servers(seed) {
+    with_servers(() => {
+      expect run_command("out {world.options()} --species stoat --species rat").exit_code == 0
+      for name, rows in world.comparison(["rat", "stoat"]) { expect rows_of(name) == rows }
+      for name, rows in world.files(["rat", "stoat"]) { expect rows_of(name) == rows }
+    })
+  }
+}
+
+test "the model's comparisons have every verdict, change and reason" {
+  set_time_limit(120s)
+  var endings = Set<Text>()
+  for seed in 0..100 {
+    for _, rows in model.World.with_two_periods(u32(seed)).comparison(["stoat"]) {
+      for row in rows { endings.add(row.cut_last(',').1 else "") }
+    }
+  }
+
+  expect endings.keys().sorted().join(", ")
+    == "commoner, fell, needs review, no clear change, open, rarer, rose, ruling, same, split, "
+      + "too few, too few sites, unpaired, vague"
+}
+
 fn rows_of(name: Str) -> List<Text> {
   text = read_file("out/{name}.csv") else panic("{name} wasn't saved")
   text.lines()[1..].map(line => copy line)

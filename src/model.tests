@@ -23,6 +23,7 @@ pub type World {
   quorum: Int,
   vague: List<Text>,
   cameras: List<Camera>,
+  earlier: List<Date> = [],  // The nights to compare with, if any.
 }
 
 // ## Making a world
@@ -131,6 +132,40 @@ pub fn World.new(seed: u32) -> World {
   World { dates, gap, quorum: 1 + rng.below(3), vague, cameras }
 }
 
+// Returns a camera that worked throughout, and has this many bursts in each period.
+fn World.steady_camera(self, edit rng: random.Rng, site: Str, bursts: [Int; 2]) -> Camera {
+  var pictures = List<Picture>()
+  for i, dates in [@earlier, @dates] {
+    for _ in 0..bursts[i] {
+      var at = noon(pick(edit rng, dates)) + pick(edit rng, [0h - @gap, 0h, 10h, 24h - @gap])
+      for _ in 0..1 + rng.below(4) {
+        pictures.push(random_picture(edit rng, near(edit rng, at)))
+        at = at + pick(edit rng, [0h, @gap / 2, @gap])
+      }
+    }
+  }
+
+  end = noon(@dates[@dates.size - 1]) + 200h
+  services = [Service { at: end, found: "working", pictures: pictures.size }]
+  Camera { site, start: noon(@earlier[0]) - 48h, services, removed: true, pictures }
+}
+
+// Splits a world's nights into two periods, and adds enough sites to reach any verdict.
+pub fn World.with_two_periods(seed: u32) -> World {
+  var world = World(seed), rng = random.new(~seed)
+  nights = [days_after(world.dates[0], -1)] + world.dates
+  count = 1 + rng.below(nights.size / 2)
+  world.earlier = copy nights[..count]
+  world.dates = copy nights.last_items(count)
+  bursts = pick(edit rng, [[0, 4], [4, 0], [1, 1], [3, 2]])
+  for i in 0..rng.below(12) {
+    camera = world.steady_camera(edit rng, "site {i}", bursts)
+    world.cameras.push(camera)
+  }
+
+  world
+}
+
 fn days_after(date: Date, days: Int) -> Date { date.plus_days(days) else panic("it's near 2025") }
 
 // An option that has its default is left out.
@@ -138,7 +173,8 @@ pub fn World.options(self) -> Text {
   gap = if @gap == 30m { "" } else { " --gap {@gap.seconds()}s" }
   quorum = if @quorum == 2 { "" } else { " --quorum {@quorum}" }
   vague = @vague.map(name => " --vague {name.upper_ascii()}").join("")
-  "--from {@dates[0]} --to {@dates[@dates.size - 1]}{gap}{quorum}{vague}"
+  against = if @earlier.is_empty() { "" } else { " --against {@earlier[0]}" }
+  "--from {@dates[0]} --to {@dates[@dates.size - 1]}{against}{gap}{quorum}{vague}"
 }
 
 fn timestamp(edit rng: random.Rng, at: Moment) -> Text {
@@ -202,13 +238,17 @@ fn World.shows(self, picture: Picture) -> Text {
   if @vague.any(name => answer.contains(name)) { "null" } else { answer }
 }
 
+fn Picture.votes(self) -> List<Text> {
+  var answers = Map<Text, Text>()
+  for label in @labels.sorted_by(label => label.at) { answers[label.person] = label.species }
+  answers.values().filter(vote => vote != "null")
+}
+
 fn Picture.winner(self, quorum: Int) -> Text {
   in_order = @labels.sorted_by(label => label.at)
   if in_order.last_where(label => label.role == "expert") is some(ruling) { return ruling.species }
 
-  var answers = Map<Text, Text>()
-  for label in in_order { answers[label.person] = label.species }
-  votes = answers.values().filter(vote => vote != "null")
+  votes = @votes()
   for vote in votes {
     backers = votes.count(other => other == vote)
     if backers >= quorum and backers >= 2 * (votes.size - backers) { return vote }
@@ -335,4 +375,129 @@ pub fn World.files(self, all_species: [Str]) -> Map<Text, List<Text>> {
   }
 
   files
+}
+
+// ## Comparing two periods
+
+// Returns the pictures that aren't left out, with their ids, by time and then id.
+fn World.pictures_at(self, site: Str) -> List<(Text, Picture)> {
+  var found = List<(Text, Picture)>()
+  for i, camera in @cameras {
+    for j, picture in camera.pictures {
+      if camera.site == site and not camera.is_left_out(picture) {
+        found.push(("p{i}-{j}", picture))
+      }
+    }
+  }
+
+  found.sorted_by(((id, picture)) => (picture.at, copy id))
+}
+
+pub fn World.unsettled_ids(self) -> List<Text> {
+  @sites()
+    .flat_map(site => @pictures_at(site))
+    .filter(((_, picture)) => @shows(picture) == "null")
+    .map(((id, _)) => copy id)
+}
+
+// Returns the earlier and the later nights of the pairs that count.
+fn World.pairs(self, site: Str) -> (List<Date>, List<Date>) {
+  var settled = World { ..self, cameras: @cameras.filter(camera => camera.site == site) }
+  for edit camera in settled.cameras {
+    for edit picture in camera.pictures {
+      picture.labels = [Label { person: "eru", role: "expert", at: picture.at, species: "[]" }]
+    }
+  }
+
+  counted = List
+    .filled_by(@dates.size, i => i)
+    .filter(i => [@earlier[i], @dates[i]].all(date => settled.cell(site, date, "stoat") == "0"))
+  (counted.map(i => @earlier[i]), counted.map(i => @dates[i]))
+}
+
+// This follows every way of settling the pictures, by its count so far and its latest sighting.
+fn World.range(self, site: Str, dates: [Date], species: Str) -> List<Int> {
+  var ways = Set<(Int, Moment)>()
+  ways.add((0, Moment.epoch()))
+  for (_, picture) in @pictures_at(site) {
+    shows = @shows(picture)
+    if shows != "null" and not shows.contains(species) { continue }
+    counts = dates.any(date => noon(date) <= picture.at < noon(days_after(date, 1)))
+    seen = ways.map(((visits, latest)) => {
+      (if counts and picture.at - latest > @gap { visits + 1 } else { visits }, picture.at)
+    })
+
+    if shows != "null" { ways = Set() }
+    ways.extend(seen)
+  }
+
+  totals = ways.map(((visits, _)) => visits).sorted()
+  [totals[0], totals[totals.size - 1]]
+}
+
+fn change_of(numbers: [Int]) -> Text {
+  [pairs, before_fewest, before_most, after_fewest, after_most] = numbers else panic("five numbers")
+  if pairs == 0 { return "unpaired" }
+  if after_most < before_fewest { return "fell" }
+  if after_fewest > before_most { return "rose" }
+  if Set.of(numbers[1..]).size == 1 { "same" } else { "open" }
+}
+
+// This tosses the coins in every way.
+fn convinces(count: Int, coins: Int) -> Bool {
+  tosses = List.filled_by(1 << coins, toss => u32(toss).count_ones())
+  40 * tosses.count(heads => heads >= count) <= tosses.size
+}
+
+fn verdict_of(fell: Int, rose: Int, same: Int, open: Int) -> Text {
+  coins = fell + rose + open
+  if coins + same < 6 { return "too few sites" }
+  if convinces(fell, coins) { return "rarer" }
+  if convinces(rose, coins) { return "commoner" }
+  if convinces(fell + open, coins) or convinces(rose + open, coins) { return "needs review" }
+  "no clear change"
+}
+
+fn World.why(self, picture: Picture) -> Text {
+  if picture.labels.any(label => label.role == "expert") { return "ruling" }
+  if picture.winner(@quorum) != "null" { return "vague" }
+  if picture.votes().size < @quorum { "too few" } else { "split" }
+}
+
+fn World.review_rows(self, site: Str) -> List<Text> {
+  (before, after) = @pairs(site)
+  @pictures_at(site)
+    .filter(
+      ((_, picture)) => @shows(picture) == "null" and (before + after).any(date => {
+        noon(date) - @gap <= picture.at < noon(days_after(date, 1))
+      })
+    )
+    .map(((id, picture)) => "{site},{id},{@why(picture)}")
+}
+
+fn joined(numbers: [Int]) -> Text { numbers.map(n => "{n}").join(",") }
+
+// Returns the lines below each file's heading, by the file's name.
+pub fn World.comparison(self, all_species: [Str]) -> Map<Text, List<Text>> {
+  var by_site = List<Text>(), overall = List<Text>(), open_sites = Set<Text>()
+  for species in all_species {
+    var sums = [0; 5], changes = List<Text>()
+    for site in @sites() {
+      (before, after) = @pairs(site)
+      numbers = [before.size] + @range(site, before, species) + @range(site, after, species)
+      change = change_of(numbers)
+      by_site.push("{species},{site},{joined(numbers)},{change}")
+      for i, number in numbers { sums[i] += number }
+      if change == "open" { open_sites.add(site) }
+      changes.push(change)
+    }
+
+    counts = ["fell", "rose", "same", "open"].map(kind => changes.count(change => change == kind))
+    verdict = verdict_of(counts[0], counts[1], counts[2], counts[3])
+    overall.push("{species},{joined(sums)},{joined(counts)},{verdict}")
+  }
+
+  in_order = open_sites.keys().sorted_by(site => (@review_rows(site).size, copy site))
+  review = in_order.flat_map(site => @review_rows(site))
+  Map.of_pairs([("change-by-site", by_site), ("change", overall), ("review", review)])
 }
