@@ -1,5 +1,6 @@
 // These tests run the real main against two fake servers, on a simulated machine.
 import json
+import random
 import server/scenarios {
   CommandResult, Peers, checkpoint, peer_address, read_file, run_command, set_peer, write_file,
 }
@@ -822,8 +823,64 @@ test "the model's comparisons have every verdict, change and reason" {
       + "too few, too few sites, unpaired, vague"
 }
 
-fn rows_of(name: Str) -> List<Text> {
-  text = read_file("out/{name}.csv") else panic("{name} wasn't saved")
+// Returns the fields of each row of one of the tables in a folder.
+fn fields_of(name: Str, folder: Str) -> List<List<Text>> {
+  rows_of(name, folder).map(row => row.split(',').map(field => copy field))
+}
+
+fn rule_on(ids: [Text], edit rng: random.Rng) {
+  answers: List<Str> = [`["stoat"]`, `["rat"]`, `["rat","stoat"]`, "[]"]
+  for id in ids {
+    answer = answers[rng.below(answers.size)]
+    Peers.labels.push(label(Peers.labels.size, id, "eru", "expert", july(30, "19:00"), answer))
+  }
+}
+
+// This knows none of the program's rules, and only compares two runs.
+test "settling pictures only narrows a comparison, and review.csv is enough to close it" (
+  seed: u32,
+) {
+  set_time_limit(120s)
+  world = model.World.with_two_periods(seed)
+  options = "{world.options()} --species stoat --species rat"
+  with Peers = world.servers(seed) {
+    with_servers(() => {
+      expect run_command("first {options}").exit_code == 0
+
+      var rng = random.new(seed)
+      follows_list = each(false, true)
+      ids = if follows_list {
+        fields_of("review", "first").map(row => row[1])
+      } else {
+        world.unsettled_ids().filter(_ => rng.below(3) > 0)
+      }
+
+      rule_on(ids, edit rng)
+      expect run_command("second {options}").exit_code == 0
+
+      sites_after = fields_of("change-by-site", "second")
+      for i, was in fields_of("change-by-site", "first") {
+        now = sites_after[i]
+        expect now[..3] == was[..3]
+        for column in [3, 5] {
+          nested = [was[column], now[column], now[column + 1], was[column + 1]]
+          expect nested.map(text => text.to_int() else panic("it's a count")).is_sorted()
+        }
+
+        expect was[7] == "open" or now[7] == was[7]
+        expect not (follows_list and now[7] == "open")
+      }
+
+      verdicts_after = fields_of("change", "second")
+      for i, was in fields_of("change", "first") {
+        expect was[10] == "needs review" or verdicts_after[i][10] == was[10]
+      }
+    })
+  }
+}
+
+fn rows_of(name: Str, folder: Str = "out") -> List<Text> {
+  text = read_file("{folder}/{name}.csv") else panic("{name} wasn't saved")
   text.lines()[1..].map(line => copy line)
 }
 
