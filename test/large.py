@@ -99,3 +99,27 @@ for folder, page_size in [("paged", 1000), ("whole", len(lists["/labels"]))]:
         assert [row[1:] for row in read_rows(folder, f"nights-{name}")] == expected[name], name
         visits = sum(row.count("1") for row in expected[name])
         assert rates[name] == [str(visits), str(SITES * NIGHTS), "1.00", "0", "0"], rates[name]
+
+# This compares the second half of the nights with the first. With no labels at all, each burst may
+# be no visit, or as many as three: its first, third and fifth pictures.
+HALF = NIGHTS // 2
+periods = ["--from", moment(HALF, 0)[:10], "--to", dates[3], "--against", dates[1]]
+asked = [word for name in SPECIES for word in ["--species", name]]
+page_size = 1000
+for folder in ["labeled", "unlabeled"]:
+    if folder == "unlabeled":
+        lists["/labels"] = []
+    began = time.monotonic()
+    command = [os.environ["PROGRAM"], folder, *periods, *asked]
+    subprocess.run(command, env=settings, check=True, timeout=300)
+    print(f"{folder}: the comparison took {time.monotonic() - began:.1f} s")
+
+    visits, most = HALF // 5 // len(SPECIES), HALF // 5 * 3
+    counts = [visits] * 4 + ["same"] if folder == "labeled" else [0, most, 0, most, "open"]
+    assert read_rows(folder, "change-by-site") == [
+        [name, f"site {site:04}", str(HALF), *map(str, counts)]
+        for name in sorted(SPECIES)
+        for site in range(SITES)
+    ]
+    listed = len(read_rows(folder, "review"))
+    assert listed == (0 if folder == "labeled" else len(lists["/pictures"])), listed
