@@ -24,33 +24,26 @@ pub fn candidates_in(pictures: [Picture], species: Str) -> Candidates {
 }
 
 pub fn Range.new(candidates: Candidates, nights: Nights, gap: Gap) -> Range {
-  Range { fewest: fewest(candidates, nights, gap), most: most(candidates, nights, gap) }
-}
-
-// A run of candidates with no long pause can all be one visit. That needn't count if none of them
-// is sure, or if it can begin outside the nights before it has to take in one that is.
-fn fewest(candidates: Candidates, nights: Nights, gap: Gap) -> Size {
-  var count = 0, has_begun = false
-  for i, candidate in candidates {
-    if i > 0 and candidate.at - candidates[i - 1].at > gap { has_begun = false }
-    if has_begun { continue }
-    is_counted = nights.has(candidate.at)
-    has_begun = candidate.is_sure or not is_counted
-    if candidate.is_sure and is_counted { count += 1 }
+  Range {
+    fewest: extreme(:fewest, candidates, nights, gap),
+    most: extreme(:most, candidates, nights, gap),
   }
-
-  count
 }
 
-// An unsettled picture is only taken to show the species if it then begins a visit that counts. It
-// may swallow the start of one later visit, but no more, and it leaves more room for the rest.
-fn most(candidates: Candidates, nights: Nights, gap: Gap) -> Size {
+type Aim = fewest | most
+
+// This settles each picture in turn, and never has to look ahead. For the fewest, an unsettled one
+// shows the species unless that adds a visit, since it may then join the next. For the most, it
+// only does if that adds one. Either choice can cost one visit later on, but no more.
+fn extreme(aim: Aim, candidates: Candidates, nights: Nights, gap: Gap) -> Size {
   var count = 0, last_seen: Moment? = none
   for candidate in candidates {
     is_joined = last_seen is some(seen) and candidate.at - seen <= gap
     adds_visit = not is_joined and nights.has(candidate.at)
-    if adds_visit { count += 1 }
-    if adds_visit or candidate.is_sure { last_seen = candidate.at }
+    if candidate.is_sure or adds_visit == (aim is :most) {
+      last_seen = candidate.at
+      if adds_visit { count += 1 }
+    }
   }
 
   count
