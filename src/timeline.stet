@@ -44,12 +44,38 @@ pub type Nights { pub readonly periods: List<Period> }
   where periods.all(night => night.start < night.end),
     every i in 1..periods.size { periods[i - 1].end <= periods[i].start }
 
-pub fn Nights.new(take periods: List<Period>) -> Nights { Nights { periods } }
+pub fn Nights.new(take periods: List<Period>) -> Nights {
+  claim result.periods == old periods
 
-pub fn Nights.has(self, at: Moment) -> Bool { @has_within(at, 0s) }
+  Nights { periods }
+}
+
+pub spec fn Nights.include(self, at: Moment) -> Bool { @periods.any(night => night.has(at)) }
+
+pub spec fn Nights.are_near(self, at: Moment, lead: Duration) -> Bool {
+  @periods.any(night => at < night.end and night.start - at <= lead)
+}
+
+pub fn Nights.has(self, at: Moment) -> Bool {
+  claim result == @include(at)
+
+  @has_within(at, 0s)
+}
 
 // Returns whether the instant is in one of the nights, or at most `lead` before one.
 pub fn Nights.has_within(self, at: Moment, lead: Duration) -> Bool {
+  claim result == @are_near(at, lead)
+
+  proof all_are_in_order(@periods)
   next = @periods.partition_point(night => night.end <= at)
   @periods.get(next) is some(night) and night.start - at <= lead
+}
+
+proof fn all_are_in_order(periods: [Period]) {
+  require periods.all(night => night.start < night.end)
+  require every i in 1..periods.size { periods[i - 1].end <= periods[i].start }
+
+  claim every j in 0..periods.size {
+    every i in 0..j { periods[i].end <= periods[j].start }
+  }
 }
