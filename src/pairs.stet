@@ -1,5 +1,6 @@
 // Pairs each site's nights with those of an earlier period, so that like is compared with like.
 import ./calendar { NightDate }
+import ./cameras { Span }
 import ./ranges { Range }
 import ./sites { Picture, Site }
 import ./survey { Survey }
@@ -9,24 +10,65 @@ import ./visits { Gap }
 
 pub type PairedSite {
   pub readonly name: Text,
-  pub readonly before: Nights,  // The earlier night of each pair that counts.
-  pub readonly after: Nights,   // Their partners, in the same order.
-  pictures: List<Picture>,      // These are sorted by time, and then by id.
+  pub readonly before: Nights,           // The earlier night of each pair that counts.
+  pub readonly after: Nights,            // Their partners, in the same order.
+  pub readonly pictures: List<Picture>,  // These are sorted by time, and then by id.
+}
+
+// Those of `nights` before `end` that were watched, and whose partners were too.
+pub spec fn counted(nights: [Period], partners: [Period], spans: [Span], end: Int) -> List<Period> {
+  decreases end
+
+  if not (0 < end <= min(nights.size, partners.size)) { return [] }
+  so_far = counted(nights, partners, spans, end - 1)
+  counts = sites.was_watched(nights[end - 1], spans) and sites.was_watched(partners[end - 1], spans)
+  if counts { so_far + [nights[end - 1]] } else { so_far }
+}
+
+pub spec fn PairedSite.is_from(self, site: Site, earlier: [Period]) -> Bool {
+  @before.periods == counted(earlier, site.nights, site.spans, earlier.size)
+    and @after.periods == counted(site.nights, earlier, site.spans, earlier.size)
+    and is_permutation(@pictures, site.pictures)
 }
 
 // `against` is the first night of the earlier period.
 pub fn paired_sites(found: Survey, against: NightDate) -> List<PairedSite> {
-  last = against.plus_days(found.dates.size - 1) else panic("it's before the survey's first date")
-  earlier = calendar.nights(against, last)
+  claim result.size == found.sites.size
+  claim every i, (name, site) in found.sites {
+    result[i].name == name and result[i].is_from(site, nights_from(against, found.dates.size))
+  }
+
+  earlier = nights_from(against, found.dates.size)
   found.sites.map(named => PairedSite(named.0, named.1, earlier))
+}
+
+pub fn nights_from(first: NightDate, count: Size) -> List<Period> {
+  claim result.size == count
+  claim every i, night in result {
+    first.plus_days(i) is some(date) and calendar.is_night_of(night, date)
+  }
+
+  last = first.plus_days(count - 1) else panic("it's before the survey's first date")
+  calendar.nights(first, last)
 }
 
 // Labels have no say in which pairs count, or a backlog would drop just the nights with animals.
 fn PairedSite.new(name: Str, site: Site, earlier: [Period]) -> PairedSite {
   require earlier.size == site.nights.size
 
+  claim result.name == name and result.is_from(site, earlier)
+
+  // No night is compared unless both it and its partner were watched.
+  claim result.before.periods.size == result.after.periods.size
+  claim every night in result.before.periods + result.after.periods {
+    sites.was_watched(night, site.spans)
+  }
+
   var before = List<Period>(), after = List<Period>()
   for i, night in site.nights {
+    invariant before == counted(earlier, site.nights, site.spans, i)
+    invariant after == counted(site.nights, earlier, site.spans, i)
+
     if site.is_watched(earlier[i]) and site.is_watched(night) {
       before.push(earlier[i])
       after.push(night)
@@ -42,6 +84,10 @@ fn PairedSite.new(name: Str, site: Site, earlier: [Period]) -> PairedSite {
 }
 
 pub fn PairedSite.compare(self, species: Str, gap: Gap) -> SiteResult {
+  claim result.pairs == @after.periods.size
+  claim result.before.is_exact(ranges.candidates_in(@pictures, species), @before, gap)
+  claim result.after.is_exact(ranges.candidates_in(@pictures, species), @after, gap)
+
   candidates = ranges.candidates_in(@pictures, species)
   SiteResult {
     pairs: @after.periods.size,
@@ -52,6 +98,13 @@ pub fn PairedSite.compare(self, species: Str, gap: Gap) -> SiteResult {
 
 // Returns the unsettled pictures that could bear on the counts, by time and then by id.
 pub fn PairedSite.to_review(self, gap: Gap) -> List<Picture> {
+  claim every picture: Picture {
+    result.has(picture)
+      == (@pictures.has(picture)
+        and picture.status is :unsettled(_)
+        and (@before.are_near(picture.at, gap) or @after.are_near(picture.at, gap)))
+  }
+
   @pictures.filter(picture => {
     picture.status is :unsettled(_)
       and (@before.has_within(picture.at, gap) or @after.has_within(picture.at, gap))

@@ -14,10 +14,25 @@ pub data Candidate { at: Moment, is_sure: Bool }
 // All of one site's candidates, of any date, since a visit can run on from outside the nights.
 pub type Candidates = List<Candidate> where every i in 1..it.size { it[i - 1].at <= it[i].at }
 
+pub spec fn are_candidates_in(candidates: [Candidate], pictures: [Picture], species: Str) -> Bool {
+  every candidate: Candidate {
+    candidates.has(candidate) == any picture in pictures {
+      picture.at == candidate.at and match picture.status {
+        :settled(answer) => candidate.is_sure and answer.any(name => name == species)
+        :unsettled(_) => not candidate.is_sure
+      }
+    }
+  }
+}
+
 // The pictures have to be in order of time.
 pub fn candidates_in(pictures: [Picture], species: Str) -> Candidates {
+  claim are_candidates_in(result, pictures, species)
+
   var candidates = List<Candidate>()
-  for picture in pictures {
+  for i, picture in pictures {
+    invariant are_candidates_in(candidates, pictures[..i], species)
+
     if picture.status is :settled(answer) and not answer.any(name => name == species) { continue }
     candidates.push(Candidate { at: picture.at, is_sure: picture.status is :settled(_) })
   }

@@ -10,6 +10,20 @@ pub type Change = unpaired | fell | rose | same | open
 pub data SiteResult { pairs: Size, before: Range, after: Range }
 
 pub fn SiteResult.change(self) -> Change {
+  claim (result is :unpaired) == (@pairs == 0)
+
+  // A site only fell, rose or stayed the same if it did so whatever the true counts are.
+  claim every earlier in @before.fewest..=@before.most {
+    every later in @after.fewest..=@after.most {
+      match result {
+        :fell => later < earlier
+        :rose => later > earlier
+        :same => later == earlier
+        :open | :unpaired => true
+      }
+    }
+  }
+
   if @pairs == 0 { return :unpaired }
   if @after.most < @before.fewest { return :fell }
   if @after.fewest > @before.most { return :rose }
