@@ -70,7 +70,7 @@ spec fn is_in_doubt(camera: Camera, at: Moment) -> Bool {
 }
 
 // Settling doesn't crash, as it would if memory ran out. It may still leave a photo unreviewed.
-spec fn settling_returns(
+pub spec fn settling_returns(
   all_cameras: [Camera],
   labels_by_photo: LabelsByPhoto,
   rules: Rules,
@@ -154,7 +154,7 @@ proof fn doubt_is_heeded(camera: Camera) {
   cameras.all_are_in_order(camera.deployment.services)
 }
 
-proof fn spans_show_watching(site: Str, night: Period, spans: [Span], all_cameras: [Camera]) {
+pub proof fn spans_show_watching(site: Str, night: Period, spans: [Span], all_cameras: [Camera]) {
   require survey.are_spans_of(site, spans, all_cameras)
 
   claim sites.was_watched(night, spans) == was_watched(site, night, all_cameras)

@@ -1,8 +1,13 @@
 // Proves what settling more pictures can do to a comparison. Nothing here runs.
+import ./absences
+import ./calendar { NightDate }
+import ./cameras { Span }
+import ./labels { Rules }
+import ./survey { Camera, LabelsByPhoto, Survey, status_of }
 import ./pairs { PairedSite }
 import ./ranges { Candidate, Outcome, Range }
-import ./sites { Picture }
-import ./timeline { Nights }
+import ./sites { Picture, Site }
+import ./timeline { Nights, Period }
 import ./verdicts { SiteResult }
 import ./visits { Gap }
 
@@ -19,6 +24,178 @@ spec fn is_later_state(was: PairedSite, now: PairedSite) -> Bool {
     and now.after.periods == was.after.periods
     and was.pictures.all(picture => now.pictures.any(later => became(picture, later)))
     and now.pictures.all(later => was.pictures.any(picture => became(picture, later)))
+}
+
+// New labels that leave the settled pictures as they were only move each site to a later state.
+pub proof fn labels_only_settle(
+  all_cameras: [Camera],
+  old_labels: LabelsByPhoto,
+  new_labels: LabelsByPhoto,
+  rules: Rules,
+  first: NightDate,
+  last: NightDate,
+  against: NightDate,
+) {
+  require absences.settling_returns(all_cameras, old_labels, rules)
+  require absences.settling_returns(all_cameras, new_labels, rules)
+  require keeps_answers(all_cameras, old_labels, new_labels, rules)
+
+  spec old_survey = Survey(all_cameras, old_labels, rules, first, last)
+  spec new_survey = Survey(all_cameras, new_labels, rules, first, last)
+
+  require pairs.paired_sites(old_survey, against) returns _
+    and pairs.paired_sites(new_survey, against) returns _
+
+  spec was = pairs.paired_sites(old_survey, against)
+  spec now = pairs.paired_sites(new_survey, against)
+  claim now.size == was.size
+  claim every i, site in was { now[i].name == site.name and is_later_state(site, now[i]) } by {
+    (name, old_site) = old_survey.sites[i]
+    new_site = new_survey.sites[i].1
+    earlier = pairs.nights_from(against, old_survey.dates.size)
+    prove new_survey.sites[i].0 == name
+    prove new_site.nights == old_site.nights
+    same_pairs(
+      name, earlier, old_site.nights, old_site.spans, new_site.spans, all_cameras, earlier.size,
+    )
+    same_pairs(
+      name, old_site.nights, earlier, old_site.spans, new_site.spans, all_cameras, earlier.size,
+    )
+    pictures_became(
+      name, old_site.pictures, new_site.pictures, all_cameras, old_labels, new_labels, rules,
+    )
+    pairing_keeps_states(site, now[i], old_site, new_site, earlier)
+  }
+
+  same_names(old_survey.sites.map(named => named.0), new_survey.sites.map(named => named.0))
+}
+
+spec fn keeps_answers(
+  all_cameras: [Camera],
+  old_labels: LabelsByPhoto,
+  new_labels: LabelsByPhoto,
+  rules: Rules,
+) -> Bool {
+  every camera in all_cameras {
+    every photo in camera.photos {
+      status_of(photo, old_labels, rules) is :unsettled(_)
+        or status_of(photo, new_labels, rules) == status_of(photo, old_labels, rules)
+    }
+  }
+}
+
+proof fn pairing_keeps_states(
+  was: PairedSite,
+  now: PairedSite,
+  old_site: Site,
+  new_site: Site,
+  earlier: [Period],
+) {
+  require was.is_from(old_site, earlier) and now.is_from(new_site, earlier)
+  require old_site.pictures.all(picture => new_site.pictures.any(later => became(picture, later)))
+  require new_site.pictures.all(later => old_site.pictures.any(picture => became(picture, later)))
+  require now.before.periods == was.before.periods and now.after.periods == was.after.periods
+
+  claim is_later_state(was, now)
+
+  prove every picture in old_site.pictures { was.pictures.has(picture) }
+  prove every picture in was.pictures { old_site.pictures.has(picture) }
+  prove every picture in new_site.pictures { now.pictures.has(picture) }
+  prove every picture in now.pictures { new_site.pictures.has(picture) }
+}
+
+proof fn same_names(one: [Text], other: [Text]) {
+  require every i in 1..one.size { one[i - 1] < one[i] }
+  require every i in 1..other.size { other[i - 1] < other[i] }
+  require every name: Text { one.has(name) == other.has(name) }
+
+  claim one == other
+
+  same_members_sorted(one, other, (a, b) => a < b)
+}
+
+proof fn same_pairs(
+  site: Str,
+  nights: [Period],
+  partners: [Period],
+  old_spans: [Span],
+  new_spans: [Span],
+  all_cameras: [Camera],
+  end: Int,
+) {
+  require survey.are_spans_of(site, old_spans, all_cameras)
+    and survey.are_spans_of(site, new_spans, all_cameras)
+  decreases end
+
+  claim pairs.counted(nights, partners, old_spans, end)
+    == pairs.counted(nights, partners, new_spans, end)
+
+  if 0 < end <= min(nights.size, partners.size) {
+    same_pairs(site, nights, partners, old_spans, new_spans, all_cameras, end - 1)
+    absences.spans_show_watching(site, nights[end - 1], old_spans, all_cameras)
+    absences.spans_show_watching(site, nights[end - 1], new_spans, all_cameras)
+    absences.spans_show_watching(site, partners[end - 1], old_spans, all_cameras)
+    absences.spans_show_watching(site, partners[end - 1], new_spans, all_cameras)
+  }
+}
+
+proof fn pictures_became(
+  site: Str,
+  was: [Picture],
+  now: [Picture],
+  all_cameras: [Camera],
+  old_labels: LabelsByPhoto,
+  new_labels: LabelsByPhoto,
+  rules: Rules,
+) {
+  require absences.settling_returns(all_cameras, old_labels, rules)
+  require absences.settling_returns(all_cameras, new_labels, rules)
+  require keeps_answers(all_cameras, old_labels, new_labels, rules)
+  require survey.are_pictures_of(site, was, all_cameras, old_labels, rules)
+  require survey.are_pictures_of(site, now, all_cameras, new_labels, rules)
+
+  claim was.all(picture => now.any(later => became(picture, later)))
+  claim now.all(later => was.any(picture => became(picture, later)))
+
+  prove every camera in all_cameras {
+    every photo in camera.photos {
+      if camera.deployment.site == site and camera.deployment.accepts(photo) {
+        was.has(Picture { id: photo.id, at: photo.at, status: status_of(photo, old_labels, rules) })
+          and now.has(Picture {
+            id: photo.id,
+            at: photo.at,
+            status: status_of(photo, new_labels, rules),
+          })
+      }
+    }
+  }
+}
+
+pub proof fn settling_keeps_the_verdict(
+  was: [PairedSite],
+  now: [PairedSite],
+  species: Str,
+  gap: Gap,
+) {
+  require now.size == was.size and every i, site in was { is_later_state(site, now[i]) }
+  require every site in was {
+    site.compare(species, gap) returns _ and site.to_review(gap) returns _
+  }
+
+  require every site in now { site.compare(species, gap) returns _ }
+
+  spec first = was.map(site => site.compare(species, gap).change())
+  spec second = now.map(site => site.compare(species, gap).change())
+  claim verdicts.verdict_on(first) is :needs_review
+    or verdicts.verdict_on(second) == verdicts.verdict_on(first)
+
+  prove every i, change in first {
+    if change is :open { second[i] is not :unpaired } else { second[i] == change }
+  } by {
+    settling_narrows_a_site(was[i], now[i], species, gap)
+  }
+
+  verdicts.verdict_stands(first, second)
 }
 
 spec fn is_within(inner: Range, outer: Range) -> Bool {

@@ -114,6 +114,8 @@ pub fn Survey.new(
       and every i, date in result.dates { calendar.is_night_of(site.nights[i], date) }
   }
 
+  claim every (_, site) in result.sites { site.nights == calendar.nights(first, last) }
+
   // Each site that has had a camera is listed once, by its exact name.
   claim every name: Text {
     result.sites.any(named => named.0 == name)
