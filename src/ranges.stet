@@ -30,9 +30,7 @@ pub fn candidates_in(pictures: [Picture], species: Str) -> Candidates {
   claim are_candidates_in(result, pictures, species)
 
   var candidates = List<Candidate>()
-  for i, picture in pictures {
-    invariant are_candidates_in(candidates, pictures[..i], species)
-
+  for picture in pictures {
     if picture.status is :settled(answer) and not answer.any(name => name == species) { continue }
     candidates.push(Candidate { at: picture.at, is_sure: picture.status is :settled(_) })
   }
@@ -98,6 +96,7 @@ fn extreme(aim: Aim, candidates: Candidates, nights: Nights, gap: Gap) -> Size {
 
   var count = 0, last_seen: Moment? = none
   for i, candidate in candidates {
+    // These are all that the rest of the sweep needs to know of the outcome so far.
     invariant count == sweep(aim, candidates[..i], nights, gap).began.size
     invariant last_seen == sweep(aim, candidates[..i], nights, gap).shown.last()
 

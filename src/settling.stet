@@ -54,7 +54,6 @@ pub proof fn labels_only_settle(
     new_site = new_survey.sites[i].1
     earlier = pairs.nights_from(against, old_survey.dates.size)
     prove new_survey.sites[i].0 == name
-    prove new_site.nights == old_site.nights
     same_pairs(
       name, earlier, old_site.nights, old_site.spans, new_site.spans, all_cameras, earlier.size,
     )
@@ -97,11 +96,6 @@ proof fn pairing_keeps_states(
   require now.before.periods == was.before.periods and now.after.periods == was.after.periods
 
   claim is_later_state(was, now)
-
-  prove every picture in old_site.pictures { was.pictures.has(picture) }
-  prove every picture in was.pictures { old_site.pictures.has(picture) }
-  prove every picture in new_site.pictures { now.pictures.has(picture) }
-  prove every picture in now.pictures { new_site.pictures.has(picture) }
 }
 
 proof fn same_names(one: [Text], other: [Text]) {
@@ -133,9 +127,6 @@ proof fn same_pairs(
   if 0 < end <= min(nights.size, partners.size) {
     same_pairs(site, nights, partners, old_spans, new_spans, all_cameras, end - 1)
     absences.spans_show_watching(site, nights[end - 1], old_spans, all_cameras)
-    absences.spans_show_watching(site, nights[end - 1], new_spans, all_cameras)
-    absences.spans_show_watching(site, partners[end - 1], old_spans, all_cameras)
-    absences.spans_show_watching(site, partners[end - 1], new_spans, all_cameras)
   }
 }
 
@@ -276,11 +267,6 @@ proof fn range_narrows(
   require first.is_exact(wide, nights, gap) and second.is_exact(narrow, same_nights, gap)
 
   claim is_within(second, first)
-
-  prove nights == same_nights
-  prove every outcome: Outcome {
-    if outcome.fits(narrow) { outcome.fits(wide) }
-  }
 }
 
 proof fn is_one_number(range: Range, candidates: [Candidate], nights: Nights, gap: Gap) {
@@ -315,12 +301,6 @@ proof fn outcomes_agree(
   require other.fits(candidates) and other.is_counted_on(nights, gap)
 
   claim one.began == other.began
-
-  prove every at: Moment {
-    if nights.are_near(at, gap) { one.shown.has(at) == other.shown.has(at) }
-  }
-
-  prove every at: Moment { one.began.has(at) == other.began.has(at) }
 
   same_members_sorted(one.began, other.began, (a, b) => a < b)
 }

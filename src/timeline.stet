@@ -66,16 +66,6 @@ pub fn Nights.has(self, at: Moment) -> Bool {
 pub fn Nights.has_within(self, at: Moment, lead: Duration) -> Bool {
   claim result == @are_near(at, lead)
 
-  proof all_are_in_order(@periods)
   next = @periods.partition_point(night => night.end <= at)
   @periods.get(next) is some(night) and night.start - at <= lead
-}
-
-proof fn all_are_in_order(periods: [Period]) {
-  require periods.all(night => night.start < night.end)
-  require every i in 1..periods.size { periods[i - 1].end <= periods[i].start }
-
-  claim every j in 0..periods.size {
-    every i in 0..j { periods[i].end <= periods[j].start }
-  }
 }

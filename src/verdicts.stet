@@ -84,6 +84,8 @@ fn fewest_to_convince(coins: Size) -> Size {
   while at_least.mul_int(40).compare(all_ways) <= 0 {
     invariant 0 <= heads <= coins and convinces(heads + 1, coins)
     invariant at_least.value() == ways(coins, heads)
+
+    // This is a binomial coefficient, so the division that gives the next one is exact.
     invariant exactly.value() == ways_exactly(coins, heads)
 
     proof next_coefficient(coins, heads)

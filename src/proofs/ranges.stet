@@ -29,14 +29,6 @@ spec fn are_sorted(candidates: [Candidate]) -> Bool {
   }
 }
 
-proof fn all_are_sorted(candidates: [Candidate]) {
-  require every i in 1..candidates.size { candidates[i - 1].at <= candidates[i].at }
-
-  claim every j in 0..candidates.size {
-    every i in 0..j { candidates[i].at <= candidates[j].at }
-  }
-}
-
 proof fn sweeps_are_extreme(candidates: Candidates, nights: Nights, gap: Gap) {
   spec low = sweep(:fewest, candidates, nights, gap)
   spec high = sweep(:most, candidates, nights, gap)
@@ -52,7 +44,6 @@ proof fn sweeps_are_extreme(candidates: Candidates, nights: Nights, gap: Gap) {
     prove every at in outcome.began { is_passed(at, candidates, candidates.size) }
   }
 
-  all_are_sorted(candidates)
   sweep_is_possible(:fewest, candidates, nights, gap)
   sweep_is_possible(:most, candidates, nights, gap)
 }
@@ -84,16 +75,6 @@ proof fn sighting_is_counted(outcome: Outcome, at: Moment, nights: Nights, gap: 
 
   spec next = outcome.with_sighting(at, nights, gap)
   claim next.is_counted_on(nights, gap) and next.ends_with_latest()
-
-  prove every start in outcome.began { outcome.shown.has(start) }
-  prove is_rising(next.began)
-  prove every other: Moment {
-    if other != at {
-      visits.begins_visit(other, next.shown, gap) == visits.begins_visit(other, outcome.shown, gap)
-    }
-  }
-
-  prove next.began.has(at) == (nights.include(at) and visits.begins_visit(at, next.shown, gap))
 }
 
 // ## No other outcome gets ahead of a sweep
@@ -140,11 +121,9 @@ proof fn none_has_fewer(
 
   if done > 0 {
     none_has_fewer(other, candidates, done - 1, nights, gap)
+
+    // The other gains a visit just if one begins at the next candidate's time.
     count_one_more(other.began, candidates, done - 1)
-    prove candidates[..done][..done - 1] == candidates[..done - 1]
-    prove every at in other.shown {
-      if at < candidates[done - 1].at { is_passed(at, candidates, done - 1) }
-    }
   }
 }
 

@@ -18,7 +18,6 @@ proof fn ways_at_the_ends(coins: Int) {
     ways_outside(coins, heads)
   }
 
-  ways_outside(coins, coins)
   ways_outside(coins, coins + 1)
 }
 
@@ -43,10 +42,6 @@ proof fn next_coefficient(coins: Int, heads: Int) {
   if coins > 0 {
     next_coefficient(coins - 1, heads - 1)
     next_coefficient(coins - 1, heads)
-    prove ways_exactly(coins, heads)
-      == ways_exactly(coins - 1, heads - 1) + ways_exactly(coins - 1, heads)
-    prove ways_exactly(coins, heads - 1)
-      == ways_exactly(coins - 1, heads - 2) + ways_exactly(coins - 1, heads - 1)
   }
 }
 
@@ -157,8 +152,6 @@ proof fn one_more_coin(count: Int, coins: Int) {
 
   ways_outside(coins, 0)
   ways_outside(coins + 1, 0)
-  more_heads_are_rarer(coins, count, count + 1)
-  more_heads_are_rarer(coins, count - 1, count)
 }
 
 proof fn only_a_majority_convinces(count: Int, coins: Int) {
@@ -168,7 +161,6 @@ proof fn only_a_majority_convinces(count: Int, coins: Int) {
 
   heads_or_tails(coins, count)
   ways_outside(coins, 0)
-  more_heads_are_rarer(coins, count, coins - count + 1)
 }
 
 proof fn heads_or_tails(coins: Int, heads: Int) {
