@@ -2,7 +2,8 @@
 
 A command that counts separate animal visits against the nights when each camera was really working.
 It reads deployments and picture times from one server, and volunteers' labels from another. It saves
-a site-by-night table for each species, and visits per hundred working nights.
+a site-by-night table for each species, and visits per hundred working nights. It can also compare two
+periods, and say whether a species is becoming rarer.
 
 ## Try it
 The folder demo/ stands in for both servers.
@@ -45,6 +46,56 @@ name that doesn't rule other species out. No name can be given to both.
 LABELS_TOKEN. The exit code is 1 if records contradict each other, 2 for a wrong option or setting,
 3 if a server can't be read, and 4 if the tables can't be saved.
 
+## Are stoats becoming rarer?
+Two years' rates can't safely be compared, since different sites worked, and a backlog looks like a
+decline. Instead, give `--against` the first night of an earlier period. That has as many nights as
+`--from` to `--to`, and has to end before `--from`. Compare the same season in each year, or the
+verdict may only show the time of year.
+
+    tmp/main tmp/change --from 2026-07-01 --to 2026-07-05 --against 2025-07-01 --species stoat
+
+After the rates, that prints change.csv, which adds up the sites:
+
+    species  pairs  before_fewest  before_most  after_fewest  after_most  fell  rose  same  open  verdict
+    stoat        7              3            3             1           2     1     0     0     1  too few sites
+
+The folder also gets change-by-site.csv:
+
+    species,site,pairs,before_fewest,before_most,after_fewest,after_most,change
+    stoat,creek,4,1,1,0,1,open
+    stoat,ridge,3,2,2,1,1,fell
+
+- **Pairs.** At each site, the two periods' first nights are a pair, and so on. A pair only counts if
+  both would be working nights once every picture was settled.
+- **Ranges.** An unsettled picture may or may not show the species, so it may add a visit, join two, or
+  move one's start. A range is the fewest and the most visits that could begin on those pairs' nights.
+- **A site's change** is `unpaired` if no pair counts. It's `fell` if the later range is wholly below the
+  earlier, `rose` if it's wholly above, `same` if all four numbers are equal, and otherwise `open`.
+- **The verdict** weighs sites, so one busy stoat can't decide it. Imagine a fair coin for each site that
+  fell, rose or is open. A count of sites convinces if the chance of at least that many heads is 1 in
+  40 or less. The first of these that applies is given:
+
+| Verdict | Meaning |
+|-|-|
+| `too few sites` | Fewer than six sites have a pair that counts |
+| `rarer` | The count that fell convinces |
+| `commoner` | The count that rose convinces |
+| `needs review` | Either would, with the open sites added. No other verdict can change as pictures are settled |
+| `no clear change` | None of the above |
+
+**`no clear change` doesn't mean no change.** There may be too few sites or visits to show one. **Nor
+does the verdict say why.** Trapping, a mast year or a camera that was moved can all change the visits.
+
+review.csv lists what to review next. Once all of its pictures are settled, no site is open.
+
+    site,picture,why
+    creek,p6,too few
+
+It covers each site that's open for any reported species, and those with the fewest pictures come
+first. It has each unsettled picture from a counted pair's nights, or at most `--gap` before one. `why`
+is `ruling` if an expert has ruled, else `vague` if a vague answer won, `too few` if fewer than the
+quorum have an answer, or `split`.
+
 ## How it counts
 - **Labels.** The latest expert's ruling settles a picture. Without one, it's settled when at least
   two volunteers (`--quorum`) list the same species, and they're at least two thirds of those with an
@@ -68,7 +119,11 @@ LABELS_TOKEN. The exit code is 1 if records contradict each other, 2 for a wrong
 ## What to watch for
 - **A review backlog makes the rate too low.** Nights with pictures are left out until they're
   reviewed, while nights with none count at once. It can look like a decline: a month's 25.81 falls
-  to 14.81 if half of its eight visits await review. Check `unreviewed_nights` beside the rate.
+  to 14.81 if half of its eight visits await review. Check `unreviewed_nights` beside the rate, and
+  compare periods by `--against`, which allows for a backlog.
+- **A dead camera's fast clock is trusted.** If it died at 11:00 and its last picture is dated 12:30,
+  the night that ended at noon counts, and can be a 0 or be compared, though its last hour wasn't
+  watched.
 - **A wrong start or a swapped picture can't be detected.** If a deployment's `start` is too early, or
   the server has some other picture in place of one from a card, there can be false absences, with
   no warning.
@@ -109,6 +164,17 @@ some of the night, one of the site's cameras:
   may be there for up to an hour before the service.
 - Held a card that the server has too few pictures from, if all that camera's pictures have `card`.
 
+**Proved of a comparison's numbers,** before they're laid out in tables (src/pairs.stet, ranges.stet,
+verdicts.stet and settling.stet):
+- A pair counts exactly when the site was watched on both nights, as in the first condition for a 0.
+- A range is exact: no way of settling the pictures gives a count outside it, and some way gives each
+  of its ends.
+- A site only `fell`, `rose` or is the `same` if that's so for all the counts in its ranges. The verdict
+  follows the table above, with no rounding of the chance.
+- If new labels leave the settled pictures' answers alone, the same pairs count, ranges can only narrow,
+  only an `open` site can change, and only a `needs review` verdict can.
+- A site's list has just the unsettled pictures described above, and once they're settled it isn't open.
+
 **Proved a step at a time:**
 - A list is only used if each page was read in turn, up to the last, and it has every record from
   them. If a list can't be read, nothing is saved.
@@ -136,13 +202,17 @@ The proof that no night is empty rests on that. A test tries every date from the
   matched, which records are refused, and which spellings are one species or blank.
 - That the time zone is New Zealand's, which species get a table, which reason a cell gives, whether
   it says `seen`, and the warnings.
+- That the earlier period ends before `--from`, and the layout of a comparison's three tables: their
+  rows, sums and order, which sites' lists go in review.csv, and `why`.
 - Writing: turning rows into CSV, the files' names, the order of the months, the printed rates, and
   saving the folder.
 
-The tests compare every saved row with a plain model's, on random surveys that cross months, years,
-a leap day and both changes of the clocks, with several experts, quorums, gaps, wrong clocks and vague
-names. They also run the command through failing servers, kills and power cuts, after which there are
-all of the tables or none.
+The tests compare every saved row with a plain model's, on random surveys that cross months, years, a
+leap day and both changes of the clocks, with several experts, quorums, gaps, wrong clocks and vague
+names. They compare two periods, settle pictures at random or from review.csv, and compare again. They
+also run the command through failing servers, kills and power cuts, after which there are all of the
+tables or none.
 
 All the records are held in memory. A million pictures with three million labels took 10 seconds and
-1.4 GB, by test/large.py with SITES=600.
+1.4 GB, by test/large.py with SITES=600. A comparison of 20 species took no longer, with those labels or
+with none.

@@ -11,5 +11,11 @@
   {"id": 10, "picture": "p4", "person": "ben", "role": "volunteer", "at": "2026-07-19T19:00:00+12:00", "species": []},
   {"id": 11, "picture": "p5", "person": "ana", "role": "volunteer", "at": "2026-07-20T19:00:00+12:00", "species": ["rat"]},
   {"id": 12, "picture": "p5", "person": "ben", "role": "volunteer", "at": "2026-07-21T19:00:00+12:00", "species": ["rat"]},
-  {"id": 13, "picture": "p6", "person": "ana", "role": "volunteer", "at": "2026-07-22T19:00:00+12:00", "species": ["stoat"]}
+  {"id": 13, "picture": "p6", "person": "ana", "role": "volunteer", "at": "2026-07-22T19:00:00+12:00", "species": ["stoat"]},
+  {"id": 14, "picture": "p7", "person": "ana", "role": "volunteer", "at": "2025-07-10T19:00:00+12:00", "species": ["stoat"]},
+  {"id": 15, "picture": "p7", "person": "ben", "role": "volunteer", "at": "2025-07-11T19:00:00+12:00", "species": ["stoat"]},
+  {"id": 16, "picture": "p8", "person": "ana", "role": "volunteer", "at": "2025-07-10T19:00:00+12:00", "species": ["stoat"]},
+  {"id": 17, "picture": "p8", "person": "ben", "role": "volunteer", "at": "2025-07-11T19:00:00+12:00", "species": ["stoat"]},
+  {"id": 18, "picture": "p9", "person": "ana", "role": "volunteer", "at": "2025-07-10T19:00:00+12:00", "species": ["stoat"]},
+  {"id": 19, "picture": "p9", "person": "ben", "role": "volunteer", "at": "2025-07-11T19:00:00+12:00", "species": ["stoat"]}
 ], "next": null}
