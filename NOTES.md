@@ -1,7 +1,12 @@
 # Notes
 
 ## Open questions
-None.
+- **Should an occasion that was only partly watched or reviewed be a `0`?** The ticket for `--occasion`
+  asks for `0` whenever no settled picture shows the species. That would record a dead camera's night,
+  or an unreviewed one, as an absence, against SPEC.md and rules 1, 2, 8 and 9. So such an occasion is
+  `NA`. So is one that had no camera for only some of its time, which the ticket leaves unclear. The
+  cost is that a partly watched occasion can be a `1` but never a `0`, which can make a species look
+  easier to detect than it is. Keeping those occasions would take a table of each one's working nights.
 
 ## Rules that must always hold
 1. A night when a camera was dead, or nobody knows if it worked, is never recorded as an absence,
@@ -19,6 +24,9 @@ None.
     range, and only a `needs review` verdict can change.
 11. Once every picture in review.csv is settled, no site is open for the reported species.
 12. A night when a camera wasn't known to be working is never compared, and nor is its partner.
+13. An occasion with a settled picture of the species is always a `1` at that site.
+14. Every occasion has as many nights as `--occasion` gives, and no night is in two.
+15. An occasion's `0` records each of its nights as an absence, so rules 1, 2, 8 and 9 hold for it too.
 
 ## Other rules
 - The servers speak the API in README.md.
@@ -55,6 +63,8 @@ None.
   an animal, its tables have only their headings.
 - In review.csv, ids are ordered as text, so p10 is before p9. An expert's "can't tell" or vague answer
   is a `ruling`, and a volunteer's "can't tell" isn't an answer.
+- The warning about nights that are left over is given once the servers have been read, even if no
+  species gets a table.
 - Every service but a removal is taken to leave the camera working.
 - A picture with no `card` that's dated outside its deployment is left out, with a warning. A card
   with fewer or more pictures on the server than its service counted also gets a warning, with both
@@ -75,4 +85,5 @@ None.
   Redirects aren't followed.
 - The CSV files begin with a byte-order mark, for Excel. A name that a spreadsheet could run as a
   formula gets a `'` before it. In a file's name, a species' punctuation is percent-encoded. If
-  that name would be over 255 bytes, it's cut, and ends with `+` and a code for the species.
+  that name would be over 255 bytes, it's cut, and ends with `+` and a code for the species. Each
+  file's name is cut by itself, so a detection history's may be when its night table's isn't.
