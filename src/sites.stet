@@ -14,6 +14,15 @@ pub type Cell =
   | continued              // A working night with only the end of the night before's visit.
   | doubted(doubt: Doubt, is_seen: Bool)
 
+// Returns whether a settled picture from the night shows the species.
+pub fn Cell.is_seen(self) -> Bool {
+  match self {
+    :counted(count) => count > 0
+    :continued => true
+    :doubted(_, is_seen) => is_seen
+  }
+}
+
 // Some camera worked at every instant of the night, and none at the site was in any other state.
 pub spec fn was_watched(night: Period, spans: [Span]) -> Bool {
   is_within_spans(night, spans) and every span in spans {
@@ -138,6 +147,11 @@ pub fn Site.row(self, species: Str, gap: visits.Gap) -> List<Cell> {
       == (was_watched(night, @spans)
         and was_reviewed(night, @pictures)
         and not was_pictured(species, night, @pictures))
+  }
+
+  // No picture of the species is lost, whether or not its night counts.
+  claim every i, night in @nights {
+    result[i].is_seen() == was_pictured(species, night, @pictures)
   }
 
   // A visit counts only on the night when it began.
