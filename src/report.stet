@@ -41,7 +41,7 @@ pub fn Report.new(
   claim result.files.size == all_species.size + if against is none { 3 } else { 6 }
   claim every i, species in all_species {
     result.files[i]
-      == csv_file("nights-{file_name(species)}", night_rows(found, grid_of(found, species, gap)))
+      == csv_file(file_name("nights-", species), night_rows(found, grid_of(found, species, gap)))
   }
 
   claim result.files[all_species.size] == csv_file(
@@ -80,7 +80,7 @@ pub fn Report.new(
       == all_species[..i].flat_map(done => month_rows(done, found.dates, grid_of(found, done, gap)))
 
     grid = grid_of(found, species, gap)
-    files.push(csv_file("nights-{file_name(species)}", night_rows(found, grid)))
+    files.push(csv_file(file_name("nights-", species), night_rows(found, grid)))
     overall.push(overall_row(species, grid))
     by_site.append(site_rows(species, found, grid))
     by_month.append(month_rows(species, found.dates, grid))
@@ -272,15 +272,15 @@ fn rate_texts(cells: [Cell]) -> Row {
   ]
 }
 
-// This is what's left for the species, of the 255 bytes that a file's name can have.
-const max_name_bytes = 255 - "nights-.csv".size
+// This is what's left of the 255 bytes that a file's name can have.
+const max_name_bytes = 255 - ".csv".size
 
 // Volunteers choose the species' names. This escapes what a file's name can't safely hold, in a way
 // that keeps different species apart, and leaves letters such as ū readable.
-fn file_name(species: Str) -> Text {
+fn file_name(prefix: Str, species: Str) -> Text {
   claim result.size <= max_name_bytes
 
-  var name = ""
+  var name = copy prefix
   for char in species.chars {
     text = "{char}"
     name.add(if char == ' ' or unicode.is_letter(char) { text } else { text.percent_encode() })

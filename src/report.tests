@@ -101,13 +101,14 @@ test "a name can't break a row, or run as a formula" {
 }
 
 test file_name {
-  "kererū"         => "kererū"
-  "ship rat"       => "ship rat"
-  "stoat/weasel"   => "stoat%2Fweasel"
-  "stoat%2Fweasel" => "stoat%252Fweasel"
+  "nights-", "kererū"         => "nights-kererū"
+  "nights-", "ship rat"       => "nights-ship rat"
+  "nights-", "stoat/weasel"   => "nights-stoat%2Fweasel"
+  "nights-", "stoat%2Fweasel" => "nights-stoat%252Fweasel"
 }
 
 test "a species' name is only cut if its file's name would be too long" {
-  expect file_name("a".repeat(244)) == "a".repeat(244)
-  expect file_name("a".repeat(245)).starts_with("a".repeat(227) + "+")
+  (prefix, room) = each(("nights-", 244), ("detections-", 240))
+  expect file_name(prefix, "a".repeat(room)) == prefix + "a".repeat(room)
+  expect file_name(prefix, "a".repeat(room + 1)).starts_with(prefix + "a".repeat(room - 17) + "+")
 }
