@@ -16,6 +16,7 @@ import ./calendar { NightDate }
 import ./camera_server
 import ./label_server
 import ./labels { Quorum, Rules }
+import ./occasions
 import ./pages
 import ./report { Report }
 import ./survey { Survey }
@@ -27,17 +28,19 @@ type SpeciesName = Text where not label_server.species_key(it).is_empty(), "can'
 // FOLDER, which must be new. CAMERAS_URL and LABELS_URL say where the two servers are.
 data Options {
   folder: cli.File,
-  first: NightDate,            // the first night, by the date of its evening
-  last: NightDate,             // the last night
-  against: time.Date?,         // compare with as many earlier nights, from this one on
-  species: List<SpeciesName>,  // report on this species, and not on all that were seen
-  vague: List<SpeciesName>,    // leave a picture unsettled if its answer has this name
-  quorum: Quorum = 2,          // the fewest volunteers who can settle a picture
-  gap: Gap = 30m,              // the longest pause between pictures of one visit
+  first: NightDate,             // the first night, by the date of its evening
+  last: NightDate,              // the last night
+  against: time.Date?,          // compare with as many earlier nights, from this one on
+  occasion: occasions.Length?,  // also save detection histories, with N nights to an occasion
+  species: List<SpeciesName>,   // report on this species, and not on all that were seen
+  vague: List<SpeciesName>,     // leave a picture unsettled if its answer has this name
+  quorum: Quorum = 2,           // the fewest volunteers who can settle a picture
+  gap: Gap = 30m,               // the longest pause between pictures of one visit
 }
   where first <= last, "--from is after --to",
     ends_earlier(against, first, last),
     "--against has to begin an earlier period, that ends before --from",
+    fits(occasion, first, last), "--occasion is longer than the nights from --from to --to",
     not share_a_name(species, vague), "a name can't be given to both --species and --vague"
 
 Options is cli.Cli {
@@ -45,6 +48,7 @@ Options is cli.Cli {
   first as "--from DATE",
   last as "--to DATE",
   against as "--against DATE",
+  occasion as "--occasion N",
   species as "--species NAME",
   vague as "--vague NAME"
 }
@@ -52,6 +56,11 @@ Options is cli.Cli {
 fn ends_earlier(against: time.Date?, first: time.Date, last: time.Date) -> Bool {
   start = against else return true
   start.day_number() + (last.day_number() - first.day_number()) < first.day_number()
+}
+
+fn fits(occasion: Int?, first: time.Date, last: time.Date) -> Bool {
+  length = occasion else return true
+  length <= last.day_number() - first.day_number() + 1
 }
 
 fn share_a_name(species: [Text], vague: [Text]) -> Bool {
@@ -132,11 +141,12 @@ fn run(options: Options) {
   claim before save(_, _) { pages.read_all never failed }
 
   // What's saved is the report on that survey.
-  claim before Report.new(reported, _, gap, against) {
+  claim before Report.new(reported, _, gap, against, occasion) {
     last read_survey(options, _) returned found
       and identical(reported, found)
       and gap == options.gap
       and against == options.against
+      and occasion == options.occasion
   }
 
   claim before save(_, files) { last Report.new returned results and files == results.files }
@@ -158,8 +168,15 @@ fn run(options: Options) {
     if not found.species.has(name) { warn("no settled picture shows \"{name}\"") }
   }
 
+  if options.occasion is some(length) {
+    spare = occasions.left_over(found.dates.size, length)
+    if spare > 0 {
+      warn("{spare.with_noun("night was", "nights were")} left over, too few for an occasion")
+    }
+  }
+
   all_species = if asked.is_empty() { found.species } else { asked }
-  results = Report(found, all_species, options.gap, options.against)
+  results = Report(found, all_species, options.gap, options.against, options.occasion)
   save(folder, results.files) catch e {
     fail Failure { problem: :not_saved, message: "can't save the tables: {e.operator_message()}" }
   }

@@ -721,6 +721,85 @@ test "the earlier period has to end before --from, and that's checked before the
   })
 }
 
+// ## Detection histories
+
+const stoat_week = "{week} --species stoat"
+
+// Ridge is watched all week, and has a stoat at each of these times. Creek's camera left in June.
+fn stoats_at(times: [Text]) {
+  start_over([service(july(8, "14:00"), "working", times.size)], removed: true)
+  for at in times { add_agreed(at, `["stoat"]`) }
+  services = [service("2026-06-20T14:00:00+12:00", "working", 0)]
+  Peers.deployments.push(deployment("d2", "creek", "2026-06-01T09:00:00+12:00", services, true))
+}
+
+// Runs the command on that week, and returns the last site's history.
+fn ridge_history(options: Str = "--occasion 3") -> Text {
+  expect run_command("{stoat_week} {options}").exit_code == 0
+  rows_of("detections-stoat").last() else panic("there's no site")
+}
+
+test "a history has a row for each site, and a column for each whole occasion" {
+  stoats_at([july(2, "22:00"), july(3, "22:00")])
+  with_servers(() => {
+    outcome = run_command("{stoat_week} --occasion 3")
+    expect outcome.exit_code == 0
+    expect outcome.stderr == "nights: warning: 1 night was left over, too few for an occasion\n"
+    expect read_file("out/detections-stoat.csv")
+      == "\u{feff}site,2026-07-01,2026-07-04\ncreek,NA,NA\nridge,1,0\n"
+  })
+}
+
+test "occasions meet at noon, and a visit that crosses it is a detection in both" {
+  (times, row): (List<Str>, Str) =
+    each((["11:59"], "ridge,1,0"), (["12:00"], "ridge,0,1"), (["11:50", "12:10"], "ridge,1,1"))
+  stoats_at(times.map(at => july(4, at)))
+  with_servers(() => {
+    expect ridge_history() == row
+    expect rows_of("rates")[0].starts_with("stoat,1,")
+  })
+}
+
+test "the nights that are left over are in no occasion, and get a warning" {
+  (length, row, spare) = each(
+    (3, "ridge,0,0", "1 night was"),
+    (4, "ridge,0", "3 nights were"),
+    (7, "ridge,1", ""),
+    (1, "ridge,0,0,0,0,0,0,1", ""),
+  )
+  stoats_at([july(7, "22:00")])
+  with_servers(() => {
+    warning = "nights: warning: {spare} left over, too few for an occasion\n"
+    expect run_command("{stoat_week} --occasion {length}").stderr
+      == if spare == "" { "" } else { warning }
+    expect rows_of("detections-stoat")[1] == row
+  })
+}
+
+test "a history follows the experts' rulings" {
+  stoats_at([july(2, "22:00")])
+  Peers.deployments[0] = Peers.deployments[0].replace(`"pictures":1`, `"pictures":2`)
+  add_agreed(july(5, "22:00"), `["rat"]`)
+  Peers.labels.push(label(98, "p0", "eru", "expert", july(31, "19:00"), `["rat"]`))
+  Peers.labels.push(label(99, "p1", "eru", "expert", july(31, "19:00"), `["stoat"]`))
+  with_servers(() => expect ridge_history() == "ridge,0,1")
+}
+
+test "an occasion has from one night to all of them, and that's checked before the settings" {
+  (options, message) = each(
+    ("0", "at least 1"),
+    ("week", "integer"),
+    ("", "value"),
+    ("8", "longer"),
+    ("7", "CAMERAS_URL"),
+    ("3 --against 2025-07-01 --species stoat", "CAMERAS_URL"),
+  )
+  scenarios.run(main, autostart: false, () => {
+    outcome = run_command("{week} --occasion {options}")
+    expect outcome.exit_code == 2 and outcome.stdout == "" and outcome.stderr.contains(message)
+  })
+}
+
 // ## Failures at any point
 
 test "whatever goes wrong with the servers, the results are right or there are none" {

@@ -6,6 +6,7 @@ import time { Date, YearMonth }
 import unicode
 import ./calendar { NightDate }
 import ./changes
+import ./occasions { Detection }
 import ./pairs
 import ./rates
 import ./sites { Cell, Doubt }
@@ -30,15 +31,19 @@ const rate_columns: Row = [
   "unwatched_nights",
 ]
 
-// `against` is the first night of an earlier period to compare with.
+// `against` is the first night of an earlier period to compare with. `occasion` is how many nights
+// each column of a detection history has.
 pub fn Report.new(
   found: Survey,
   all_species: [Text],
   gap: visits.Gap,
   against: NightDate? = none,
+  occasion: occasions.Length? = none,
 ) -> Report {
   // Each species has its own table, and its rates are made from that table's cells.
-  claim result.files.size == all_species.size + if against is none { 3 } else { 6 }
+  claim result.files.size
+    == all_species.size * (if occasion is none { 1 } else { 2 })
+      + if against is none { 3 } else { 6 }
   claim every i, species in all_species {
     result.files[i]
       == csv_file(file_name("nights-", species), night_rows(found, grid_of(found, species, gap)))
@@ -68,6 +73,13 @@ pub fn Report.new(
     ),
   )
 
+  // So is its detection history, whether or not there's a comparison.
+  claim if occasion is some(length) {
+    every i, species in all_species {
+      result.files[all_species.size + 3 + i] == history_file(found, species, gap, length)
+    }
+  }
+
   // No disk refuses a file for the length of its name.
   claim every file in result.files { file.name.size <= 255 }
 
@@ -90,6 +102,10 @@ pub fn Report.new(
   files.push(csv_file("rates", totals))
   files.push(csv_file("rates-by-site", rate_table(["species", "site"], by_site)))
   files.push(csv_file("rates-by-month", rate_table(["species", "month"], by_month)))
+  if occasion is some(length) {
+    files.append(all_species.map(species => history_file(found, species, gap, length)))
+  }
+
   summary = unicode.format_table(totals, [:left, :right, :right, :right, :right, :right])
   earlier = against else return Report { files, summary }
 
@@ -137,6 +153,49 @@ pub fn night_rows(found: Survey, grid: Grid) -> List<Row> {
   }
 
   rows
+}
+
+fn history_file(found: Survey, species: Str, gap: visits.Gap, length: occasions.Length) -> File {
+  claim result == csv_file(
+    file_name("detections-", species),
+    history_rows(found, grid_of(found, species, gap), length),
+  )
+
+  rows = history_rows(found, grid_of(found, species, gap), length)
+  csv_file(file_name("detections-", species), rows)
+}
+
+pub fn history_rows(found: Survey, grid: Grid, length: occasions.Length) -> List<Row> {
+  // Each cell is beside its own site's name, and under the date of its occasion's first night.
+  spec columns = occasions.split(found.dates.size, length)
+  claim result.size == 1 + found.sites.size
+  claim result[0].size == 1 + columns.size
+  claim every column, occasion in columns {
+    result[0][1 + column] == "{found.dates[occasion.start]}"
+  }
+
+  claim every i, (name, _) in found.sites {
+    row = result[1 + i]
+    row.size == 1 + columns.size and row[0] == name and every column, occasion in columns {
+      row[1 + column] == detection_text(occasion.detection(grid[i]))
+    }
+  }
+
+  all_occasions = occasions.split(found.dates.size, length)
+  first_dates = all_occasions.map(occasion => "{found.dates[occasion.start]}")
+  var rows: List<Row> = [row_of(["site"], first_dates)]
+  for i, (name, _) in found.sites {
+    cells = all_occasions.map(occasion => copy detection_text(occasion.detection(grid[i])))
+    rows.push(row_of([name], cells))
+  }
+
+  rows
+}
+
+table detection_text(detection: Detection) -> Str {
+  :seen    => "1"
+  :absent  => "0"
+  :unknown => "NA"
 }
 
 fn rate_table(keys: [Str], take rows: List<Row>) -> List<Row> {
