@@ -1,9 +1,11 @@
 // These tests run the real main against two fake servers, on a simulated machine.
+import codec
 import json
 import random
 import server/scenarios {
   CommandResult, Peers, checkpoint, peer_address, read_file, run_command, set_peer, write_file,
 }
+import sha256
 import time
 import ./fake_servers { Servers, deployment, label, picture, service }
 import ./model
@@ -777,12 +779,80 @@ test "the nights that are left over are in no occasion, and get a warning" {
 }
 
 test "a history follows the experts' rulings" {
-  stoats_at([july(2, "22:00")])
-  Peers.deployments[0] = Peers.deployments[0].replace(`"pictures":1`, `"pictures":2`)
+  start_over([service(july(8, "14:00"), "working", 2)], removed: true)
+  add_agreed(july(2, "22:00"), `["stoat"]`)
   add_agreed(july(5, "22:00"), `["rat"]`)
   Peers.labels.push(label(98, "p0", "eru", "expert", july(31, "19:00"), `["rat"]`))
   Peers.labels.push(label(99, "p1", "eru", "expert", july(31, "19:00"), `["stoat"]`))
   with_servers(() => expect ridge_history() == "ridge,0,1")
+}
+
+test "an occasion isn't an absence if one of its nights wasn't watched, but can be a detection" {
+  // The camera is only in doubt for a few hours on the night of the 2nd.
+  (found, on_card) = each(("dead", 0), ("blocked", 0), ("working", 1))
+  (species, row) = each((`["rat"]`, "ridge,NA,0"), (`["stoat"]`, "ridge,1,0"))
+  start_over([
+    service(july(2, "14:00"), "working", 0),
+    service(july(2, "18:00"), found, on_card),
+    service(july(8, "14:00"), "working", 1),
+  ])
+  add_agreed(july(2, "22:00"), species)
+  with_servers(() => expect ridge_history() == row)
+}
+
+test "nor is it one if its camera was removed or left unchecked partway through" {
+  start_over([service(july(7, "11:59"), "working", 0)], removed: each(false, true))
+  with_servers(() => expect ridge_history() == "ridge,0,NA")
+}
+
+test "nor if one of its pictures is unlabeled or vague" {
+  start_over([service(july(8, "14:00"), "working", 1)])
+  add_agreed(july(6, "22:00"), `["mustelid"]`)
+  if each(false, true) { Peers.labels = [] }
+  with_servers(() => expect ridge_history("--occasion 3 --vague mustelid") == "ridge,0,NA")
+}
+
+test "a picture that's left out for its date isn't a detection" {
+  // Without a card it's from before the camera came. With one, that card's clock was wrong.
+  (card, row): (Text?, Str) = each((none, "ridge,0,0"), (some(card_of(8)), "ridge,0,NA"))
+  start_over([service(july(8, "14:00"), "working", 0)])
+  services = [service(july(8, "14:00"), "working", if card is none { 0 } else { 1 })]
+  Peers.deployments[0] = Peers.deployments[0].replace("d1", "d2")
+  Peers.deployments.push(deployment("d1", "ridge", july(5, "09:00"), services, true))
+  add_agreed(july(2, "22:00"), `["stoat"]`, card)
+  with_servers(() => expect ridge_history() == row)
+}
+
+test "histories change nothing else that's saved or printed, and ignore an earlier period" {
+  three_stoats_then_one()
+  with_servers(() => {
+    plain = run_command(two_years.replace("out", "plain"))
+    outcome = run_command("{two_years} --occasion 2")
+    expect outcome.exit_code == 0 and outcome.stdout == plain.stdout
+    expect outcome.stderr.lines().size == 1
+    for name in [
+      "nights-stoat", "rates", "rates-by-site", "rates-by-month", "change-by-site", "change",
+      "review",
+    ] {
+      expect read_file("out/{name}.csv") == read_file("plain/{name}.csv")
+    }
+
+    expect read_file("out/detections-stoat.csv")
+      == "\u{feff}site,2026-07-01,2026-07-03\nridge,1,0\n"
+    expect read_file("plain/detections-stoat.csv") is none
+  })
+}
+
+test "a name that just fits a night table's file is cut for its history" {
+  name = "a".repeat(each(240, 241, 244))
+  add_ruling([name])
+  with_servers(() => {
+    expect run_command("{week} --occasion 7").exit_code == 0
+    expect rows_of("nights-{name}").size == 1
+    tag = codec.hex(sha256.sha256(name)[..8])
+    cut = if name.size > 240 { "{name[..223]}+{tag}" } else { name }
+    expect rows_of("detections-{cut}") == ["ridge,1"]
+  })
 }
 
 test "an occasion has from one night to all of them, and that's checked before the settings" {
