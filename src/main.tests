@@ -958,6 +958,28 @@ test "a comparison matches a plain model" (seed: u32) {
   }
 }
 
+test "detection histories match a plain model" (seed: u32) {
+  set_time_limit(120s)
+  world = if seed % 4 == 0 { model.World.with_two_periods(seed) } else { model.World(seed) }
+  var rng = random.new(seed)
+  length = 1 + rng.below(min(world.dates.size, each(4, 100)))
+  with Peers = world.servers(seed) {
+    with_servers(() => {
+      outcome = run_command("out {world.options()} --occasion {length}")
+      expect outcome.exit_code == 0
+      expect outcome.stderr.count("left over") == min(1, world.dates.size % length)
+      for species in ["mustelid", "rat", "stoat", "unknown", "weka"] {
+        saved = read_file("out/detections-{species}.csv")
+        if world.was_seen(species) {
+          expect saved == "\u{feff}{world.history(species, length).join("\n")}\n"
+        } else {
+          expect saved is none
+        }
+      }
+    })
+  }
+}
+
 test "the model's comparisons have every verdict, change and reason" {
   set_time_limit(120s)
   var endings = Set<Text>()

@@ -377,6 +377,31 @@ pub fn World.files(self, all_species: [Str]) -> Map<Text, List<Text>> {
   files
 }
 
+// ## Detection histories
+
+fn World.detection(self, site: Str, dates: [Date], species: Str) -> Text {
+  (start, end) = (noon(dates[0]), noon(days_after(dates[dates.size - 1], 1)))
+  for (_, picture) in @pictures_at(site) {
+    if start <= picture.at < end and @shows(picture).contains(species) { return "1" }
+  }
+
+  if dates.all(date => @cell(site, date, species) == "0") { "0" } else { "NA" }
+}
+
+// Returns the lines of a species' detection history, with its heading.
+pub fn World.history(self, species: Str, length: Size) -> List<Text> {
+  var whole = List<List<Date>>(), partial = List<Date>()
+  for date in @dates {
+    partial.push(date)
+    if partial.size == length { whole.push(replace(edit partial, [])) }
+  }
+
+  heading = "site," + whole.map(dates => "{dates[0]}").join(",")
+  [heading] + @sites().map(site => {
+    "{site}," + whole.map(dates => @detection(site, dates, species)).join(",")
+  })
+}
+
 // ## Comparing two periods
 
 // Returns the pictures that aren't left out, with their ids, by time and then id.
