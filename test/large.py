@@ -100,12 +100,27 @@ for folder, page_size in [("paged", 1000), ("whole", len(lists["/labels"]))]:
         visits = sum(row.count("1") for row in expected[name])
         assert rates[name] == [str(visits), str(SITES * NIGHTS), "1.00", "0", "0"], rates[name]
 
+# One night to an occasion makes the widest histories, and weeks leave a night over.
+page_size = 1000
+for length in [1, 7]:
+    folder = f"occasions of {length}"
+    began = time.monotonic()
+    command = [os.environ["PROGRAM"], folder, *dates, "--occasion", str(length)]
+    subprocess.run(command, env=settings, check=True, timeout=300)
+    print(f"{folder}: the histories took {time.monotonic() - began:.1f} s")
+
+    starts = range(0, NIGHTS - length + 1, length)
+    for name in SPECIES:
+        assert read_rows(folder, f"detections-{name}") == [
+            [f"site {site:04}", *(max(row[start : start + length]) for start in starts)]
+            for site, row in enumerate(expected[name])
+        ], name
+
 # This compares the second half of the nights with the first. With no labels at all, each burst may
 # be no visit, or as many as three: its first, third and fifth pictures.
 HALF = NIGHTS // 2
 periods = ["--from", moment(HALF, 0)[:10], "--to", dates[3], "--against", dates[1]]
 asked = [word for name in SPECIES for word in ["--species", name]]
-page_size = 1000
 for folder in ["labeled", "unlabeled"]:
     if folder == "unlabeled":
         lists["/labels"] = []
