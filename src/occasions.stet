@@ -7,8 +7,6 @@ pub type Length = Int where it >= 1
 // The columns of a night table from `start` up to `end`, which isn't one of them.
 pub data Occasion { start: Size, end: Size }
 
-pub spec fn Occasion.has(self, column: Int) -> Bool { @start <= column < @end }
-
 // Returns how many nights at the end are too few for an occasion.
 pub fn left_over(night_count: Size, length: Length) -> Size {
   claim result < length
@@ -17,6 +15,9 @@ pub fn left_over(night_count: Size, length: Length) -> Size {
 }
 
 pub fn split(night_count: Size, length: Length) -> List<Occasion> {
+  claim result.size == night_count / length
+  claim every i, occasion in result { occasion.start == i * length }
+
   // Each is whole, and begins with the first night or as the one before ends.
   claim every occasion in result {
     occasion.end - occasion.start == length and occasion.end <= night_count

@@ -1,0 +1,113 @@
+// Proves what a detection history says, from the servers' records to its rows. Nothing here runs.
+import ./absences
+import ./calendar { NightDate }
+import ./labels { Rules }
+import ./occasions
+import ./report
+import ./sites { Picture }
+import ./survey { Camera, LabelsByPhoto, Survey, status_of }
+import ./timeline { Period }
+import ./visits { Gap }
+
+// A photo from that site and night is settled as the species, and isn't left out for its date.
+spec fn was_photographed(
+  species: Str,
+  site: Str,
+  night: Period,
+  all_cameras: [Camera],
+  labels_by_photo: LabelsByPhoto,
+  rules: Rules,
+) -> Bool {
+  any camera in all_cameras {
+    any photo in camera.photos {
+      night.has(photo.at)
+        and camera.deployment.site == site
+        and camera.deployment.accepts(photo)
+        and status_of(photo, labels_by_photo, rules) is :settled(answer)
+        and answer.any(name => name == species)
+    }
+  }
+}
+
+pub proof fn history_follows_the_records(
+  all_cameras: [Camera],
+  labels_by_photo: LabelsByPhoto,
+  rules: Rules,
+  first: NightDate,
+  last: NightDate,
+  species: Str,
+  gap: Gap,
+  length: occasions.Length,
+  site_index: Size,
+  column: Size,
+) {
+  spec found = Survey(all_cameras, labels_by_photo, rules, first, last)
+
+  require site_index < found.sites.size and column < found.dates.size / length
+
+  // A run that crashes saves no table.
+  require report.night_rows(found, report.grid_of(found, species, gap)) returns _
+  require occasions.split(found.dates.size, length) returns _
+  require report.history_rows(found, report.grid_of(found, species, gap), length) returns _
+  require absences.settling_returns(all_cameras, labels_by_photo, rules)
+
+  spec rows = report.history_rows(found, report.grid_of(found, species, gap), length)
+  spec row = rows[1 + site_index]
+  spec night_row = report.night_rows(found, report.grid_of(found, species, gap))[1 + site_index]
+  spec site = found.sites[site_index].1
+  spec start = column * length
+  claim row.size == 1 + found.dates.size / length and row[0] == night_row[0]
+  claim rows[0][1 + column] == "{found.dates[start]}"
+  claim row[1 + column] == "1" or row[1 + column] == "0" or row[1 + column] == "NA"
+
+  // A settled picture of the species always makes a 1, and nothing else does.
+  claim (row[1 + column] == "1") == any i in start..start + length {
+    was_photographed(species, row[0], site.nights[i], all_cameras, labels_by_photo, rules)
+  }
+
+  // No night becomes an absence by being in an occasion. So all that absences.stet proves of a 0
+  // holds for each of this one's nights.
+  claim (row[1 + column] == "0") == every i in start..start + length { night_row[1 + i] == "0" }
+
+  spec occasion = occasions.split(found.dates.size, length)[column]
+  prove occasion.start == start and occasion.end == start + length
+  spec cells = report.grid_of(found, species, gap)[site_index]
+  prove cells.size == found.dates.size
+  prove (row[1 + column] == "0") == (occasion.detection(cells) is :absent)
+  prove (row[1 + column] == "1") == (occasion.detection(cells) is :seen)
+  prove every i in start..start + length { (night_row[1 + i] == "0") == (cells[i] is :counted(0)) }
+  prove every night in site.nights {
+    sites.was_pictured(species, night, site.pictures)
+      == was_photographed(species, row[0], night, all_cameras, labels_by_photo, rules)
+  } by {
+    pictures_show(species, row[0], night, site.pictures, all_cameras, labels_by_photo, rules)
+  }
+}
+
+proof fn pictures_show(
+  species: Str,
+  site: Str,
+  night: Period,
+  pictures: [Picture],
+  all_cameras: [Camera],
+  labels_by_photo: LabelsByPhoto,
+  rules: Rules,
+) {
+  require absences.settling_returns(all_cameras, labels_by_photo, rules)
+  require survey.are_pictures_of(site, pictures, all_cameras, labels_by_photo, rules)
+
+  claim sites.was_pictured(species, night, pictures)
+    == was_photographed(species, site, night, all_cameras, labels_by_photo, rules)
+
+  prove every camera in all_cameras {
+    every photo in camera.photos {
+      if camera.deployment.site == site and camera.deployment.accepts(photo) {
+        pictures.has(Picture {
+          id: photo.id,
+          at: photo.at,
+          status: status_of(photo, labels_by_photo, rules),
+        })
+      }
+    }
+  }
+}
