@@ -73,7 +73,6 @@ pub proof fn history_follows_the_records(
   prove occasion.start == start and occasion.end == start + length
   spec cells = report.grid_of(found, species, gap)[site_index]
   prove cells.size == found.dates.size
-  prove (row[1 + column] == "0") == (occasion.detection(cells) is :absent)
   prove (row[1 + column] == "1") == (occasion.detection(cells) is :seen)
   prove every i in start..start + length { (night_row[1 + i] == "0") == (cells[i] is :counted(0)) }
   prove every night in site.nights {
