@@ -3,7 +3,7 @@
 A command that counts separate animal visits against the nights when each camera was really working.
 It reads deployments and picture times from one server, and volunteers' labels from another. It saves
 a site-by-night table for each species, and visits per hundred working nights. It can also compare two
-periods, and say whether a species is becoming rarer.
+periods to say whether a species is becoming rarer, and save detection histories for occupancy models.
 
 ## Try it
 The folder demo/ stands in for both servers.
@@ -96,6 +96,33 @@ first. It has each unsettled picture from a counted pair's nights, or at most `-
 is `ruling` if an expert has ruled, else `vague` if a vague answer won, `too few` if fewer than the
 quorum have an answer, or `split`.
 
+## Detection histories
+Occupancy software wants the nights grouped into occasions. `--occasion N` says how many nights each
+has, such as 7 for weeks.
+
+    tmp/main tmp/histories --from 2026-07-01 --to 2026-07-05 --occasion 2
+
+Each species that gets a night table then also gets one such as detections-rat.csv, with the same sites
+in the same order. Each date is an occasion's first night.
+
+    site,2026-07-01,2026-07-03
+    creek,1,NA
+    ridge,0,1
+
+| Cell | Meaning |
+|-|-|
+| `1` | A settled picture from one of its nights shows the species, even if that night can't be counted |
+| `0` | Every one of its nights is a 0 in the night table |
+| `NA` | Neither: the species wasn't seen, but some night is `dead`, `no camera`, `unchecked` or `unreviewed` |
+
+The first occasion begins with `--from`, and each of the others as the one before ends. Nights at the
+end that are too few for an occasion are in none, and a warning says how many were left over: here, just
+the 5th. N can't be more than the nights from `--from` to `--to`, and `--against` adds no occasions.
+
+**One night in doubt turns a `0` into `NA`, but leaves a `1`.** So gaps and a review backlog can make a
+species look easier to detect, or more widespread, than it is. Clear the backlog before you fit a model.
+Shorter occasions lose fewer nights to each gap.
+
 ## How it counts
 - **Labels.** The latest expert's ruling settles a picture. Without one, it's settled when at least
   two volunteers (`--quorum`) list the same species, and they're at least two thirds of those with an
@@ -175,6 +202,15 @@ verdicts.stet and settling.stet):
   only an `open` site can change, and only a `needs review` verdict can.
 - A site's list has just the unsettled pictures described above, and once they're settled it isn't open.
 
+**Proved from the records through to a detection history's rows** (src/occasions.stet and
+histories.stet):
+- Every occasion has N nights, and is headed by the first one's date. They follow each other from the
+  first night, so no night is in two, and fewer than N are left over.
+- A cell is `1` exactly when a settled picture from that site and one of those nights shows the species,
+  leaving out the same pictures as above.
+- It's `0` exactly when the night table has a 0 for each of those nights, so all that's proved of a 0
+  holds for each of them. Any other cell is `NA`.
+
 **Proved a step at a time:**
 - A list is only used if each page was read in turn, up to the last, and it has every record from
   them. If a list can't be read, nothing is saved.
@@ -198,8 +234,8 @@ verdicts.stet and settling.stet):
 The proof that no night is empty rests on that. A test tries every date from the year 0 to 9999.
 
 **Only tested:**
-- Reading: the options and their defaults, HTTP and its retries, JSON, handing each list on to be
-  matched, which records are refused, and which spellings are one species or blank.
+- Reading: the options, their limits and defaults, HTTP and its retries, JSON, handing each list on to
+  be matched, which records are refused, and which spellings are one species or blank.
 - That the time zone is New Zealand's, which species get a table, which reason a cell gives, whether
   it says `seen`, and the warnings.
 - That the earlier period ends before `--from`, and the layout of a comparison's three tables: their
@@ -215,4 +251,4 @@ tables or none.
 
 All the records are held in memory. A million pictures with three million labels took 10 seconds and
 1.4 GB, by test/large.py with SITES=600. A comparison of 20 species took no longer, with those labels or
-with none.
+with none, and nor did saving their detection histories.
