@@ -251,4 +251,4 @@ tables or none.
 
 All the records are held in memory. A million pictures with three million labels took 10 seconds and
 1.4 GB, by test/large.py with SITES=600. A comparison of 20 species took no longer, with those labels or
-with none, and nor did saving their detection histories.
+with none. Saving their detection histories added up to 2 seconds.
