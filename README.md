@@ -86,7 +86,8 @@ The folder also gets change-by-site.csv:
 **`no clear change` doesn't mean no change.** There may be too few sites or visits to show one. **Nor
 does the verdict say why.** Trapping, a mast year or a camera that was moved can all change the visits.
 
-review.csv lists what to review next. Once all of its pictures are settled, no site is open.
+review.csv lists what to review next. Once all of its pictures are settled, no site is open for the
+species in this run. One of them may turn out to be a new species, which can have open sites of its own.
 
     site,picture,why
     creek,p6,too few
@@ -148,12 +149,18 @@ Shorter occasions lose fewer nights to each gap.
   reviewed, while nights with none count at once. It can look like a decline: a month's 25.81 falls
   to 14.81 if half of its eight visits await review. Check `unreviewed_nights` beside the rate, and
   compare periods by `--against`, which allows for a backlog.
+- **A misspelt name is another species.** A picture that's settled as "stoats" leaves a 0 in the stoat's
+  table. Run once without `--species` to see every settled name, and check `--vague` against them too.
+- **A wrong clock goes unnoticed while its dates fit the card.** If it's a day slow, each visit is put
+  a night early, and its real night can be a 0. If it's more than a day slow on a dead camera, the
+  picture of whoever revived it can turn the dead nights into 0s.
 - **A dead camera's fast clock is trusted.** If it died at 11:00 and its last picture is dated 12:30,
   the night that ended at noon counts, and can be a 0 or be compared, though its last hour wasn't
   watched.
 - **A wrong start or a swapped picture can't be detected.** If a deployment's `start` is too early, or
   the server has some other picture in place of one from a card, there can be false absences, with
-  no warning.
+  no warning. Without `card`, a clock that's minutes out can make that swap: a picture from the next
+  card hides one that's missing.
 - **A lost camera leaves its site `unchecked`,** even after another is put there. To write it off,
   give it a last service, found `blocked` with 0 pictures, and `"removed": true`. The site's nights
   are then `dead` from when it was last left until that service.
@@ -174,40 +181,45 @@ left out of a record. demo/ has a sample of each list.
 
 ## What's proved, and what's tested
 The proofs cover every input, but say nothing of a run that crashes, as it would if memory ran out.
-They take the servers' records as true, and "What to watch for" says which mistakes go unnoticed.
+They take the servers' times, counts and names as true, so a mistake in those can still give a false 0.
+"What to watch for" has examples.
 
 **Proved from the cameras' records and labels through to a table's rows** (src/absences.stet). A cell
 is 0 exactly when all of these hold, for the site beside it and the date above it:
-- The site had a camera all night. Each of its cameras is shown to have worked, by its own services
-  and its card's pictures. The server has exactly as many pictures as that card had, and none is
-  dated more than two hours outside the card's time.
+- The site was watched. It had a camera all night, and each of its cameras worked, as "How it counts"
+  decides that. The server has exactly as many pictures as each of that night's cards had, and none is
+  dated more than two hours outside its card's time.
 - Each picture from that site and night is settled by its own labels, and none shows the species.
-  This leaves out a picture that's dated too far outside its card, or with no `card`, outside its
-  deployment.
+  A picture that's left out for its date plays no part in this.
 
-It's also proved that a cell isn't 0 if one of those pictures' winning answers is vague, or if, for
-some of the night, one of the site's cameras:
-- Was dead, and was next found so. Its clock may be up to two hours slow, though not fast, and people
-  may be there for up to an hour before the service.
-- Held a card that the server has too few pictures from, if all that camera's pictures have `card`.
+It's also proved that a cell is never 0 in these cases:
+- The winning answer for one of those pictures has a `--vague` name in it.
+- A camera there was dead for some of the night, and its next service found it dead. This allows for a
+  clock that's up to two hours slow, but not fast, and for people arriving up to an hour before the
+  service.
+- The server has too few pictures from one of that night's cards. This needs all of that camera's
+  pictures to have `card`.
 
-**Proved of a comparison's numbers,** before they're laid out in tables (src/pairs.stet, ranges.stet,
-verdicts.stet and settling.stet):
-- A pair counts exactly when the site was watched on both nights, as in the first condition for a 0.
+**Proved of a comparison's steps** (src/pairs.stet, ranges.stet, verdicts.stet and settling.stet).
+Putting them together into the three tables is only tested.
+- A pair counts exactly when the site was watched, as above, on both nights.
 - A range is exact: no way of settling the pictures gives a count outside it, and some way gives each
   of its ends.
-- A site only `fell`, `rose` or is the `same` if that's so for all the counts in its ranges. The verdict
-  follows the table above, with no rounding of the chance.
-- If new labels leave the settled pictures' answers alone, the same pairs count, ranges can only narrow,
-  only an `open` site can change, and only a `needs review` verdict can.
-- A site's list has just the unsettled pictures described above, and once they're settled it isn't open.
+- A site only `fell`, `rose` or is the `same` if that's so for all the counts in its ranges. That it's
+  never `open` when its ranges don't overlap is only tested.
+- Given the sites' changes, the verdict follows the table of verdicts, with no rounding of the chance.
+- Settling more pictures keeps the same pairs, and can only narrow a range. It can only change a site
+  that's `open`, or a verdict of `needs review`. This assumes that the cameras' records and the answers
+  already settled stay the same, so a late card or a changed answer can change any verdict.
+- A site's list for review has just the unsettled pictures from its counted pairs' nights, or at most
+  `--gap` before one. Once they're settled, the site isn't open.
 
 **Proved from the records through to a detection history's rows** (src/occasions.stet and
 histories.stet):
 - Every occasion has N nights, and is headed by the first one's date. They follow each other from the
   first night, so no night is in two, and fewer than N are left over.
 - A cell is `1` exactly when a settled picture from that site and one of those nights shows the species,
-  leaving out the same pictures as above.
+  and isn't left out for its date.
 - It's `0` exactly when the night table has a 0 for each of those nights, so all that's proved of a 0
   holds for each of them. Any other cell is `NA`.
 
@@ -225,8 +237,8 @@ histories.stet):
   noon to noon by the built-in time zone, though for the years 0 and 9999 that's only tested.
 - A night is counted exactly when the site's cameras worked throughout and its pictures are all
   settled.
-- A visit begins at just those pictures that have no other within the gap before them. A working
-  night counts just the visits that began in it.
+- A visit begins at each settled picture of the species with no other at that site within the gap
+  before it. A working night counts just the visits that began in it.
 - Only working nights and their visits go into a rate, which is right to the nearest hundredth. A
   species' rates are from its own table: all of it, a site's row, or the columns of a month's dates.
 
@@ -238,8 +250,9 @@ The proof that no night is empty rests on that. A test tries every date from the
   be matched, which records are refused, and which spellings are one species or blank.
 - That the time zone is New Zealand's, which species get a table, which reason a cell gives, whether
   it says `seen`, and the warnings.
-- That the earlier period ends before `--from`, and the layout of a comparison's three tables: their
-  rows, sums and order, which sites' lists go in review.csv, and `why`.
+- In a comparison: that the earlier period ends before `--from`, that the steps get the right dates,
+  gap, species and sites, and that their answers are written under the right headings and in the right
+  words. Also the sums, the order of the rows, which sites' lists go in review.csv, and `why`.
 - Writing: turning rows into CSV, the files' names, the order of the months, the printed rates, and
   saving the folder.
 
