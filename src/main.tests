@@ -547,29 +547,43 @@ fn unlabeled(id: Str, year: Int, day: Int, clock_time: Str) -> Shot {
   Shot { id, at: in_july(year, day, clock_time), answers: [] }
 }
 
-// Gives the site a camera from the 1st to the 6th of July in each year. Each answer is from a
-// different volunteer.
-fn add_site(site: Str, shots: [Shot]) {
-  for year in [2025, 2026] {
-    id = "{site} {year}"
-    taken = shots.filter(shot => shot.at.starts_with("{year}"))
-    services = [service(in_july(year, 6, "14:00"), "working", taken.size)]
-    Peers.deployments.push(deployment(id, site, in_july(year, 1, "09:00"), services, true))
-    for shot in taken {
-      Peers.pictures.push(picture(shot.id, id, shot.at))
-      for i, answer in shot.answers {
-        Peers.labels.push(
-          label(Peers.labels.size, shot.id, "v{i}", "volunteer", july(30, "19:00"), answer)
-        )
-      }
+// When a camera was put out and removed, and how it was found then.
+type Stay { start: Text, end: Text, found: Text = "working" }
+
+fn whole_stay(year: Int) -> Stay {
+  Stay { start: in_july(year, 1, "09:00"), end: in_july(year, 6, "14:00") }
+}
+
+// Each answer is from a different volunteer.
+fn add_camera(id: Str, site: Str, stay: Stay, shots: [Shot]) {
+  services = [service(stay.end, stay.found, shots.size)]
+  Peers.deployments.push(deployment(id, site, stay.start, services, true))
+  for shot in shots {
+    Peers.pictures.push(picture(shot.id, id, shot.at))
+    for i, answer in shot.answers {
+      Peers.labels.push(
+        label(Peers.labels.size, shot.id, "v{i}", "volunteer", july(30, "19:00"), answer)
+      )
     }
   }
 }
 
-fn only_ridge(shots: [Shot]) {
+// Gives the site a camera from the 1st to the 6th of July in each year.
+fn add_site(site: Str, shots: [Shot]) {
+  for year in [2025, 2026] {
+    taken = shots.filter(shot => shot.at.starts_with("{year}"))
+    add_camera("{site} {year}", site, whole_stay(year), taken)
+  }
+}
+
+fn clear_servers() {
   Peers.deployments = []
   Peers.pictures = []
   Peers.labels = []
+}
+
+fn only_ridge(shots: [Shot]) {
+  clear_servers()
   add_site("ridge", shots)
 }
 
@@ -643,6 +657,67 @@ test "a pair counts only if the camera is known to have worked on both of its ni
   with_servers(() => {
     expect run_command(two_years).exit_code == 0
     expect rows_of("change-by-site") == ["stoat,ridge,{row}"]
+  })
+}
+
+fn unequal_warning(pairs: Str, sites: Str) -> Text {
+  "nights: warning: left out {pairs} of nights at {sites}, "
+    + "for having different numbers of cameras at their midnights\n"
+}
+
+test "a pair counts only if the site had as many cameras at both midnights" {
+  (whole, seen) = (whole_stay(2025), [stoat(2025, 4)])
+  (second, shots, row, pairs): (Stay, List<Shot>, Str, Str) = each(
+    (whole, seen, "0,0,0,0,0,unpaired", "5 pairs"),
+    (Stay { ..whole, start: in_july(2025, 4, "00:00") }, seen, "2,1,1,1,1,same", "3 pairs"),
+    (Stay { ..whole, start: in_july(2025, 4, "00:01") }, seen, "3,1,1,1,1,same", "2 pairs"),
+    (Stay { ..whole, end: in_july(2025, 3, "00:00") }, [], "4,1,1,1,1,same", "1 pair"),
+    (Stay { ..whole, found: "blocked" }, [], "0,0,0,0,0,unpaired", ""),
+  )
+  only_ridge([stoat(2025, 2), stoat(2026, 2)])
+  add_camera("second", "ridge", second, shots)
+  with_servers(() => {
+    expect run_command(two_years).stderr
+      == if pairs == "" { "" } else { unequal_warning(pairs, "1 site") }
+    expect rows_of("change-by-site") == ["stoat,ridge,{row}"]
+  })
+}
+
+test "two cameras can be compared with two" {
+  only_ridge([stoat(2025, 2), stoat(2026, 2)])
+  for year in [2025, 2026] {
+    add_camera("second {year}", "ridge", whole_stay(year), [stoat(year, 4)])
+  }
+
+  with_servers(() => {
+    expect run_command(two_years).stderr == ""
+    expect rows_of("change-by-site") == ["stoat,ridge,5,2,2,2,2,same"]
+  })
+}
+
+test "a camera that takes over by day costs no pair, though the two overlap" {
+  start_over([service(july(3, "14:10"), "working", 1)], removed: true)
+  add_agreed(july(2, "22:00"), `["stoat"]`)
+  add_camera("next", "ridge", Stay { ..whole_stay(2026), start: july(3, "14:00") }, [])
+  add_camera("earlier", "ridge", whole_stay(2025), [stoat(2025, 2)])
+  with_servers(() => {
+    expect run_command(two_years).stderr == ""
+    expect rows_of("change-by-site") == ["stoat,ridge,5,1,1,1,1,same"]
+  })
+}
+
+test "taking away each site's second camera doesn't make stoats rarer" {
+  clear_servers()
+  for i in 0..6 {
+    site = "site {i}"
+    add_site(site, [2025, 2026].map(year => Shot { ..stoat(year, 2), id: "{site} {year}" }))
+    add_camera("second {i}", site, whole_stay(2025), [Shot { ..stoat(2025, 4), id: site }])
+  }
+
+  with_servers(() => {
+    outcome = run_command(two_years)
+    expect rows_of("change") == ["stoat,0,0,0,0,0,0,0,0,0,too few sites"]
+    expect outcome.stderr == unequal_warning("30 pairs", "6 sites")
   })
 }
 
