@@ -721,6 +721,30 @@ test "taking away each site's second camera doesn't make stoats rarer" {
   })
 }
 
+// An extra camera is moved in the afternoon, and is out for some of one year's nights.
+type Extra { is_earlier: Bool, one_day: OneOfSix, other_day: OneOfSix }
+type Extras = List<Extra> where it.size <= 6
+
+// This starts from what really happened, and knows none of the program's rules.
+test "if every camera sees one stoat a night, no coming or going of cameras shows a change" (
+  extras: Extras,
+) {
+  only_ridge([2025, 2026].flat_map(year => List.filled_by(5, n => stoat(year, 1 + n, "17:00"))))
+  for i, extra in extras {
+    year = if extra.is_earlier { 2025 } else { 2026 }
+    came = 1 + min(extra.one_day, extra.other_day)
+    went = 1 + max(extra.one_day, extra.other_day)
+    stay = Stay { start: in_july(year, came, "14:00"), end: in_july(year, went, "15:00") }
+    shots = List.filled_by(went - came, n => stoat(year, came + n, "{18 + i}:00"))
+    add_camera("extra {i}", "ridge", stay, shots)
+  }
+
+  with_servers(() => {
+    expect run_command(two_years).exit_code == 0
+    expect fields_of("change-by-site", "out")[0][7][..] is "same" | "unpaired"
+  })
+}
+
 test "an unsettled picture may join two visits, which only matters if the ranges meet" {
   between = unlabeled("p", 2026, 2, "22:25")
   (early, late) = (stoat(2026, 2), stoat(2026, 2, "22:50"))
@@ -1026,9 +1050,16 @@ test "a comparison matches a plain model" (seed: u32) {
   world = model.World.with_two_periods(seed)
   with Peers = world.servers(seed) {
     with_servers(() => {
-      expect run_command("out {world.options()} --species stoat --species rat").exit_code == 0
+      outcome = run_command("out {world.options()} --species stoat --species rat")
+      expect outcome.exit_code == 0
       for name, rows in world.comparison(["rat", "stoat"]) { expect rows_of(name) == rows }
       for name, rows in world.files(["rat", "stoat"]) { expect rows_of(name) == rows }
+
+      lost = world.unequal_pairs()
+      warning =
+        unequal_warning(lost.sum().with_noun("pair", "pairs"), lost.size.with_noun("site", "sites"))
+      expect outcome.stderr.count("numbers of cameras") == min(1, lost.size)
+      expect lost.is_empty() or outcome.stderr.contains(warning)
     })
   }
 }

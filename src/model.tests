@@ -150,6 +150,16 @@ fn World.steady_camera(self, edit rng: random.Rng, site: Str, bursts: [Int; 2]) 
   Camera { site, start: noon(@earlier[0]) - 48h, services, removed: true, pictures }
 }
 
+// Returns a working camera that comes and goes at one of the nights' midnights, or a second away.
+fn visiting_camera(edit rng: random.Rng, site: Str, nights: [Date]) -> Camera {
+  came = rng.below(nights.size)
+  start = near(edit rng, midnight(nights[came]))
+  end = near(edit rng, midnight(days_after(nights[came], 1 + rng.below(nights.size - came))))
+  pictures = [random_picture(edit rng, start + 1h)]
+  services = [Service { at: end, found: "working", pictures: 1 }]
+  Camera { site, start, services, removed: true, pictures }
+}
+
 // Splits a world's nights into two periods, and adds enough sites to reach any verdict.
 pub fn World.with_two_periods(seed: u32) -> World {
   var world = World(seed), rng = random.new(~seed)
@@ -161,6 +171,11 @@ pub fn World.with_two_periods(seed: u32) -> World {
   for i in 0..rng.below(12) {
     camera = world.steady_camera(edit rng, "site {i}", bursts)
     world.cameras.push(camera)
+  }
+
+  for _ in 0..rng.below(6) {
+    site = pick(edit rng, world.sites())
+    world.cameras.push(visiting_camera(edit rng, site, nights))
   }
 
   world
@@ -231,6 +246,9 @@ fn noon(date: Date) -> Moment {
   is_summer = sunday.month < 4 or (sunday.month, sunday.day) >= (9, 24)
   date.start_of_day() - if is_summer { 1h } else { 0h }
 }
+
+// The clocks change in the small hours, so the evening is always twelve hours long.
+fn midnight(evening: Date) -> Moment { noon(evening) + 12h }
 
 // Returns "null" for a picture that isn't settled.
 fn World.shows(self, picture: Picture) -> Text {
@@ -425,8 +443,8 @@ pub fn World.unsettled_ids(self) -> List<Text> {
     .map(((id, _)) => copy id)
 }
 
-// Returns the earlier and the later nights of the pairs that count.
-fn World.pairs(self, site: Str) -> (List<Date>, List<Date>) {
+// Returns the earlier and the later night of each pair whose nights were both watched.
+fn World.watched_pairs(self, site: Str) -> List<[Date; 2]> {
   var settled = World { ..self, cameras: @cameras.filter(camera => camera.site == site) }
   for edit camera in settled.cameras {
     for edit picture in camera.pictures {
@@ -434,10 +452,30 @@ fn World.pairs(self, site: Str) -> (List<Date>, List<Date>) {
     }
   }
 
-  counted = List
-    .filled_by(@dates.size, i => i)
-    .filter(i => [@earlier[i], @dates[i]].all(date => settled.cell(site, date, "stoat") == "0"))
-  (counted.map(i => @earlier[i]), counted.map(i => @dates[i]))
+  List
+    .filled_by(@dates.size, i => [@earlier[i], @dates[i]])
+    .filter(pair => pair.all(date => settled.cell(site, date, "stoat") == "0"))
+}
+
+fn World.has_equal_cameras(self, site: Str, pair: [Date; 2]) -> Bool {
+  counts = pair.map(date => {
+    @cameras.count(camera => camera.site == site and camera.state(midnight(date)) != "away")
+  })
+
+  counts[0] == counts[1]
+}
+
+// Returns the earlier and the later nights of the pairs that count.
+fn World.pairs(self, site: Str) -> (List<Date>, List<Date>) {
+  counted = @watched_pairs(site).filter(pair => @has_equal_cameras(site, pair))
+  (counted.map(pair => pair[0]), counted.map(pair => pair[1]))
+}
+
+// Returns how many pairs only fail for their numbers of cameras, at each site that has any.
+pub fn World.unequal_pairs(self) -> List<Int> {
+  @sites()
+    .map(site => @watched_pairs(site).count(pair => not @has_equal_cameras(site, pair)))
+    .filter(count => count > 0)
 }
 
 // This follows every way of settling the pictures, by its count so far and its latest sighting.
