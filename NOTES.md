@@ -27,6 +27,7 @@
 13. An occasion with a settled picture of the species is always a `1` at that site.
 14. Every occasion has as many nights as `--occasion` gives, and no night is in two.
 15. An occasion's `0` records each of its nights as an absence, so rules 1, 2, 8 and 9 hold for it too.
+16. Two nights are never compared if the site had different numbers of cameras at their midnights.
 
 ## Other rules
 - The servers speak the API in README.md.
@@ -56,6 +57,8 @@
 - A review backlog lowers the rates. Only a comparison, by `--against`, allows for it.
 - A comparison pairs nights by their places in the two periods, so a leap day in one shifts the dates
   that are paired after it, and a night of 23 or 25 hours is paired like any other.
+- The warning about different numbers of cameras counts each pair once, however many species get a
+  table, and is given even if none does.
 - Each period's range is found by itself, even if the periods are so close that one unsettled picture
   bears on both.
 - change-by-site.csv has every site, even one that had no camera in either period.

@@ -66,7 +66,9 @@ The folder also gets change-by-site.csv:
     stoat,ridge,3,2,2,1,1,fell
 
 - **Pairs.** At each site, the two periods' first nights are a pair, and so on. A pair only counts if
-  both would be working nights once every picture was settled.
+  both would be working nights once every picture was settled, and the site had as many cameras out at
+  one's midnight as at the other's. A camera that starts at midnight is out, and one that's removed then
+  isn't. A warning says how many pairs fail only for their numbers of cameras, and at how many sites.
 - **Ranges.** An unsettled picture may or may not show the species, so it may add a visit, join two, or
   move one's start. A range is the fewest and the most visits that could begin on those pairs' nights.
 - **A site's change** is `unpaired` if no pair counts. It's `fell` if the later range is wholly below the

@@ -39,6 +39,9 @@ pub fn nights(first: NightDate, last: NightDate) -> List<Period> {
   List.filled_by(noons.size - 1, i => Period { start: noons[i], end: noons[i + 1] })
 }
 
+// The clocks change in the small hours, so an evening always has twelve hours.
+pub fn midnight(night: Period) -> Moment { night.start + 12h }
+
 fn noon(date: time.Date) -> Moment {
   claim is_noon_on(result, date)
 

@@ -26,3 +26,10 @@ test "every date that there is has a noon" {
     clocks.to_local(noon(day)) == zone.LocalTime { date: day, time: twelve }
   })
 }
+
+test "every night has its midnight, since New Zealand took up a standard time" {
+  set_time_limit(120s)
+  expect nights(date("1868-11-02"), date("9998-12-31")).all(night => {
+    clocks.to_local(midnight(night)).time == time.TimeOfDay { ..twelve, hour: 0 }
+  })
+}

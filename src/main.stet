@@ -177,6 +177,7 @@ fn run(options: Options) {
 
   all_species = if asked.is_empty() { found.species } else { asked }
   results = Report(found, all_species, options.gap, options.against, options.occasion)
+  if results.warning is some(warning) { warn(warning) }
   save(folder, results.files) catch e {
     fail Failure { problem: :not_saved, message: "can't save the tables: {e.operator_message()}" }
   }

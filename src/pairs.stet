@@ -1,6 +1,5 @@
 // Pairs each site's nights with those of an earlier period, so that like is compared with like.
 import ./calendar { NightDate }
-import ./cameras { Span }
 import ./ranges { Range }
 import ./sites { Picture, Site }
 import ./survey { Survey }
@@ -13,21 +12,32 @@ pub type PairedSite {
   pub readonly before: Nights,           // The earlier night of each pair that counts.
   pub readonly after: Nights,            // Their partners, in the same order.
   pub readonly pictures: List<Picture>,  // These are sorted by time, and then by id.
+  pub readonly unequal: Size,            // The pairs that only fail for their numbers of cameras.
 }
 
-// Those of `nights` before `end` that were watched, and whose partners were too.
-pub spec fn counted(nights: [Period], partners: [Period], spans: [Span], end: Int) -> List<Period> {
+spec fn were_watched(night: Period, partner: Period, site: Site) -> Bool {
+  sites.was_watched(night, site.spans) and sites.was_watched(partner, site.spans)
+}
+
+spec fn had_equal_cameras(night: Period, partner: Period, site: Site) -> Bool {
+  site.stays.count(stay => stay.has(night.start + 12h))
+    == site.stays.count(stay => stay.has(partner.start + 12h))
+}
+
+// Those of `nights` before `end` that can be compared with their partners.
+pub spec fn counted(nights: [Period], partners: [Period], site: Site, end: Int) -> List<Period> {
   decreases end
 
   if not (0 < end <= min(nights.size, partners.size)) { return [] }
-  so_far = counted(nights, partners, spans, end - 1)
-  counts = sites.was_watched(nights[end - 1], spans) and sites.was_watched(partners[end - 1], spans)
-  if counts { so_far + [nights[end - 1]] } else { so_far }
+  so_far = counted(nights, partners, site, end - 1)
+  (night, partner) = (nights[end - 1], partners[end - 1])
+  counts = were_watched(night, partner, site) and had_equal_cameras(night, partner, site)
+  if counts { so_far + [night] } else { so_far }
 }
 
 pub spec fn PairedSite.is_from(self, site: Site, earlier: [Period]) -> Bool {
-  @before.periods == counted(earlier, site.nights, site.spans, earlier.size)
-    and @after.periods == counted(site.nights, earlier, site.spans, earlier.size)
+  @before.periods == counted(earlier, site.nights, site, earlier.size)
+    and @after.periods == counted(site.nights, earlier, site, earlier.size)
     and is_permutation(@pictures, site.pictures)
 }
 
@@ -64,14 +74,19 @@ fn PairedSite.new(name: Str, site: Site, earlier: [Period]) -> PairedSite {
     sites.was_watched(night, site.spans)
   }
 
-  var before = List<Period>(), after = List<Period>()
+  var before = List<Period>(), after = List<Period>(), unequal: Size = 0
   for i, night in site.nights {
-    invariant before == counted(earlier, site.nights, site.spans, i)
-    invariant after == counted(site.nights, earlier, site.spans, i)
+    invariant before == counted(earlier, site.nights, site, i)
+    invariant after == counted(site.nights, earlier, site, i)
 
-    if site.is_watched(earlier[i]) and site.is_watched(night) {
+    if not (site.is_watched(earlier[i]) and site.is_watched(night)) { continue }
+
+    // Two cameras see more visits than one, however many animals there are.
+    if site.cameras_at(calendar.midnight(earlier[i])) == site.cameras_at(calendar.midnight(night)) {
       before.push(earlier[i])
       after.push(night)
+    } else {
+      unequal += 1
     }
   }
 
@@ -80,7 +95,16 @@ fn PairedSite.new(name: Str, site: Site, earlier: [Period]) -> PairedSite {
     before: Nights(before),
     after: Nights(after),
     pictures: site.pictures.sorted_by(picture => (picture.at, picture.id[..])),
+    unequal,
   }
+}
+
+pub fn warning_about_cameras(paired: [PairedSite]) -> Text? {
+  counts = paired.map(site => site.unequal).filter(count => count > 0)
+  if counts.is_empty() { return none }
+  "left out {counts.sum().with_noun("pair", "pairs")} of nights "
+    + "at {counts.size.with_noun("site", "sites")}, "
+    + "for having different numbers of cameras at their midnights"
 }
 
 pub fn PairedSite.compare(self, species: Str, gap: Gap) -> SiteResult {

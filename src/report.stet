@@ -15,8 +15,8 @@ import ./visits
 
 pub data File { name: Text, text: Text }
 
-// `summary` is for the terminal.
-pub data Report { files: List<File>, summary: Text }
+// `summary` and `warning` are for the terminal.
+pub data Report { files: List<File>, summary: Text, warning: Text? = none }
 
 pub type Row = List<Text>
 
@@ -110,11 +110,12 @@ pub fn Report.new(
   earlier = against else return Report { files, summary }
 
   compared = comparison(found, all_species, gap, earlier)
-  Report { files: files + compared.files, summary: summary + "\n" + compared.summary }
+  Report { ..compared, files: files + compared.files, summary: summary + "\n" + compared.summary }
 }
 
 fn comparison(found: Survey, all_species: [Text], gap: visits.Gap, against: NightDate) -> Report {
-  tables = changes.Tables(pairs.paired_sites(found, against), all_species, gap)
+  paired = pairs.paired_sites(found, against)
+  tables = changes.Tables(paired, all_species, gap)
   Report {
     files: [
       csv_file("change-by-site", tables.by_site),
@@ -125,6 +126,7 @@ fn comparison(found: Survey, all_species: [Text], gap: visits.Gap, against: Nigh
       tables.overall,
       [unicode.Align.left] + List.filled(9, unicode.Align.right),
     ),
+    warning: pairs.warning_about_cameras(paired),
   }
 }
 

@@ -1,7 +1,6 @@
 // Proves what settling more pictures can do to a comparison. Nothing here runs.
 import ./absences
 import ./calendar { NightDate }
-import ./cameras { Span }
 import ./labels { Rules }
 import ./survey { Camera, LabelsByPhoto, Survey, status_of }
 import ./pairs { PairedSite }
@@ -54,12 +53,8 @@ pub proof fn labels_only_settle(
     new_site = new_survey.sites[i].1
     earlier = pairs.nights_from(against, old_survey.dates.size)
     prove new_survey.sites[i].0 == name
-    same_pairs(
-      name, earlier, old_site.nights, old_site.spans, new_site.spans, all_cameras, earlier.size,
-    )
-    same_pairs(
-      name, old_site.nights, earlier, old_site.spans, new_site.spans, all_cameras, earlier.size,
-    )
+    same_pairs(name, earlier, old_site.nights, old_site, new_site, all_cameras, earlier.size)
+    same_pairs(name, old_site.nights, earlier, old_site, new_site, all_cameras, earlier.size)
     pictures_became(
       name, old_site.pictures, new_site.pictures, all_cameras, old_labels, new_labels, rules,
     )
@@ -112,21 +107,22 @@ proof fn same_pairs(
   site: Str,
   nights: [Period],
   partners: [Period],
-  old_spans: [Span],
-  new_spans: [Span],
+  old_site: Site,
+  new_site: Site,
   all_cameras: [Camera],
   end: Int,
 ) {
-  require survey.are_spans_of(site, old_spans, all_cameras)
-    and survey.are_spans_of(site, new_spans, all_cameras)
+  require survey.are_spans_of(site, old_site.spans, all_cameras)
+    and survey.are_spans_of(site, new_site.spans, all_cameras)
+  require old_site.stays == new_site.stays
   decreases end
 
-  claim pairs.counted(nights, partners, old_spans, end)
-    == pairs.counted(nights, partners, new_spans, end)
+  claim pairs.counted(nights, partners, old_site, end)
+    == pairs.counted(nights, partners, new_site, end)
 
   if 0 < end <= min(nights.size, partners.size) {
-    same_pairs(site, nights, partners, old_spans, new_spans, all_cameras, end - 1)
-    absences.spans_show_watching(site, nights[end - 1], old_spans, all_cameras)
+    same_pairs(site, nights, partners, old_site, new_site, all_cameras, end - 1)
+    absences.spans_show_watching(site, nights[end - 1], old_site.spans, all_cameras)
   }
 }
 

@@ -80,6 +80,7 @@ fn doubt_about(night: Period, spans: [Span], unsettled: Timeline) -> Doubt? {
 // All of a site's cameras together, so that an animal which passes two of them makes one visit.
 pub type Site {
   pub readonly nights: List<Period>,
+  pub readonly stays: List<Period>,  // When each camera was here, in whatever state.
   pub readonly spans: List<Span>,
   pub readonly pictures: List<Picture>,
   doubts: List<Doubt?>,  // These are the same for every species, so they're worked out once.
@@ -89,13 +90,15 @@ pub type Site {
     (@doubts[i] is none) == (was_watched(night, @spans) and was_reviewed(night, @pictures))
   }
 
-pub fn Site.new(nights: [Period], spans: [Span], pictures: [Picture]) -> Site {
-  claim result.nights == nights and result.spans == spans and result.pictures == pictures
+pub fn Site.new(nights: [Period], stays: [Period], spans: [Span], pictures: [Picture]) -> Site {
+  claim result.nights == nights and result.stays == stays
+  claim result.spans == spans and result.pictures == pictures
 
   unsettled =
     Timeline(pictures.filter(picture => picture.status is :unsettled(_)).map(picture => picture.at))
   Site {
     nights,
+    stays,
     spans,
     pictures,
     doubts: nights.map(night => doubt_about(night, spans, unsettled)),
@@ -109,6 +112,8 @@ pub fn Site.is_watched(self, night: Period) -> Bool {
 
   doubt_about(night, @spans, unsettled: Timeline([])) is none
 }
+
+pub fn Site.cameras_at(self, at: Moment) -> Size { @stays.count(stay => stay.has(at)) }
 
 fn Site.sightings(self, species: Str) -> Timeline {
   claim every at: Moment {

@@ -17,7 +17,7 @@ fn picture(at: Int, shows: Answer?) -> Picture {
 
 // Returns two nights of the stoat table. They meet at hour 24.
 fn stoat_row(spans: [Span], pictures: [Picture] = []) -> List<Cell> {
-  Site([hours(0, 24), hours(24, 48)], spans, pictures).row("stoat", 2h)
+  Site([hours(0, 24), hours(24, 48)], stays: [], spans: spans, pictures: pictures).row("stoat", 2h)
 }
 
 const watched = [span(0, 48, :working)]

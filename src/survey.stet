@@ -4,6 +4,7 @@ import ./calendar { NightDate }
 import ./cameras { Deployment, Photo, Span }
 import ./labels { Label, Rules, Status }
 import ./sites { Picture, Site }
+import ./timeline { Period }
 
 // A deployment, and all the pictures that the server has from it.
 pub data Camera { id: Text, deployment: Deployment, photos: List<Photo> }
@@ -86,6 +87,12 @@ pub spec fn are_spans_of(site: Str, spans: [Span], all_cameras: [Camera]) -> Boo
   }
 }
 
+pub spec fn stays_at(site: Str, all_cameras: [Camera]) -> List<Period> {
+  all_cameras
+    .filter(camera => camera.deployment.site == site)
+    .map(camera => camera.deployment.period())
+}
+
 pub spec fn are_pictures_of(
   site: Str,
   pictures: [Picture],
@@ -125,6 +132,7 @@ pub fn Survey.new(
   claim every i in 1..result.sites.size { result.sites[i - 1].0 < result.sites[i].0 }
 
   // A site has the records of all its own cameras, and of no others.
+  claim every (name, site) in result.sites { site.stays == stays_at(name, all_cameras) }
   claim every (name, site) in result.sites { are_spans_of(name, site.spans, all_cameras) }
   claim every (name, site) in result.sites {
     are_pictures_of(name, site.pictures, all_cameras, labels_by_photo, rules)
@@ -140,6 +148,7 @@ pub fn Survey.new(
       records.has(name) == all_cameras[..i].any(done => done.deployment.site == name)
     }
 
+    invariant every name, site in records { site.stays == stays_at(name, all_cameras[..i]) }
     invariant every name, site in records { are_spans_of(name, site.spans, all_cameras[..i]) }
     invariant every name, site in records {
       are_pictures_of(name, site.pictures, all_cameras[..i], labels_by_photo, rules)
@@ -148,18 +157,20 @@ pub fn Survey.new(
     warnings.append(camera.problems().map(problem => "deployment {camera.id}: {problem}"))
 
     edit site = records.get_or_insert(camera.deployment.site, SiteRecords {})
+    site.stays.push(camera.deployment.period())
     site.spans.append(camera.spans())
     site.pictures.append(camera.pictures(labels_by_photo, rules))
   }
 
-  named_sites = records.keys()
-    .sorted()
-    .map(name => (copy name, Site(nights, records[name].spans, records[name].pictures)))
+  named_sites = records.keys().sorted().map(name => {
+    (copy name, Site(nights, records[name].stays, records[name].spans, records[name].pictures))
+  })
+
   species = species_at(named_sites)
   Survey { dates: first.through(last), sites: named_sites, species, warnings }
 }
 
-type SiteRecords { spans: List<Span> = [], pictures: List<Picture> = [] }
+type SiteRecords { stays: List<Period> = [], spans: List<Span> = [], pictures: List<Picture> = [] }
 
 spec fn is_in(species: Text, pictures: [Picture]) -> Bool {
   any picture in pictures { picture.status is :settled(answer) and answer.has(species) }
