@@ -528,6 +528,29 @@ test "a vague name can't be blank or a chosen species, and that's checked before
   })
 }
 
+// ## Mistyped names and ids
+
+fn others_warning(names: Str) -> Text {
+  "nights: warning: these settled names get no table, and are counted as other species: {names}\n"
+}
+
+test "the settled names that get no table are listed, since they may be misspelt" {
+  start_over([service(july(6, "14:00"), "working", 3)], removed: true)
+  add_agreed(july(2, "22:00"), `["stoat"]`)
+  add_agreed(july(3, "22:00"), `["Mustelid"]`)
+  Peers.pictures.push(picture("ruled", "d1", july(4, "22:00")))
+  Peers.labels.push(label(99, "ruled", "eru", "expert", july(31, "19:00"), `["stoats"]`))
+  (options, cell, stderr): (Str, Str, Text) = each(
+    ("--species stoat --vague mustelids", "0", others_warning(`"mustelid", "stoats"`)),
+    ("--species stoat --vague mustelid", "unreviewed", others_warning(`"stoats"`)),
+    ("--vague mustelids", "0", ""),
+  )
+  with_servers(() => {
+    expect run_command("out --from 2026-07-01 --to 2026-07-05 {options}").stderr == stderr
+    expect ridge_row("stoat") == "ridge,0,1,{cell},0,0"
+  })
+}
+
 // ## Comparing two periods
 
 const two_years = "{five_nights} --against 2025-07-01"
