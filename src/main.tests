@@ -551,6 +551,26 @@ test "the settled names that get no table are listed, since they may be misspelt
   })
 }
 
+type OneOfFour = Int where 0 <= it < 4
+
+test "whichever species are asked for, each settled name has either a table or a warning" (
+  settled: [OneOfFour; 3],
+  asked: [OneOfFour; 2],
+  day: OneOfSix,
+) {
+  names: List<Str> = ["stoat", "stoats", "sto", "kererū"]
+  start_over([service(july(20, "14:00"), "working", 1)])
+  add_agreed(july(1 + 3 * day, "22:00"), json.encode(settled.map(i => copy names[i])))
+  options = asked.map(i => "--species {names[i].upper_ascii()}").join(" ")
+  with_servers(() => {
+    outcome = run_command("out --from 2026-07-02 --to 2026-07-05 {options}")
+    listed = outcome.stderr.lines().first_where(line => line.contains("other species")) else ""
+    for i, name in names {
+      expect listed.contains("\"{name}\"") == (settled.has(i) and ridge_row(name) is none)
+    }
+  })
+}
+
 // ## Comparing two periods
 
 const two_years = "{five_nights} --against 2025-07-01"
@@ -1055,7 +1075,8 @@ test "the tables and rates match a plain model" (seed: u32) {
         ""
       }
 
-      expect run_command("out {world.options()} {asked}").exit_code == 0
+      outcome = run_command("out {world.options()} {asked}")
+      expect outcome.exit_code == 0
 
       reported = all_species.filter(species => {
         if is_asked { species is "rat" | "stoat" | "weka" } else { world.was_seen(species) }
@@ -1064,6 +1085,11 @@ test "the tables and rates match a plain model" (seed: u32) {
       expect all_species.filter(species => read_file("out/nights-{species}.csv") is not none)
         == reported
       for name, rows in world.files(reported) { expect rows_of(name) == rows }
+
+      others = all_species.filter(species => world.was_seen(species) and not reported.has(species))
+      warning = others_warning(others.map(name => "\"{name}\"").join(", "))
+      expect outcome.stderr.count("other species") == min(1, others.size)
+      expect others.is_empty() or outcome.stderr.contains(warning)
     })
   }
 }
