@@ -28,6 +28,7 @@
 14. Every occasion has as many nights as `--occasion` gives, and no night is in two.
 15. An occasion's `0` records each of its nights as an absence, so rules 1, 2, 8 and 9 hold for it too.
 16. Two nights are never compared if the site had different numbers of cameras at their midnights.
+17. A settled name that gets no table always gets a warning.
 
 ## Other rules
 - The servers speak the API in README.md.
@@ -49,6 +50,8 @@
 - A blank name in a label is skipped. A label with nothing but blanks is a "can't tell".
 - Without `--species`, there's a table for each species in a settled picture of any date. A species
   that's asked for and is in none gets its table, and a warning.
+- A picture that's left out for its date has a warning of its own. Its names get no table, and aren't
+  listed as other species.
 - Where several reasons apply to a night, its cell gives the first in README.md's table.
   `unwatched_nights` adds up `dead`, `no camera` and `unchecked`.
 - A rate with no working nights is `NA`. An overall or monthly rate pools the nights of all sites.

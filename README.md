@@ -152,7 +152,8 @@ Shorter occasions lose fewer nights to each gap.
   to 14.81 if half of its eight visits await review. Check `unreviewed_nights` beside the rate, and
   compare periods by `--against`, which allows for a backlog.
 - **A misspelt name is another species.** A picture that's settled as "stoats" leaves a 0 in the stoat's
-  table. Run once without `--species` to see every settled name, and check `--vague` against them too.
+  table. So one warning lists every name that's in a settled picture of any date and gets no table.
+  Check it for misspellings, and for names that `--vague` should have had.
 - **A wrong clock goes unnoticed while its dates fit the card.** If it's a day slow, each visit is put
   a night early, and its real night can be a 0. If it's more than a day slow on a dead camera, the
   picture of whoever revived it can turn the dead nights into 0s.

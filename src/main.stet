@@ -176,6 +176,8 @@ fn run(options: Options) {
   }
 
   all_species = if asked.is_empty() { found.species } else { asked }
+  if found.warning_about_names(all_species) is some(warning) { warn(warning) }
+
   results = Report(found, all_species, options.gap, options.against, options.occasion)
   if results.warning is some(warning) { warn(warning) }
   save(folder, results.files) catch e {

@@ -209,7 +209,8 @@ test "a lost camera leaves its site unchecked until it's written off" {
 test "a species that was never seen can be asked for, and may be a typing mistake" {
   with_servers(() => {
     outcome = run_command("{week} --species Ferret")
-    expect outcome.stderr == "nights: warning: no settled picture shows \"ferret\"\n"
+    expect outcome.stderr
+      == "nights: warning: no settled picture shows \"ferret\"\n" + others_warning(`"rat", "stoat"`)
     expect ridge_row("ferret") == "ridge,0,0,unreviewed,0,dead,dead,no camera"
     expect ridge_row("stoat") is none
   })
@@ -369,7 +370,7 @@ test "a picture that names its card can be dated up to two hours before that wen
   two_cards(each("13:58", "12:00"), card_of(3), each(card_of(6), `"2026-07-06T02:00:00Z"`))
   with_servers(() => {
     outcome = run_command(five_nights)
-    expect outcome.exit_code == 0 and outcome.stderr == ""
+    expect outcome.exit_code == 0 and outcome.stderr == others_warning(`"person"`)
     expect ridge_row("stoat") == "ridge,0,1,0,0,0"
   })
 }

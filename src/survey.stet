@@ -197,6 +197,16 @@ fn species_at(named_sites: [(Text, Site)]) -> List<Text> {
   species.keys().sorted()
 }
 
+// `reported` is the species that get a table. Any other name may be a misspelling of one of them.
+pub fn Survey.warning_about_names(self, reported: [Text]) -> Text? {
+  claim (result is none) == every name in @species { reported.has(name) }
+
+  others = @species.filter(name => not reported.has(name))
+  if others.is_empty() { return none }
+  "these settled names get no table, and are counted as other species: "
+    + others.map(name => "\"{name}\"").join(", ")
+}
+
 fn Camera.problems(self) -> List<Text> {
   var problems = List<Text>()
   strays = @photos.count(photo => photo.card is none and not @deployment.accepts(photo))
