@@ -572,6 +572,44 @@ test "whichever species are asked for, each settled name has either a table or a
   })
 }
 
+fn unlisted_warning(labels: Str, id: Int, picture_id: Str) -> Text {
+  "nights: warning: ignored {labels} whose picture the camera server doesn't list: "
+    + "the lowest id is {id}, for picture \"{picture_id}\"\n"
+}
+
+const no_animal_warning =
+  "nights: warning: no species gets a table, since no picture is settled as an animal\n"
+
+test "labels for pictures that aren't listed get one warning between them" {
+  start_over([service(july(6, "14:00"), "working", 2)], removed: true)
+  add_agreed(july(2, "22:00"), `["stoat"]`)
+  Peers.pictures.push(picture("q", "d1", july(4, "22:00")))
+  at = july(30, "19:00")
+  ruling = label(9, "Q", "eru", "expert", at, `["stoat"]`)
+  Peers.labels.append([
+    label(2, "q", "ana", "volunteer", at, `["rat"]`),
+    label(3, "q", "ben", "volunteer", at, `["rat"]`),
+    label(10, "A", "ana", "volunteer", at, "[]"),
+    ruling,
+    ruling,
+  ])
+  with_servers(() => {
+    expect run_command(five_nights).stderr
+      == unlisted_warning("2 labels", 9, "Q") + others_warning(`"rat"`)
+    expect ridge_row("stoat") == "ridge,0,1,0,0,0"
+  })
+}
+
+test "if no label's picture is listed, a second warning says why there's no table" {
+  one_picture(`["stoat"]`)
+  Peers.pictures[0] = picture("P0", "d1", july(2, "22:00"))
+  with_servers(() => {
+    outcome = run_command(week)
+    expect outcome.exit_code == 0 and ridge_row("stoat") is none
+    expect outcome.stderr == unlisted_warning("2 labels", 0, "p0") + no_animal_warning
+  })
+}
+
 // ## Comparing two periods
 
 const two_years = "{five_nights} --against 2025-07-01"
