@@ -610,6 +610,38 @@ test "if no label's picture is listed, a second warning says why there's no tabl
   })
 }
 
+test "whatever the labels are for, none is ignored without a warning, and nor is an empty run" (
+  given: List<(u8, OneOfSix, OneOfFour)>,
+  is_asked: Bool,
+) {
+  // The server lists just the first three. The second and the third are left out for their dates.
+  ids: List<Str> = ["p", "early", "misdated", "P", "p ", ""]
+  start_over([service(july(6, "14:00"), "working", 2)])
+  Peers.pictures = [
+    picture("p", "d1", july(2, "22:00")),
+    picture("early", "d1", july(1, "08:00")),
+    picture("misdated", "d1", july(9, "22:00"), card_of(6)),
+  ]
+  answers: List<Str> = [`["stoat"]`, `["mustelid"]`, "[]", "null"]
+  by_id = Map.of(given, ((id, target, answer)) => (Int(id), (target, answer)))
+  for id, (target, answer) in by_id {
+    role = if id % 2 == 0 { "expert" } else { "volunteer" }
+    Peers.labels.push(label(id, ids[target], "eru", role, july(30, "19:00"), answers[answer]))
+  }
+
+  unlisted = by_id.keys().filter(id => by_id[id].0 >= 3)
+  with_servers(() => {
+    outcome = run_command("{if is_asked { five_nights } else { week }} --vague mustelid")
+    expect outcome.stderr.count("doesn't list") == min(1, unlisted.size)
+    if unlisted.min() is some(lowest) {
+      count = unlisted.size.with_noun("label", "labels")
+      expect outcome.stderr.contains(unlisted_warning(count, lowest, ids[by_id[lowest].0]))
+    }
+
+    expect outcome.stderr.contains(no_animal_warning) == rows_of("rates").is_empty()
+  })
+}
+
 // ## Comparing two periods
 
 const two_years = "{five_nights} --against 2025-07-01"
