@@ -28,7 +28,7 @@
 14. Every occasion has as many nights as `--occasion` gives, and no night is in two.
 15. An occasion's `0` records each of its nights as an absence, so rules 1, 2, 8 and 9 hold for it too.
 16. Two nights are never compared if the site had different numbers of cameras at their midnights.
-17. A settled name that gets no table always gets a warning.
+17. A settled name that gets no table, or a label whose picture isn't listed, always gets a warning.
 
 ## Other rules
 - The servers speak the API in README.md.
@@ -77,7 +77,8 @@
   counts.
 - A picture that's left out for its card's wrong clock is still counted against that card, so it
   isn't also reported as missing. That card's dead nights stay `dead`.
-- A label for a picture that the camera server doesn't list is ignored.
+- The warning about labels whose pictures aren't listed counts all of them, even those that their
+  authors have since changed.
 - A label that's dated in the future still counts, and stays its author's latest. If any are more than
   24 hours after the run began, one warning gives how many, and the lowest id. That's of all the
   server's labels, even those that were overruled or whose pictures aren't listed.

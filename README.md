@@ -154,6 +154,10 @@ Shorter occasions lose fewer nights to each gap.
 - **A misspelt name is another species.** A picture that's settled as "stoats" leaves a 0 in the stoat's
   table. So one warning lists every name that's in a settled picture of any date and gets no table.
   Check it for misspellings, and for names that `--vague` should have had.
+- **A label for a picture that the camera server doesn't list is ignored,** so a ruling with a mistyped
+  id leaves the vote standing. One warning gives how many there are, the lowest label id and its
+  picture's id. A picture that's left out for its date is still listed. If no species gets a table,
+  a warning says that no picture is settled as an animal.
 - **A wrong clock goes unnoticed while its dates fit the card.** If it's a day slow, each visit is put
   a night early, and its real night can be a 0. If it's more than a day slow on a dead camera, the
   picture of whoever revived it can turn the dead nights into 0s.

@@ -123,6 +123,7 @@ fn read_survey(options: Options, began: Moment) -> Survey {
     () => label_server.read(labels_api) catch e { fail server_failure("label server", e) },
   )
   if label_server.warning_about_future(labels_by_photo, began) is some(warning) { warn(warning) }
+  if survey.warning_about_unlisted(cameras, labels_by_photo) is some(warning) { warn(warning) }
 
   Survey(cameras, labels_by_photo, options.rules(), options.first, options.last)
 }
@@ -176,6 +177,10 @@ fn run(options: Options) {
   }
 
   all_species = if asked.is_empty() { found.species } else { asked }
+  if all_species.is_empty() {
+    warn("no species gets a table, since no picture is settled as an animal")
+  }
+
   if found.warning_about_names(all_species) is some(warning) { warn(warning) }
 
   results = Report(found, all_species, options.gap, options.against, options.occasion)

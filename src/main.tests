@@ -131,8 +131,10 @@ test "sites and deployments whose names differ at all are kept apart" {
 }
 
 test "a label for a picture that isn't listed is ignored, however close its id" {
-  Peers.labels.push(label(99, each("P4", "p4 "), "eru", "expert", july(30, "19:00"), `["cat"]`))
-  with_servers(() => expect run_command(week) == CommandResult { stdout: summary })
+  id = each("P4", "p4 ")
+  Peers.labels.push(label(99, id, "eru", "expert", july(30, "19:00"), `["cat"]`))
+  stderr = unlisted_warning("1 label", 99, id)
+  with_servers(() => expect run_command(week) == CommandResult { stdout: summary, stderr })
 }
 
 test "a blank label doesn't count once its author has changed it" {
@@ -150,7 +152,8 @@ test "whatever was typed in a label that doesn't count, the results are the same
   )
   typed = json.encode(names)
   Peers.labels.push(label(99, picture_id, person, "volunteer", july(9, "19:00"), typed))
-  with_servers(() => expect run_command(week) == CommandResult { stdout: summary })
+  stderr = if picture_id == "unlisted" { unlisted_warning("1 label", 99, picture_id) } else { "" }
+  with_servers(() => expect run_command(week) == CommandResult { stdout: summary, stderr })
 }
 
 // Adds an expert's ruling on a picture that had shown no animal.
@@ -262,10 +265,11 @@ test "a page may take up to thirty seconds" {
   with_servers(() => expect run_command(week).exit_code == exit_code)
 }
 
-// Makes the list of labels over a hundred pages long, without changing the results.
+// Makes the list of labels over a hundred pages long, without changing the results. An expert has
+// ruled on this picture.
 fn lengthen_labels() {
   for id in 100..300 {
-    Peers.labels.push(label(id, "unlisted", "cy", "volunteer", july(30, "19:00"), "[]"))
+    Peers.labels.push(label(id, "p3", "cy", "volunteer", july(30, "19:00"), "[]"))
   }
 }
 
@@ -465,6 +469,7 @@ test "labels from the future still count, and get one warning between them" {
     expect outcome.stderr.lines() == [
       "nights: warning: 3 labels are dated more than 24 hours in the future, "
         + "and can't be corrected by a new label: the lowest id is 20",
+      unlisted_warning("1 label", 20, "unlisted").trim_end(),
       `nights: warning: no settled picture shows "stoat"`,
     ]
   })

@@ -207,6 +207,28 @@ pub fn Survey.warning_about_names(self, reported: [Text]) -> Text? {
     + others.map(name => "\"{name}\"").join(", ")
 }
 
+// Such a label's picture may be a real one, whose id was mistyped.
+pub fn warning_about_unlisted(all_cameras: [Camera], labels_by_photo: LabelsByPhoto) -> Text? {
+  claim (result is none) == every id, given in labels_by_photo {
+    given.is_empty() or all_cameras.any(camera => camera.photos.any(photo => photo.id == id))
+  }
+
+  var listed = Set<Text>()
+  for camera in all_cameras {
+    for photo in camera.photos { listed.add(photo.id) }
+  }
+
+  var ignored = List<(Int, Text)>()
+  for id, given in labels_by_photo {
+    if listed.has(id) { continue }
+    for label in given { ignored.push((label.id, id)) }
+  }
+
+  (lowest, picture) = try ignored.min()
+  "ignored {ignored.size.with_noun("label", "labels")} whose picture the camera server doesn't list: "
+    + "the lowest id is {lowest}, for picture \"{picture}\""
+}
+
 fn Camera.problems(self) -> List<Text> {
   var problems = List<Text>()
   strays = @photos.count(photo => photo.card is none and not @deployment.accepts(photo))
