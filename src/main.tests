@@ -265,6 +265,43 @@ test "a page may take up to thirty seconds" {
   with_servers(() => expect run_command(week).exit_code == exit_code)
 }
 
+fn timeout_message(server: Str, list: Str, limit: Str) -> Text {
+  "nights: {server} server: can't read /{list}: "
+    + "a page didn't arrive within {limit}, but --timeout can allow longer\n"
+}
+
+test "--timeout says how long a page may take, and is named when time runs out" {
+  Peers.labels_delay = 35s
+  with_servers(() => {
+    (option, limit) = each(("--timeout 2s", "2 seconds"), ("", "30 seconds"))
+    stderr = timeout_message("label", "labels", limit)
+    expect run_command("{week} {option}") == CommandResult { exit_code: 3, stderr }
+
+    // This would be refused if that run had left a folder.
+    expect run_command("{week} --timeout 1m") == CommandResult { stdout: summary }
+  })
+}
+
+test "a timeout is at least a second, and that's checked before the settings" {
+  (options, message) = each(
+    ("0s", "at least"),
+    ("999ms", "at least"),
+    ("soon", "length of time"),
+    ("", "value"),
+    ("1s", "CAMERAS_URL"),
+    ("1h30m --against 2025-07-01 --species stoat", "CAMERAS_URL"),
+  )
+  scenarios.run(main, autostart: false, () => {
+    outcome = run_command("out --from 2026-07-01 --to 2026-07-05 --timeout {options}")
+    expect outcome.exit_code == 2 and outcome.stdout == "" and outcome.stderr.contains(message)
+  })
+}
+
+test "a 408 doesn't end the run" {
+  Peers.labels_refusals = [408]
+  with_servers(() => expect run_command(week) == CommandResult { stdout: summary })
+}
+
 // Makes the list of labels over a hundred pages long, without changing the results. An expert has
 // ruled on this picture.
 fn lengthen_labels() {
