@@ -8,6 +8,7 @@ pub shared type Servers {
   pub pictures: List<Text> = [],
   pub labels: List<Text> = [],
   pub page_size: Size = 2,
+  pub cameras_delay: Duration = 0s,
   pub labels_delay: Duration = 0s,
   pub labels_refusals: List<u16> = [],  // Each page of labels gets these statuses before it's sent.
   pub labels_calls: Size = 0,
@@ -20,8 +21,8 @@ pub Servers is Peers {
     }
 
     match (request.peer[..], request.route) {
-      ("cameras", ["GET", "deployments"]) => page(@deployments, @page_size, request)
-      ("cameras", ["GET", "pictures"]) => page(@pictures, @page_size, request)
+      ("cameras", ["GET", "deployments"]) => @cameras_page(@deployments, request)
+      ("cameras", ["GET", "pictures"]) => @cameras_page(@pictures, request)
       ("labels", ["GET", "labels"]) => @labels_page(request)
       (_, ["GET", "moved", name]) => FakeResponse {
         status: 302,
@@ -30,6 +31,10 @@ pub Servers is Peers {
       else => FakeResponse { status: 404 }
     }
   }
+}
+
+fn Servers.cameras_page(self, records: [Text], request: PeerRequest) -> FakeResponse {
+  FakeResponse { ..page(records, @page_size, request), delay_ms: @cameras_delay.ms() }
 }
 
 fn Servers.labels_page(edit self, request: PeerRequest) -> FakeResponse {

@@ -282,6 +282,26 @@ test "--timeout says how long a page may take, and is named when time runs out" 
   })
 }
 
+type Seconds = Int where 2 <= it <= 300
+
+test "whatever the timeout, each server's pages are read just if they arrive within it" (
+  seconds: Seconds,
+  is_late: Bool,
+) {
+  (server, list) = each(("camera", "pictures"), ("label", "labels"))
+  edit delay = if server == "camera" { Peers.cameras_delay } else { Peers.labels_delay }
+  delay = 1s * seconds + if is_late { 500ms } else { -500ms }
+  stderr = timeout_message(server, list, "{seconds} seconds")
+  with_servers(() => {
+    expect run_command("{week} --timeout {seconds}s")
+      == if is_late {
+        CommandResult { exit_code: 3, stderr }
+      } else {
+        CommandResult { stdout: summary }
+      }
+  })
+}
+
 test "a timeout is at least a second, and that's checked before the settings" {
   (options, message) = each(
     ("0s", "at least"),
@@ -318,7 +338,7 @@ test "a long list is read from a server that refuses each page once" {
 
 test "every page gets its five tries, however many the pages before it took" {
   lengthen_labels()
-  Peers.labels_refusals = List.filled(each(1..=4), each(429, 500, 502, 503, 504))
+  Peers.labels_refusals = List.filled(each(1..=4), each(408, 429, 500, 502, 503, 504))
   with_servers(() => expect run_command(week) == CommandResult { stdout: summary })
 }
 

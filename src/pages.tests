@@ -51,7 +51,7 @@ test "a page that's gone isn't taken for the end" {
 }
 
 test "a page is tried five times, and no more" {
-  refusal = web.reply(each(429, 500, 502, 503, 504))
+  refusal = web.reply(each(408, 429, 500, 502, 503, 504))
   var http = web.FakeHttp { replies: List.filled(4, refusal) + [web.reply(200, last_page)] }
   expect read_ids(edit http) == [3]
 
