@@ -86,10 +86,10 @@
   with one id, a picture from an unknown deployment, a `card` that's no service of its deployment, a
   service that's in the future or not after the start, two services at one time, and a removal with
   no service.
-- A page can be of any size, and is tried up to five times, for 30 seconds each. It's tried again
-  after a timeout, a lost connection or a 429, 500, 502, 503 or 504, unless the server asks for a
-  wait of minutes. One that's cut short is only tried again if the server had given its length.
-  Redirects aren't followed.
+- A page can be of any size, and is tried up to five times. It's tried again after a timeout, a lost
+  connection or a 408, 429, 500, 502, 503 or 504, unless the server asks for waits that add up to
+  more than about five times `--timeout`, and more than 30 seconds. One that's cut short is only
+  tried again if the server had given its length. Redirects aren't followed.
 - The CSV files begin with a byte-order mark, for Excel. A name that a spreadsheet could run as a
   formula gets a `'` before it. In a file's name, a species' punctuation is percent-encoded. If
   that name would be over 255 bytes, it's cut, and ends with `+` and a code for the species. Each

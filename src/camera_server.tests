@@ -8,7 +8,7 @@ fn read_one(services: [Str], pictures: Str = "") -> Camera {
     replies: [web.reply(200, page(pictures)), web.reply(200, page(deployment))],
   }
 
-  with Http = edit http { read(pages.client_for("https://cameras.example"))[0] }
+  with Http = edit http { read(pages.client_for("https://cameras.example", 30s))[0] }
 }
 
 const july = `{"at": "2026-07-09T00:00:00Z", "found": "working", "pictures": 1}`

@@ -3,7 +3,9 @@ fn read_label(last_field: Str) -> Label {
     + `"at": "2026-07-09T00:00:00Z", `
     + last_field
   var http = web.FakeHttp { replies: [web.reply(200, `{"next": null, "items": [` + label + `}]}`)] }
-  with Http = edit http { read(pages.client_for("https://labels.example"))["p1"][0] }
+  with Http = edit http {
+    read(pages.client_for("https://labels.example", 30s))["p1"][0]
+  }
 }
 
 fn answer_for(species: Str) -> Answer? { read_label(`"species": ` + species).answer }

@@ -28,14 +28,15 @@ type SpeciesName = Text where not label_server.species_key(it).is_empty(), "can'
 // FOLDER, which must be new. CAMERAS_URL and LABELS_URL say where the two servers are.
 data Options {
   folder: cli.File,
-  first: NightDate,             // the first night, by the date of its evening
-  last: NightDate,              // the last night
-  against: time.Date?,          // compare with as many earlier nights, from this one on
-  occasion: occasions.Length?,  // also save detection histories, with N nights to an occasion
-  species: List<SpeciesName>,   // report on this species, and not on all that were seen
-  vague: List<SpeciesName>,     // leave a picture unsettled if its answer has this name
-  quorum: Quorum = 2,           // the fewest volunteers who can settle a picture
-  gap: Gap = 30m,               // the longest pause between pictures of one visit
+  first: NightDate,              // the first night, by the date of its evening
+  last: NightDate,               // the last night
+  against: time.Date?,           // compare with as many earlier nights, from this one on
+  occasion: occasions.Length?,   // also save detection histories, with N nights to an occasion
+  species: List<SpeciesName>,    // report on this species, and not on all that were seen
+  vague: List<SpeciesName>,      // leave a picture unsettled if its answer has this name
+  quorum: Quorum = 2,            // the fewest volunteers who can settle a picture
+  gap: Gap = 30m,                // the longest pause between pictures of one visit
+  timeout: pages.Timeout = 30s,  // how long each try at a page may take
 }
   where first <= last, "--from is after --to",
     ends_earlier(against, first, last),
@@ -50,7 +51,8 @@ Options is cli.Cli {
   against as "--against DATE",
   occasion as "--occasion N",
   species as "--species NAME",
-  vague as "--vague NAME"
+  vague as "--vague NAME",
+  timeout as "--timeout TIME"
 }
 
 fn ends_earlier(against: time.Date?, first: time.Date, last: time.Date) -> Bool {
@@ -91,10 +93,11 @@ fn server_failure(server: Str, failure: pages.Failure) -> Failure {
 }
 
 // A token is optional, and goes only to its own server.
-fn connect() -> (web.Client, web.Client) {
+fn connect(timeout: pages.Timeout) -> (web.Client, web.Client) {
   cameras_url = settings.url("CAMERAS_URL") else fail error.bad_request("CAMERAS_URL isn't set")
   labels_url = settings.url("LABELS_URL") else fail error.bad_request("LABELS_URL isn't set")
-  var cameras_api = pages.client_for(cameras_url), labels_api = pages.client_for(labels_url)
+  var cameras_api = pages.client_for(cameras_url, timeout)
+  var labels_api = pages.client_for(labels_url, timeout)
   if settings.has("CAMERAS_TOKEN") {
     cameras_api.auth = web.bearer_from_env("CAMERAS_TOKEN", cameras_url)
   }
@@ -114,7 +117,7 @@ fn read_survey(options: Options, began: Moment) -> Survey {
       and result == Survey(cameras, labels_by_photo, options.rules(), options.first, options.last)
   }
 
-  (cameras_api, labels_api) = connect() catch e {
+  (cameras_api, labels_api) = connect(options.timeout) catch e {
     fail Failure { problem: :bad_setup, message: "{e}" }
   }
 

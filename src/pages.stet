@@ -13,17 +13,22 @@ data Page<T> { items: List<T>, next: Text?? }
 
 Page<T: Json> is Json
 
+// How long each try at a page may take.
+pub type Timeout = Duration where it >= 1s, "must be at least 1s"
+
 // Reading changes nothing, so any call can be made again. A budget for retries would end a long
 // download from a busy server, and spare it little, since it's only asked for one page at a time.
-pub fn client_for(url: Url) -> web.Client {
+pub fn client_for(url: Url, timeout: Timeout) -> web.Client {
   retry = web.Retry {
     max_attempts: 5,
-    statuses: [429, 500, 502, 503, 504],
+    statuses: [408, 429, 500, 502, 503, 504],
     first_delay: 500ms,
     budget: false,
   }
 
-  web.Client { site: web.site(url), timeout: 30s, retry }
+  // Without this, a TLS handshake would only get 10 seconds.
+  network = web.Network { connect_timeout: timeout }
+  web.Client { site: web.site(url), timeout, retry, network }
 }
 
 // Returns every record of the list at /`name`, by its id. A record that slides onto the next page
@@ -108,7 +113,21 @@ fn read_page<T: Json + Owned>(api: web.Client, name: Str, cursor: Text?) -> Page
     allow_close_delimited: true,
   }
 
-  api.request(path, call).parse_json<Page<T>>() catch e {
+  // The library's own words for these give its default limit, whichever one applied.
+  sent = api.send(path, call)
+  if sent is :timed_out | :not_sent(:timed_out) | :truncated(_, :timed_out) {
+    limit = api.timeout else panic("client_for sets it")
+    fail Failure.unreadable(
+      "can't read /{name}: a page didn't arrive within {in_seconds(limit)}, "
+        + "but --timeout can allow longer"
+    )
+  }
+
+  sent.require_success(call).parse_json<Page<T>>() catch e {
     fail Failure.unreadable("can't read /{name}: {e.operator_message()}")
   }
+}
+
+fn in_seconds(limit: Duration) -> Text {
+  if limit == 1s { "1 second" } else { "{limit.float_seconds()} seconds" }
 }

@@ -1,7 +1,7 @@
 data Item is Json { id: Int, name: Text = "" }
 
-fn read_ids(edit http: web.FakeHttp) -> List<Int> {
-  api = client_for("https://cameras.example/api")
+fn read_ids(edit http: web.FakeHttp, timeout: Timeout = 30s) -> List<Int> {
+  api = client_for("https://cameras.example/api", timeout)
   with Http = edit http { read_all<Item, Int>(api, "items", item => item.id).keys() }
 }
 
@@ -57,6 +57,22 @@ test "a page is tried five times, and no more" {
 
   http = web.FakeHttp { replies: List.filled(5, refusal) + [web.reply(200, last_page)] }
   expect read_ids(edit http) fails Failure.unreadable(_)
+}
+
+test "wherever in a try the time runs out, the message gives just the limit that applied" {
+  (timeout, limit) = each((1s, "1 second"), (1500ms, "1.5 seconds"), (20s, "20 seconds"))
+  late: web.SendResult = each(:not_sent(:timed_out), :timed_out, :truncated(200, :timed_out))
+  var http = web.FakeHttp { replies: List.filled(5, late) }
+  message = "can't read /items: a page didn't arrive within {limit}, but --timeout can allow longer"
+  expect read_ids(edit http, timeout) fails Failure.unreadable(why) and why == message
+  expect http.sent.size == 5
+}
+
+test "a server's own timeout isn't blamed on --timeout" {
+  status: u16 = each(408, 504)
+  var http = web.FakeHttp { replies: List.filled(5, web.reply(status)) }
+  expect read_ids(edit http) fails Failure.unreadable(why)
+    and why == "can't read /items: the peer responded with {status}"
 }
 
 test "a page is asked for as JSON" {
