@@ -47,7 +47,8 @@ LABELS_TOKEN. The exit code is 1 if records contradict each other, 2 for a wrong
 3 if a server can't be read, and 4 if the tables can't be saved.
 
 On a slow connection, give `--timeout TIME`, such as `90s` or `5m`. It's how long each try at a page
-may take, on both servers. It's 30 seconds by default, and can't be under a second.
+may take, on both servers. It's 30 seconds by default, and can't be under a second. Over HTTPS, the
+handshake that begins a connection never gets more than 25 seconds.
 
 ## Are stoats becoming rarer?
 Two years' rates can't safely be compared, since different sites worked, and a backlog looks like a

@@ -16,19 +16,13 @@ Page<T: Json> is Json
 // How long each try at a page may take.
 pub type Timeout = Duration where it >= 1s, "must be at least 1s"
 
-// Reading changes nothing, so any call can be made again. A budget for retries would end a long
-// download from a busy server, and spare it little, since it's only asked for one page at a time.
-pub fn client_for(url: Url, timeout: Timeout) -> web.Client {
-  retry = web.Retry {
-    max_attempts: 5,
-    statuses: [408, 429, 500, 502, 503, 504],
-    first_delay: 500ms,
-    budget: false,
-  }
+// The HTTP library gives a TLS handshake no longer than this, whatever the timeout.
+const max_handshake: Duration = 25s
 
-  // Without this, a TLS handshake would only get 10 seconds.
+pub fn client_for(url: Url, timeout: Timeout) -> web.Client {
+  // Without this, a handshake would only get 10 seconds.
   network = web.Network { connect_timeout: timeout }
-  web.Client { site: web.site(url), timeout, retry, network }
+  web.Client { site: web.site(url), timeout, network }
 }
 
 // Returns every record of the list at /`name`, by its id. A record that slides onto the next page
@@ -101,31 +95,53 @@ fn add_page<T: Copy + Owned + Equal, Id: Key + Copy + Owned + Shown>(
   }
 }
 
+// Reading changes nothing, so any call can be made again, even if its page was cut short.
+const retry = web.Retry {
+  max_attempts: 5,
+  statuses: [408, 429, 500, 502, 503, 504],
+  first_delay: 500ms,
+  retry_truncated: true,
+}
+
 fn read_page<T: Json + Owned>(api: web.Client, name: Str, cursor: Text?) -> Page<T> {
   path: Url = if cursor is some(place) { "/{name}?cursor={place}" } else { "/{name}" }
+  timeout = api.timeout else panic("client_for sets it")
 
   // A page can be as large as its list, which has to fit in memory anyway. It needn't come with its
-  // length, since an object that's cut short isn't JSON.
+  // length, since an object that's cut short isn't JSON. A refusal's body may be cut short too.
   call = web.Request {
     headers: [("accept", "application/json")],
+    timeout,
     max_body: system.no_limit,
+    truncate_body: true,
     decompress: true,
     allow_close_delimited: true,
   }
 
-  // The library's own words for these give its default limit, whichever one applied.
-  sent = api.send(path, call)
-  if sent is :timed_out | :not_sent(:timed_out) | :truncated(_, :timed_out) {
-    limit = api.timeout else panic("client_for sets it")
-    fail Failure.unreadable(
-      "can't read /{name}: a page didn't arrive within {in_seconds(limit)}, "
-        + "but --timeout can allow longer"
-    )
+  var last_began = Clock.monotonic()
+  sent = web.with_retries(call, retry, () => {
+    last_began = Clock.monotonic()
+    api.send(path, call)
+  })
+
+  if lateness(sent, timeout, took: Clock.monotonic() - last_began) is some(why) {
+    fail Failure.unreadable("can't read /{name}: {why}")
   }
 
   sent.require_success(call).parse_json<Page<T>>() catch e {
     fail Failure.unreadable("can't read /{name}: {e.operator_message()}")
   }
+}
+
+// Says which limit ran out, if one did. The library's own words give its default, whichever
+// applied.
+fn lateness(sent: web.SendResult, timeout: Duration, took: Duration) -> Text? {
+  if sent is not :timed_out | :not_sent(:timed_out) | :truncated(_, :timed_out) { return none }
+  if sent is :not_sent(_) and max_handshake <= took < timeout {
+    return "the TLS handshake took over {in_seconds(max_handshake)}, which --timeout can't extend"
+  }
+
+  "a page didn't arrive within {in_seconds(timeout)}, but --timeout can allow longer"
 }
 
 fn in_seconds(limit: Duration) -> Text {

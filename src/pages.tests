@@ -68,6 +68,18 @@ test "wherever in a try the time runs out, the message gives just the limit that
   expect http.sent.size == 5
 }
 
+test "a handshake that runs out of its own time isn't said to have had longer" {
+  expect lateness(:not_sent(:timed_out), 1m, took: 25s)
+    == "the TLS handshake took over 25 seconds, which --timeout can't extend"
+  expect lateness(:not_sent(:timed_out), 1m, took: 1m)
+    == "a page didn't arrive within 60 seconds, but --timeout can allow longer"
+}
+
+test "a page that's cut short is asked for again" {
+  var http = web.FakeHttp { replies: [:truncated(200, :ended_early), web.reply(200, last_page)] }
+  expect read_ids(edit http) == [3]
+}
+
 test "a server's own timeout isn't blamed on --timeout" {
   status: u16 = each(408, 504)
   var http = web.FakeHttp { replies: List.filled(5, web.reply(status)) }
