@@ -11,6 +11,7 @@ pub shared type Servers {
   pub cameras_delay: Duration = 0s,
   pub labels_delay: Duration = 0s,
   pub labels_refusals: List<u16> = [],  // Each page of labels gets these statuses before it's sent.
+  pub labels_pages: List<List<Text>> = [],  // If there are any, they're sent in place of `labels`.
   pub labels_calls: Size = 0,
 }
 
@@ -41,6 +42,7 @@ fn Servers.labels_page(edit self, request: PeerRequest) -> FakeResponse {
   attempt = @labels_calls % (@labels_refusals.size + 1)
   @labels_calls += 1
   if @labels_refusals.get(attempt) is some(status) { return FakeResponse { status } }
+  if not @labels_pages.is_empty() { return given_page(@labels_pages, request) }
   FakeResponse { ..page(@labels, @page_size, request), delay_ms: @labels_delay.ms() }
 }
 
@@ -48,9 +50,18 @@ fn Servers.labels_page(edit self, request: PeerRequest) -> FakeResponse {
 fn page(records: [Text], size: Size, request: PeerRequest) -> FakeResponse {
   start = (request.query.get("cursor") else "0").to_int() else return FakeResponse { status: 400 }
   end = min(start + size, records.size)
-  next = if end < records.size { json.quote("{end}") } else { "null" }
-  items = records[max(start - 1, 0)..end].join(",")
-  FakeResponse { body: "\{\"items\": [{items}], \"next\": {next}\}" }
+  FakeResponse { body: page_text(records[max(start - 1, 0)..end], end, records.size) }
+}
+
+fn given_page(pages: [List<Text>], request: PeerRequest) -> FakeResponse {
+  index = (request.query.get("cursor") else "0").to_int() else return FakeResponse { status: 400 }
+  FakeResponse { body: page_text(pages[index], index + 1, pages.size) }
+}
+
+// The page is the last if its `cursor` has reached `end`.
+pub fn page_text(items: [Text], cursor: Int, end: Int) -> Text {
+  next = if cursor < end { json.quote("{cursor}") } else { "null" }
+  "\{\"items\": [{items.join(",")}], \"next\": {next}\}"
 }
 
 pub fn service(at: Str, found: Str, pictures: Int) -> Text {

@@ -342,6 +342,28 @@ test "every page gets its five tries, however many the pages before it took" {
   with_servers(() => expect run_command(week) == CommandResult { stdout: summary })
 }
 
+test "a list is given up on once 1,000 pages bring nothing new, unless it ends there" {
+  set_time_limit(120s)
+  (idle, has_more, is_read) = each((999, true, true), (1000, false, true), (1000, true, false))
+  filler: List<Text> = each([], [Peers.labels[0]])
+  Peers.labels_pages = [Peers.labels] + List.filled(idle, filler)
+  if has_more {
+    Peers.labels_pages.push([label(99, "p4", "eru", "expert", july(30, "19:00"), `["stoat"]`)])
+  }
+
+  with_servers(() => {
+    outcome = run_command(week)
+    if is_read {
+      expect outcome.exit_code == 0
+      expect ridge_row("stoat")
+        == if has_more { stoat_row.replace("unreviewed", "1") } else { stoat_row }
+    } else {
+      stderr = "nights: label server: /labels never ends: 1,000 pages in a row had no new record\n"
+      expect outcome == CommandResult { exit_code: 3, stderr } and saved_files().is_empty()
+    }
+  })
+}
+
 test "a redirect isn't followed" {
   with_servers(() => {
     outcome = run_command("LABELS_URL={peer_address("labels")}/moved {week}")

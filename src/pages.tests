@@ -1,3 +1,5 @@
+import ./fake_servers
+
 data Item is Json { id: Int, name: Text = "" }
 
 fn read_ids(edit http: web.FakeHttp, timeout: Timeout = 30s) -> List<Int> {
@@ -34,6 +36,21 @@ test "a list that doesn't say where it ends is refused" {
   expect ids_on([first_page, first_page]) fails Failure.unreadable(
     "the pages of /items go in a circle"
   )
+}
+
+fn ids_in(pages: [List<Int>]) -> List<Int> {
+  replies = List.filled_by(pages.size, i => {
+    items = pages[i].map(id => json.encode(Item { id }))
+    web.reply(200, fake_servers.page_text(items, i + 1, pages.size))
+  })
+
+  var http = web.FakeHttp { replies }
+  read_ids(edit http)
+}
+
+test "a list can have any number of pages that each bring something new" {
+  pages = List.filled_by(5000, id => List.filled(1, id))
+  expect ids_in(pages) == pages.flatten()
 }
 
 test "a page that fails is asked for again, by the same cursor" {
