@@ -53,6 +53,40 @@ test "a list can have any number of pages that each bring something new" {
   expect ids_in(pages) == pages.flatten()
 }
 
+// A page with a new record, and then about 1,000 or just a few without one.
+type Stretch { has_new: Bool, is_long: Bool, spare: Spare, repeats: Bool }
+type Spare = Int where 0 <= it <= 3
+type Stretches = List<Stretch> where it.size <= 4
+
+test "a list is read to its end just if it has no 1,000 idle pages before its last" (
+  stretches: Stretches,
+  ends_with_new: Bool,
+) {
+  set_time_limit(120s)
+
+  // `story` has an n for each page with a new record, and a dot for each without.
+  var pages = List<List<Int>>(), story = "", ids = List<Int>()
+  for stretch in stretches {
+    if stretch.has_new {
+      ids.push(ids.size)
+      pages.push(ids)
+      story.add("n")
+    }
+
+    idle = stretch.spare + if stretch.is_long { 998 } else { 0 }
+    pages.grow_by(idle, if stretch.repeats { ids } else { [] })
+    story.add(".".repeat(idle))
+  }
+
+  if ends_with_new { ids.push(ids.size) }
+  pages.push(ids)
+  if story.contains(".".repeat(1000)) {
+    expect ids_in(pages) fails Failure.unreadable(why) and why.starts_with("/items never ends")
+  } else {
+    expect ids_in(pages) == ids
+  }
+}
+
 test "a page that fails is asked for again, by the same cursor" {
   var http = web.FakeHttp {
     replies: [web.reply(200, first_page), web.reply(500), web.reply(200, last_page)],
