@@ -18,6 +18,7 @@
 5. A visit counts once, however many pictures it has, and whatever midnight or page it crosses.
 6. A rate divides the visits on working nights by those same nights.
 7. If a server can't be read to the end, there are no results, and never results from a part.
+   So a list that's given up on never gives any.
 8. Where pictures name their cards, a card with one missing never gives an absence.
 9. A picture whose answer is vague never leaves its night an absence.
 10. However the unsettled pictures are later settled, each count in a comparison stays within its

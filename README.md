@@ -183,6 +183,10 @@ Each list is `{"items": […], "next": …}`. `next` is null on the last page, a
 sent back as `?cursor=`. Times are RFC 3339, with an offset. Only `removed` and `card` may be
 left out of a record. demo/ has a sample of each list.
 
+If 1,000 pages in a row bring no new record, and the last still names a next, the list is taken never
+to end. The run then stops with exit code 3 and no tables, as it does if a cursor comes round again.
+Otherwise a list can have any number of pages.
+
 | List | A record's fields |
 |-|-|
 | CAMERAS_URL/deployments | `id`, `site`, `start`, `services`, and `"removed": true` if the last service took the camera away |

@@ -25,6 +25,9 @@ pub fn client_for(url: Url, timeout: Timeout) -> web.Client {
   web.Client { site: web.site(url), timeout, network }
 }
 
+// A list is taken never to end once this many pages in a row have brought no new record.
+const max_idle_pages = 1000
+
 // Returns every record of the list at /`name`, by its id. A record that slides onto the next page
 // while the list grows is sent twice, and is kept once.
 pub fn read_all<T: Json + Copy + Owned + Equal, Id: Key + Copy + Owned + Shown>(
@@ -52,17 +55,25 @@ pub fn read_all<T: Json + Copy + Owned + Equal, Id: Key + Copy + Owned + Shown>(
     }
   }
 
-  var records = Map<Id, T>(), cursors = Set<Text>(), cursor: Text? = none
+  var records = Map<Id, T>(), cursors = Set<Text>(), cursor: Text? = none, idle_pages = 0
   loop {
     invariant every read_page<T> returned done {
       every record in done.items { records.get(id_of(record)) == record }
     }
 
     page = read_page<T>(api, name, cursor)
+    had = records.size
     add_page(edit records, take page.items, name, id_of)
+    idle_pages = if records.size == had { idle_pages + 1 } else { 0 }
 
     next = page.next else fail Failure.unreadable("a page of /{name} has no \"next\"")
     following = next else return records
+    if idle_pages == max_idle_pages {
+      fail Failure.unreadable(
+        "/{name} never ends: {max_idle_pages.with_commas()} pages in a row had no new record"
+      )
+    }
+
     if not cursors.add(following) {
       fail Failure.unreadable("the pages of /{name} go in a circle")
     }
