@@ -217,7 +217,8 @@ It's also proved that a cell is never 0 in these cases:
 
 **Proved of a comparison's steps** (src/pairs.stet, ranges.stet, verdicts.stet and settling.stet).
 Putting them together into the three tables is only tested.
-- A pair counts exactly when the site was watched, as above, on both nights.
+- A pair counts exactly when the site was watched, as above, on both nights, and its deployments give
+  it as many cameras twelve hours into each. That this is midnight is tested for every night since 1869.
 - A range is exact: no way of settling the pictures gives a count outside it, and some way gives each
   of its ends.
 - A site only `fell`, `rose` or is the `same` if that's so for all the counts in its ranges. That it's
@@ -244,6 +245,8 @@ histories.stet):
 - Labels go to pictures, pictures to cameras and cameras to sites by their exact ids and names. No
   picture is counted twice against its card, a `card` that's no service is refused, and no person's
   name is altered.
+- A warning is given if a label's picture isn't listed, and if a settled name gets no table. What each
+  one says is only tested.
 - A label is a vote for no animal only if its list of species is empty.
 - The latest expert's ruling overrides the vote. Otherwise each volunteer's latest answer is one vote,
   and an answer wins exactly when the votes agree as described above. It settles the picture unless
@@ -261,10 +264,11 @@ histories.stet):
 The proof that no night is empty rests on that. A test tries every date from the year 0 to 9999.
 
 **Only tested:**
-- Reading: the options, their limits and defaults, HTTP and its retries, JSON, handing each list on to
-  be matched, which records are refused, and which spellings are one species or blank.
+- Reading: the options, their limits and defaults, HTTP with its retries and timeouts, when a list is
+  given up on, JSON, handing each list on to be matched, which records are refused, and which
+  spellings are one species or blank.
 - That the time zone is New Zealand's, which species get a table, which reason a cell gives, whether
-  it says `seen`, and the warnings.
+  it says `seen`, and the other warnings.
 - In a comparison: that the earlier period ends before `--from`, that the steps get the right dates,
   gap, species and sites, and that their answers are written under the right headings and in the right
   words. Also the sums, the order of the rows, which sites' lists go in review.csv, and `why`.

@@ -117,6 +117,15 @@ fn read_survey(options: Options, began: Moment) -> Survey {
       and result == Survey(cameras, labels_by_photo, options.rules(), options.first, options.last)
   }
 
+  // A label whose picture isn't listed always gets its warning.
+  claim if succeeds {
+    last camera_server.read returned cameras
+      and last label_server.read returned labels_by_photo
+      and if survey.warning_about_unlisted(cameras, labels_by_photo) is some(warning) {
+        warn(warning) called
+      }
+  }
+
   (cameras_api, labels_api) = connect(options.timeout) catch e {
     fail Failure { problem: :bad_setup, message: "{e}" }
   }
@@ -151,6 +160,11 @@ fn run(options: Options) {
       and gap == options.gap
       and against == options.against
       and occasion == options.occasion
+  }
+
+  // A settled name that gets no table always gets its warning.
+  claim before Report.new(reported, all_species, _, _, _) {
+    if reported.warning_about_names(all_species) is some(warning) { warn(warning) called }
   }
 
   claim before save(_, files) { last Report.new returned results and files == results.files }

@@ -1,8 +1,9 @@
 // Pairs each site's nights with those of an earlier period, so that like is compared with like.
 import ./calendar { NightDate }
+import ./labels { Rules }
 import ./ranges { Range }
 import ./sites { Picture, Site }
-import ./survey { Survey }
+import ./survey { Camera, LabelsByPhoto, Survey }
 import ./timeline { Nights, Period }
 import ./verdicts { SiteResult }
 import ./visits { Gap }
@@ -20,8 +21,7 @@ spec fn were_watched(night: Period, partner: Period, site: Site) -> Bool {
 }
 
 spec fn had_equal_cameras(night: Period, partner: Period, site: Site) -> Bool {
-  site.stays.count(stay => stay.has(night.start + 12h))
-    == site.stays.count(stay => stay.has(partner.start + 12h))
+  survey.stays_at(night.start + 12h, site.stays) == survey.stays_at(partner.start + 12h, site.stays)
 }
 
 // Those of `nights` before `end` that can be compared with their partners.
@@ -41,12 +41,19 @@ pub spec fn PairedSite.is_from(self, site: Site, earlier: [Period]) -> Bool {
     and is_permutation(@pictures, site.pictures)
 }
 
+spec fn PairedSite.has_equal_cameras(self, site: Site) -> Bool {
+  @before.periods.size == @after.periods.size
+    and every i, night in @after.periods { had_equal_cameras(@before.periods[i], night, site) }
+}
+
 // `against` is the first night of the earlier period.
 pub fn paired_sites(found: Survey, against: NightDate) -> List<PairedSite> {
   claim result.size == found.sites.size
   claim every i, (name, site) in found.sites {
     result[i].name == name and result[i].is_from(site, nights_from(against, found.dates.size))
   }
+
+  claim every i, (_, site) in found.sites { result[i].has_equal_cameras(site) }
 
   earlier = nights_from(against, found.dates.size)
   found.sites.map(named => PairedSite(named.0, named.1, earlier))
@@ -62,6 +69,29 @@ pub fn nights_from(first: NightDate, count: Size) -> List<Period> {
   calendar.nights(first, last)
 }
 
+// From the cameras' own records: no site's two nights are compared if it had different numbers of
+// cameras at their midnights.
+pub proof fn pairs_have_equal_cameras(
+  all_cameras: [Camera],
+  labels_by_photo: LabelsByPhoto,
+  rules: Rules,
+  first: NightDate,
+  last: NightDate,
+  against: NightDate,
+) {
+  spec found = Survey(all_cameras, labels_by_photo, rules, first, last)
+
+  require paired_sites(found, against) returns _
+
+  spec paired = paired_sites(found, against)
+  claim every site in paired {
+    every i, night in site.after.periods {
+      survey.cameras_at(site.name, night.start + 12h, all_cameras)
+        == survey.cameras_at(site.name, site.before.periods[i].start + 12h, all_cameras)
+    }
+  }
+}
+
 // Labels have no say in which pairs count, or a backlog would drop just the nights with animals.
 fn PairedSite.new(name: Str, site: Site, earlier: [Period]) -> PairedSite {
   require earlier.size == site.nights.size
@@ -73,6 +103,13 @@ fn PairedSite.new(name: Str, site: Site, earlier: [Period]) -> PairedSite {
   claim every night in result.before.periods + result.after.periods {
     sites.was_watched(night, site.spans)
   }
+
+  // Nor unless the site had as many cameras for both.
+  claim result.has_equal_cameras(site)
+
+  // The warning counts just the pairs that fail for nothing else.
+  claim result.unequal + result.after.periods.size
+    == range_list(0, earlier.size).count(i => were_watched(earlier[i], site.nights[i], site))
 
   var before = List<Period>(), after = List<Period>(), unequal: Size = 0
   for i, night in site.nights {

@@ -114,7 +114,8 @@ proof fn same_pairs(
 ) {
   require survey.are_spans_of(site, old_site.spans, all_cameras)
     and survey.are_spans_of(site, new_site.spans, all_cameras)
-  require old_site.stays == new_site.stays
+  require survey.are_stays_of(site, old_site.stays, all_cameras)
+    and survey.are_stays_of(site, new_site.stays, all_cameras)
   decreases end
 
   claim pairs.counted(nights, partners, old_site, end)

@@ -87,10 +87,15 @@ pub spec fn are_spans_of(site: Str, spans: [Span], all_cameras: [Camera]) -> Boo
   }
 }
 
-pub spec fn stays_at(site: Str, all_cameras: [Camera]) -> List<Period> {
-  all_cameras
-    .filter(camera => camera.deployment.site == site)
-    .map(camera => camera.deployment.period())
+// At every instant, there's one stay for each camera that the site had.
+pub spec fn are_stays_of(site: Str, stays: [Period], all_cameras: [Camera]) -> Bool {
+  every at: Moment { stays_at(at, stays) == cameras_at(site, at, all_cameras) }
+}
+
+pub spec fn stays_at(at: Moment, stays: [Period]) -> Int { stays.count(stay => stay.has(at)) }
+
+pub spec fn cameras_at(site: Str, at: Moment, all_cameras: [Camera]) -> Int {
+  all_cameras.count(camera => camera.was_at(site, at))
 }
 
 pub spec fn are_pictures_of(
@@ -132,7 +137,7 @@ pub fn Survey.new(
   claim every i in 1..result.sites.size { result.sites[i - 1].0 < result.sites[i].0 }
 
   // A site has the records of all its own cameras, and of no others.
-  claim every (name, site) in result.sites { site.stays == stays_at(name, all_cameras) }
+  claim every (name, site) in result.sites { are_stays_of(name, site.stays, all_cameras) }
   claim every (name, site) in result.sites { are_spans_of(name, site.spans, all_cameras) }
   claim every (name, site) in result.sites {
     are_pictures_of(name, site.pictures, all_cameras, labels_by_photo, rules)
@@ -148,7 +153,7 @@ pub fn Survey.new(
       records.has(name) == all_cameras[..i].any(done => done.deployment.site == name)
     }
 
-    invariant every name, site in records { site.stays == stays_at(name, all_cameras[..i]) }
+    invariant every name, site in records { are_stays_of(name, site.stays, all_cameras[..i]) }
     invariant every name, site in records { are_spans_of(name, site.spans, all_cameras[..i]) }
     invariant every name, site in records {
       are_pictures_of(name, site.pictures, all_cameras[..i], labels_by_photo, rules)
@@ -207,15 +212,25 @@ pub fn Survey.warning_about_names(self, reported: [Text]) -> Text? {
     + others.map(name => "\"{name}\"").join(", ")
 }
 
+spec fn is_listed(id: Text, all_cameras: [Camera]) -> Bool {
+  all_cameras.any(camera => camera.photos.any(photo => photo.id == id))
+}
+
 // Such a label's picture may be a real one, whose id was mistyped.
 pub fn warning_about_unlisted(all_cameras: [Camera], labels_by_photo: LabelsByPhoto) -> Text? {
-  claim (result is none) == every id, given in labels_by_photo {
-    given.is_empty() or all_cameras.any(camera => camera.photos.any(photo => photo.id == id))
-  }
+  claim (result is none)
+    == every id, given in labels_by_photo { given.is_empty() or is_listed(id, all_cameras) }
 
   var listed = Set<Text>()
-  for camera in all_cameras {
-    for photo in camera.photos { listed.add(photo.id) }
+  for i, camera in all_cameras {
+    for j, photo in camera.photos {
+      invariant every id: Text {
+        listed.has(id)
+          == (is_listed(id, all_cameras[..i]) or camera.photos[..j].any(done => done.id == id))
+      }
+
+      listed.add(photo.id)
+    }
   }
 
   var ignored = List<(Int, Text)>()
