@@ -1,12 +1,7 @@
 # Notes
 
 ## Open questions
-- **Should an occasion that was only partly watched or reviewed be a `0`?** The ticket for `--occasion`
-  asks for `0` whenever no settled picture shows the species. That would record a dead camera's night,
-  or an unreviewed one, as an absence, against SPEC.md and rules 1, 2, 8 and 9. So such an occasion is
-  `NA`. So is one that had no camera for only some of its time, which the ticket leaves unclear. The
-  cost is that a partly watched occasion can be a `1` but never a `0`, which can make a species look
-  easier to detect than it is. Keeping those occasions would take a table of each one's working nights.
+None.
 
 ## Rules that must always hold
 1. A night when a camera was dead, or nobody knows if it worked, is never recorded as an absence,
@@ -28,6 +23,7 @@
 13. An occasion with a settled picture of the species is always a `1` at that site.
 14. Every occasion has as many nights as `--occasion` gives, and no night is in two.
 15. An occasion's `0` records each of its nights as an absence, so rules 1, 2, 8 and 9 hold for it too.
+    An occasion that was only partly watched or partly reviewed is `NA`, unless it's a `1` by rule 13.
 16. Two nights are never compared if the site had different numbers of cameras at their midnights.
 17. A settled name that gets no table, or a label whose picture isn't listed, always gets a warning.
 

@@ -165,6 +165,10 @@ Shorter occasions lose fewer nights to each gap.
 - **A wrong clock goes unnoticed while its dates fit the card.** If it's a day slow, each visit is put
   a night early, and its real night can be a 0. If it's more than a day slow on a dead camera, the
   picture of whoever revived it can turn the dead nights into 0s.
+- **Two clocks at one site can count a visit twice,** if they differ by more than `--gap` and the animal
+  passes both cameras.
+- **A card whose clock was wrong can put a `1` in the wrong occasion.** Its pictures that aren't left out
+  still go by their dates, even when there's a warning about that clock.
 - **A dead camera's fast clock is trusted.** If it died at 11:00 and its last picture is dated 12:30,
   the night that ended at noon counts, and can be a 0 or be compared, though its last hour wasn't
   watched.
@@ -172,6 +176,12 @@ Shorter occasions lose fewer nights to each gap.
   the server has some other picture in place of one from a card, there can be false absences, with
   no warning. Without `card`, a clock that's minutes out can make that swap: a picture from the next
   card hides one that's missing.
+- **A picture that's uploaded twice can hide a missing one,** if it has two ids. The card's count is then
+  right, even with `card`, and the missing picture's night can be a 0.
+- **The servers mustn't delete records during a run.** Another record may then slip between two pages,
+  and be missed with no warning.
+- **Sites' names must match exactly, even in how a macron is typed.** Ōtari is two sites if its Ō is one
+  character in one deployment, and an O with a separate macron in another.
 - **A lost camera leaves its site `unchecked`,** even after another is put there. To write it off,
   give it a last service, found `blocked` with 0 pictures, and `"removed": true`. The site's nights
   are then `dead` from when it was last left until that service.
