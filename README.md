@@ -256,7 +256,7 @@ histories.stet):
   picture is counted twice against its card, a `card` that's no service is refused, and no person's
   name is altered.
 - A warning is given if a label's picture isn't listed, and if a settled name gets no table. What each
-  one says is only tested.
+  one says, and printing it, are only tested.
 - A label is a vote for no animal only if its list of species is empty.
 - The latest expert's ruling overrides the vote. Otherwise each volunteer's latest answer is one vote,
   and an answer wins exactly when the votes agree as described above. It settles the picture unless
