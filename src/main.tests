@@ -53,12 +53,30 @@ fn sample_servers() -> Servers {
 
 with Peers = sample_servers()
 
-fn with_servers(scene: fn()) {
+pub fn with_servers(scene: fn()) {
   variables: [Str] = [
     "CAMERAS_URL={peer_address("cameras")}",
     "LABELS_URL={peer_address("labels")}",
   ]
   scenarios.run(main, autostart: false, settings: variables, scene)
+}
+
+// Returns the text of every file in the folder, in the order of their names.
+pub fn saved_files(folder: Str = "out") -> Map<Text, Text> {
+  paths = scenarios.main_host().edit_disk(disk => disk.files.keys())
+  var files = Map<Text, Text>()
+  for path in paths.sorted() {
+    name = path.strip_prefix("{folder}/") else continue
+    files[name] = read_file(path) else panic("{path} was listed")
+  }
+
+  files
+}
+
+// Returns the lines below a table's headings.
+pub fn rows_of(name: Str, folder: Str = "out") -> List<Text> {
+  text = read_file("{folder}/{name}.csv") else panic("{name} wasn't saved")
+  text.lines()[1..].map(line => copy line)
 }
 
 const week = "out --from 2026-07-01 --to 2026-07-07"
@@ -1183,11 +1201,6 @@ test "whatever goes wrong with the servers, the results are right or there are n
   })
 }
 
-fn saved_files() -> List<Text> {
-  names = ["nights-rat", "nights-stoat", "rates", "rates-by-site", "rates-by-month"]
-  names.filter_map(name => read_file("out/{name}.csv"))
-}
-
 test "after a kill, a power cut or a disk fault, there are all of the tables or none" {
   set_time_limit(120s)
   with_servers(() => {
@@ -1197,7 +1210,7 @@ test "after a kill, a power cut or a disk fault, there are all of the tables or 
     }
 
     expect saved_files().size == 5 and ridge_row("stoat") == stoat_row
-    expect saved_files().all(text => text.ends_with("\n"))
+    expect saved_files().all((_, text) => text.ends_with("\n"))
   })
 }
 
@@ -1358,11 +1371,6 @@ test "settling pictures only narrows a comparison, and review.csv is enough to c
       }
     })
   }
-}
-
-fn rows_of(name: Str, folder: Str = "out") -> List<Text> {
-  text = read_file("{folder}/{name}.csv") else panic("{name} wasn't saved")
-  text.lines()[1..].map(line => copy line)
 }
 
 test "the model's worlds have every kind of cell, even as the clocks or the year change" {
