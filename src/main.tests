@@ -9,6 +9,7 @@ import sha256
 import time
 import ./fake_servers { Servers, deployment, label, picture, service }
 import ./model
+import ./scenes/sample { stoat_row, summary }
 
 with scenarios
 
@@ -79,62 +80,12 @@ pub fn rows_of(name: Str, folder: Str = "out") -> List<Text> {
   text.lines()[1..].map(line => copy line)
 }
 
-const week = "out --from 2026-07-01 --to 2026-07-07"
+pub const week = "out --from 2026-07-01 --to 2026-07-07"
+pub const five_nights = "out --from 2026-07-01 --to 2026-07-05 --species stoat"
 
-fn ridge_row(species: Str) -> Text? {
+pub fn ridge_row(species: Str) -> Text? {
   table_text = try read_file("out/nights-{species}.csv")
   copy table_text.lines()[1]
-}
-
-const stoat_row = "ridge,1,0,unreviewed,0,dead,dead,no camera"
-
-const summary = """
-  species  visits  working_nights  visits_per_100_nights  unreviewed_nights  unwatched_nights
-  rat           1               3                  33.33                  1                 3
-  stoat         1               3                  33.33                  1                 3
-
-  """
-
-test "it saves a table for each species, and prints the rates" {
-  with_servers(() => {
-    expect run_command(week) == CommandResult { stdout: summary }
-    expect ridge_row("stoat") == stoat_row
-    expect ridge_row("rat") == "ridge,0,1,unreviewed,0,dead,dead,no camera"
-  })
-}
-
-test "the quorum and the gap can be changed" {
-  with_servers(() => {
-    expect run_command("{week} --quorum 1 --gap 10m").exit_code == 0
-    expect ridge_row("stoat") == "ridge,3,0,0,0,dead,dead,no camera"
-  })
-}
-
-// Adds a picture to the camera's card, and a label of it from each person.
-fn add_picture(id: Str, at: Str, species: Str, people: [Str] = ["ana", "ben"]) {
-  Peers.pictures.push(picture(id, "d1", at))
-  Peers.deployments[0] = ridge_camera(on_card: Peers.pictures.size)
-  for person in people {
-    Peers.labels.push(label(Peers.labels.size, id, person, "volunteer", july(30, "19:00"), species))
-  }
-}
-
-test "unless it's changed, a visit ends at a pause of more than thirty minutes" {
-  add_picture("first", "2026-07-04T20:00:00+12:00", `["stoat"]`)
-  add_picture("same visit", "2026-07-04T20:30:00+12:00", `["stoat"]`)
-  add_picture("next visit", "2026-07-04T21:00:00.001+12:00", `["stoat"]`)
-  with_servers(() => {
-    expect run_command(week).exit_code == 0
-    expect ridge_row("stoat") == "ridge,1,0,unreviewed,2,dead,dead,no camera"
-  })
-}
-
-test "people whose names differ at all have a vote each" {
-  add_picture("p6", july(4, "20:00"), `["stoat"]`, ["ana", each("Ana", "ana ", " ana")])
-  with_servers(() => {
-    expect run_command(week).exit_code == 0
-    expect ridge_row("stoat") == "ridge,1,0,unreviewed,1,dead,dead,no camera"
-  })
 }
 
 test "sites and deployments whose names differ at all are kept apart" {
@@ -148,72 +99,9 @@ test "sites and deployments whose names differ at all are kept apart" {
   })
 }
 
-test "a label for a picture that isn't listed is ignored, however close its id" {
-  id = each("P4", "p4 ")
-  Peers.labels.push(label(99, id, "eru", "expert", july(30, "19:00"), `["cat"]`))
-  stderr = unlisted_warning("1 label", 99, id)
-  with_servers(() => expect run_command(week) == CommandResult { stdout: summary, stderr })
-}
-
-test "a blank label doesn't count once its author has changed it" {
-  Peers.labels.push(label(99, "p0", "ana", "volunteer", july(9, "19:00"), `[""]`))
-  with_servers(() => expect run_command(week) == CommandResult { stdout: summary })
-}
-
-test "whatever was typed in a label that doesn't count, the results are the same" (
-  names: List<Text>,
-) {
-  (picture_id, person) = each(
-    ("p0", "ana"),  // She has changed it since.
-    ("p3", "cy"),   // An expert has ruled on this one.
-    ("unlisted", "cy"),
-  )
-  typed = json.encode(names)
-  Peers.labels.push(label(99, picture_id, person, "volunteer", july(9, "19:00"), typed))
-  stderr = if picture_id == "unlisted" { unlisted_warning("1 label", 99, picture_id) } else { "" }
-  with_servers(() => expect run_command(week) == CommandResult { stdout: summary, stderr })
-}
-
 // Adds an expert's ruling on a picture that had shown no animal.
 fn add_ruling(names: List<Text>) {
   Peers.labels.push(label(99, "p5", "eru", "expert", july(30, "19:00"), json.encode(names)))
-}
-
-test "a long note in place of a species doesn't stop the tables from being saved" {
-  add_ruling(["too blurred, but it may be a young ferret; ".repeat(6)])
-  with_servers(() => {
-    expect run_command(week).exit_code == 0
-    expect ridge_row("stoat") == stoat_row
-  })
-}
-
-test "whatever species are called, and however alike, each has a table" (name: Text, copies: u8) {
-  stem = "x" + name.repeat(copies)
-  add_ruling(["{stem}1", "{stem}2"])
-  with_servers(() => {
-    // A folder can't be saved with two files of one name.
-    outcome = run_command(week)
-    expect outcome.exit_code == 0 and outcome.stdout.lines().size == summary.lines().size + 2
-    expect ridge_row("stoat") == stoat_row
-  })
-}
-
-test "a species gets a table even if it was only seen before or after those nights" {
-  with_servers(() => {
-    (day, rats, stoats) = each((1, 0, 1), (4, 0, 0))
-    outcome = run_command("out --from 2026-07-0{day} --to 2026-07-0{day}")
-    expect outcome.exit_code == 0 and outcome.stderr == ""
-    expect ridge_row("rat") == "ridge,{rats}" and ridge_row("stoat") == "ridge,{stoats}"
-  })
-}
-
-test "a species gets no table from a picture that's unsettled, or left out with a warning" {
-  add_picture("unsettled", july(3, "23:00"), `["cat"]`, ["ana"])
-  add_picture("after the removal", july(7, "23:00"), `["dog"]`)
-  Peers.deployments[0] = ridge_camera(on_card: 7)
-  stderr = "nights: warning: deployment d1: "
-    + "left out 1 picture dated when the camera wasn't at its site\n"
-  with_servers(() => expect run_command(week) == CommandResult { stdout: summary, stderr })
 }
 
 test "a lost camera leaves its site unchecked until it's written off" {
@@ -224,16 +112,6 @@ test "a lost camera leaves its site unchecked until it's written off" {
     expect run_command("out --from 2026-07-01 --to 2026-07-02").exit_code == 0
     expect ridge_row("stoat")
       == if is_written_off { "ridge,seen (dead),0" } else { "ridge,seen (unchecked),unchecked" }
-  })
-}
-
-test "a species that was never seen can be asked for, and may be a typing mistake" {
-  with_servers(() => {
-    outcome = run_command("{week} --species Ferret")
-    expect outcome.stderr
-      == "nights: warning: no settled picture shows \"ferret\"\n" + others_warning(`"rat", "stoat"`)
-    expect ridge_row("ferret") == "ridge,0,0,unreviewed,0,dead,dead,no camera"
-    expect ridge_row("stoat") is none
   })
 }
 
@@ -425,8 +303,6 @@ test "a folder that can't be made exits with 4" {
 
 // ## Wrong clocks
 
-const five_nights = "out --from 2026-07-01 --to 2026-07-05 --species stoat"
-
 // Replaces the sample with one camera, which is put out on the 1st and has no pictures yet.
 fn start_over(services: [Text], removed: Bool = false) {
   Peers.deployments = [deployment("d1", "ridge", july(1, "09:00"), services, removed)]
@@ -585,37 +461,6 @@ test "the future is measured from when the run began, however long its download 
 fn one_picture(species: Str) {
   start_over([service(july(6, "14:00"), "working", 1)])
   add_agreed(july(2, "22:00"), species)
-}
-
-test "an answer with a vague name in it leaves its picture unsettled" {
-  one_picture(each(`["Mustelid"]`, `["Mustelid", "stoat"]`))
-  with_servers(() => {
-    vague = each("--vague mustelid", "--vague unknown --vague ' MUSTELID'")
-    expect run_command("{five_nights} {vague}").exit_code == 0
-    expect ridge_row("stoat") == "ridge,0,unreviewed,0,0,0"
-  })
-}
-
-test "a name is only vague if --vague gives it" {
-  one_picture(`["Mustelid"]`)
-  with_servers(() => {
-    expect run_command("{five_nights} {each("", "--vague must")}").exit_code == 0
-    expect ridge_row("stoat") == "ridge,0,0,0,0,0"
-  })
-}
-
-test "an expert can settle a vague vote, and a vague ruling still overrides the vote" {
-  (voted, ruled, cell) = each(
-    (`["Mustelid"]`, `["stoat"]`, "1"),
-    (`["stoat"]`, `["Mustelid"]`, "unreviewed"),
-    ("[]", `["Mustelid"]`, "unreviewed"),
-  )
-  one_picture(voted)
-  Peers.labels.push(label(99, "p0", "eru", "expert", july(31, "19:00"), ruled))
-  with_servers(() => {
-    expect run_command("{five_nights} --vague mustelid").exit_code == 0
-    expect ridge_row("stoat") == "ridge,0,{cell},0,0,0"
-  })
 }
 
 test "a vague name can't be blank or a chosen species, and that's checked before the settings" {
