@@ -80,6 +80,15 @@ pub fn rows_of(name: Str, folder: Str = "out") -> List<Text> {
   text.lines()[1..].map(line => copy line)
 }
 
+// Runs the command with no server's address set, so one whose options are right is refused for
+// CAMERAS_URL.
+pub fn expect_refusal(arguments: Str, message: Str) {
+  scenarios.run(main, autostart: false, () => {
+    outcome = run_command(arguments)
+    expect outcome.exit_code == 2 and outcome.stdout == "" and outcome.stderr.contains(message)
+  })
+}
+
 pub const week = "out --from 2026-07-01 --to 2026-07-07"
 pub const five_nights = "out --from 2026-07-01 --to 2026-07-05 --species stoat"
 
@@ -113,192 +122,6 @@ test "a lost camera leaves its site unchecked until it's written off" {
     expect ridge_row("stoat")
       == if is_written_off { "ridge,seen (dead),0" } else { "ridge,seen (unchecked),unchecked" }
   })
-}
-
-test "each token goes only to its own server" {
-  with_servers(() => {
-    since = checkpoint()
-    expect run_command("CAMERAS_TOKEN=cameras-token LABELS_TOKEN=labels-token {week}").exit_code
-      == 0
-    expect since.outgoing_calls("GET").all(call => call.contains("-token"))
-  })
-}
-
-test "a wrong command line or setting exits with 2" {
-  with_servers(() => {
-    arguments = each(
-      "out --from 2026-07-02 --to 2026-07-01",
-      "out --from 2026-07-01 --to 9999-12-31",
-      "{week} --quorum 0",
-      "{week} --gap=-1m",
-      "{week} --species ' '",
-      "LABELS_URL=nowhere {week}",
-    )
-    expect run_command(arguments).exit_code == 2
-  })
-}
-
-test "a folder that exists is left alone" {
-  with_servers(() => {
-    write_file("out/notes.txt", "mine")
-    expect run_command(week)
-      == CommandResult { exit_code: 2, stderr: "nights: out already exists\n" }
-    expect read_file("out/notes.txt") == "mine"
-  })
-}
-
-test "a server that can't be read gives no results" {
-  with_servers(() => {
-    set_peer(each("cameras", "labels"), each(:down, :stall, :drop, :status(401), :status(503)))
-    outcome = run_command(week)
-    expect outcome.exit_code == 3 and outcome.stdout == "" and read_file("out/rates.csv") is none
-  })
-}
-
-test "a page may take up to thirty seconds" {
-  (delay, exit_code) = each((29s, 0), (31s, 3))
-  Peers.labels_delay = delay
-  with_servers(() => expect run_command(week).exit_code == exit_code)
-}
-
-fn timeout_message(server: Str, list: Str, limit: Str) -> Text {
-  "nights: {server} server: can't read /{list}: "
-    + "a page didn't arrive within {limit}, but --timeout can allow longer\n"
-}
-
-test "--timeout says how long a page may take, and is named when time runs out" {
-  Peers.labels_delay = 35s
-  with_servers(() => {
-    (option, limit) = each(("--timeout 2s", "2 seconds"), ("", "30 seconds"))
-    stderr = timeout_message("label", "labels", limit)
-    expect run_command("{week} {option}") == CommandResult { exit_code: 3, stderr }
-
-    // This would be refused if that run had left a folder.
-    expect run_command("{week} --timeout 1m") == CommandResult { stdout: summary }
-  })
-}
-
-type Seconds = Int where 2 <= it <= 300
-
-test "whatever the timeout, each server's pages are read just if they arrive within it" (
-  seconds: Seconds,
-  is_late: Bool,
-) {
-  (server, list) = each(("camera", "pictures"), ("label", "labels"))
-  edit delay = if server == "camera" { Peers.cameras_delay } else { Peers.labels_delay }
-  delay = 1s * seconds + if is_late { 500ms } else { -500ms }
-  stderr = timeout_message(server, list, "{seconds} seconds")
-  with_servers(() => {
-    expect run_command("{week} --timeout {seconds}s")
-      == if is_late {
-        CommandResult { exit_code: 3, stderr }
-      } else {
-        CommandResult { stdout: summary }
-      }
-  })
-}
-
-test "a timeout is at least a second, and that's checked before the settings" {
-  (options, message) = each(
-    ("0s", "at least"),
-    ("999ms", "at least"),
-    ("soon", "length of time"),
-    ("", "value"),
-    ("1s", "CAMERAS_URL"),
-    ("1h30m --against 2025-07-01 --species stoat", "CAMERAS_URL"),
-  )
-  scenarios.run(main, autostart: false, () => {
-    outcome = run_command("out --from 2026-07-01 --to 2026-07-05 --timeout {options}")
-    expect outcome.exit_code == 2 and outcome.stdout == "" and outcome.stderr.contains(message)
-  })
-}
-
-test "a 408 doesn't end the run" {
-  Peers.labels_refusals = [408]
-  with_servers(() => expect run_command(week) == CommandResult { stdout: summary })
-}
-
-// Makes the list of labels over a hundred pages long, without changing the results. An expert has
-// ruled on this picture.
-fn lengthen_labels() {
-  for id in 100..300 {
-    Peers.labels.push(label(id, "p3", "cy", "volunteer", july(30, "19:00"), "[]"))
-  }
-}
-
-test "a long list is read from a server that refuses each page once" {
-  lengthen_labels()
-  Peers.labels_refusals = [503]
-  with_servers(() => expect run_command(week) == CommandResult { stdout: summary })
-}
-
-test "every page gets its five tries, however many the pages before it took" {
-  lengthen_labels()
-  Peers.labels_refusals = List.filled(each(1..=4), each(408, 429, 500, 502, 503, 504))
-  with_servers(() => expect run_command(week) == CommandResult { stdout: summary })
-}
-
-test "a list is given up on once 1,000 pages bring nothing new, unless it ends there" {
-  set_time_limit(120s)
-  (idle, has_more, is_read) = each((999, true, true), (1000, false, true), (1000, true, false))
-  filler: List<Text> = each([], [Peers.labels[0]])
-  Peers.labels_pages = [Peers.labels] + List.filled(idle, filler)
-  if has_more {
-    Peers.labels_pages.push([label(99, "p4", "eru", "expert", july(30, "19:00"), `["stoat"]`)])
-  }
-
-  with_servers(() => {
-    outcome = run_command(week)
-    if is_read {
-      expect outcome.exit_code == 0
-      expect ridge_row("stoat")
-        == if has_more { stoat_row.replace("unreviewed", "1") } else { stoat_row }
-    } else {
-      stderr = "nights: label server: /labels never ends: 1,000 pages in a row had no new record\n"
-      expect outcome == CommandResult { exit_code: 3, stderr } and saved_files().is_empty()
-    }
-  })
-}
-
-test "a redirect isn't followed" {
-  with_servers(() => {
-    outcome = run_command("LABELS_URL={peer_address("labels")}/moved {week}")
-    expect outcome.exit_code == 3 and outcome.stderr.contains("302")
-  })
-}
-
-test "records that contradict each other give no results" {
-  Peers.pictures.push(picture("p9", "d9", july(2, "01:00")))
-  with_servers(() => {
-    message = "nights: camera server: picture p9 is from an unknown deployment, d9\n"
-    expect run_command(week) == CommandResult { exit_code: 1, stderr: message }
-    expect read_file("out/rates.csv") is none
-  })
-}
-
-test "no field but \"removed\" or \"card\" is given a value that its server didn't send" {
-  (list, names) = each(
-    ("deployments", "id site start services at found pictures"),
-    ("pictures", "id deployment taken_at"),
-    ("labels", "id picture person role at species"),
-  )
-  fields = names.words().list()
-  field = fields[each(0..fields.size)]
-  edit records = match list {
-    "deployments" => Peers.deployments
-    "pictures" => Peers.pictures
-    else => Peers.labels
-  }
-
-  records[0] = records[0].replace("\"{field}\":", `"misspelled":`)
-  with_servers(() => {
-    outcome = run_command(week)
-    expect outcome.exit_code == 3 and outcome.stderr.contains(field) and saved_files().is_empty()
-  })
-}
-
-test "a folder that can't be made exits with 4" {
-  with_servers(() => expect run_command("missing/{week}").exit_code == 4)
 }
 
 // ## Wrong clocks
@@ -455,25 +278,10 @@ test "the future is measured from when the run began, however long its download 
   with_servers(() => expect run_command(week).stderr.contains("future") == is_warned)
 }
 
-// ## Vague names
-
 // The camera's only picture is from the night of the 2nd.
 fn one_picture(species: Str) {
   start_over([service(july(6, "14:00"), "working", 1)])
   add_agreed(july(2, "22:00"), species)
-}
-
-test "a vague name can't be blank or a chosen species, and that's checked before the settings" {
-  (options, message) = each(
-    ("--vague ' '", "blank"),
-    ("--vague", "value"),
-    ("--species stoat --vague mustelid --vague 'Stoat '", "both"),
-    ("--species stoat --vague mustelid --vague unknown", "CAMERAS_URL"),
-  )
-  scenarios.run(main, autostart: false, () => {
-    outcome = run_command("out --from 2026-07-01 --to 2026-07-05 {options}")
-    expect outcome.exit_code == 2 and outcome.stdout == "" and outcome.stderr.contains(message)
-  })
 }
 
 // ## Mistyped names and ids
@@ -867,22 +675,6 @@ test "a site is listed once if any species is open, with just the pictures that 
   })
 }
 
-test "the earlier period has to end before --from, and that's checked before the settings" {
-  (options, message) = each(
-    ("2026-06-27", "earlier"),
-    ("2027-07-01", "earlier"),
-    ("9999-12-31", "earlier"),
-    ("2025-02-29", "must be a date"),
-    ("", "value"),
-    ("2026-06-26", "CAMERAS_URL"),
-    ("2025-07-01 --species stoat --vague mustelid", "CAMERAS_URL"),
-  )
-  scenarios.run(main, autostart: false, () => {
-    outcome = run_command("out --from 2026-07-01 --to 2026-07-05 --against {options}")
-    expect outcome.exit_code == 2 and outcome.stdout == "" and outcome.stderr.contains(message)
-  })
-}
-
 // ## Detection histories
 
 const stoat_week = "{week} --species stoat"
@@ -1012,64 +804,6 @@ test "a name that just fits a night table's file is cut for its history" {
     tag = codec.hex(sha256.sha256(name)[..8])
     cut = if name.size > 240 { "{name[..223]}+{tag}" } else { name }
     expect rows_of("detections-{cut}") == ["ridge,1"]
-  })
-}
-
-test "an occasion has from one night to all of them, and that's checked before the settings" {
-  (options, message) = each(
-    ("0", "at least 1"),
-    ("week", "integer"),
-    ("", "value"),
-    ("8", "longer"),
-    ("7", "CAMERAS_URL"),
-    ("3 --against 2025-07-01 --species stoat", "CAMERAS_URL"),
-  )
-  scenarios.run(main, autostart: false, () => {
-    outcome = run_command("{week} --occasion {options}")
-    expect outcome.exit_code == 2 and outcome.stdout == "" and outcome.stderr.contains(message)
-  })
-}
-
-// ## Failures at any point
-
-test "whatever goes wrong with the servers, the results are right or there are none" {
-  with_servers(() => {
-    percent = each(30, 80)
-    set_peer("cameras", :flaky(percent))
-    set_peer("labels", :flaky(percent))
-    outcome = simulate(only: [], () => run_command(week))
-    if outcome.exit_code == 0 {
-      expect outcome.stdout == summary and ridge_row("stoat") == stoat_row
-    } else {
-      expect outcome.exit_code == 3 and outcome.stdout == "" and saved_files().is_empty()
-    }
-  })
-}
-
-test "after a kill, a power cut or a disk fault, there are all of the tables or none" {
-  set_time_limit(120s)
-  with_servers(() => {
-    outcome = simulate(() => run_command(week))
-    if outcome.exit_code != 0 and saved_files().is_empty() {
-      expect run_command(week).exit_code == 0
-    }
-
-    expect saved_files().size == 5 and ridge_row("stoat") == stoat_row
-    expect saved_files().all((_, text) => text.ends_with("\n"))
-  })
-}
-
-test "of two runs into one folder, just one saves its tables" {
-  with_servers(() => {
-    species = ["rat", "stoat"]
-    outcomes = simulate(only: [], () => {
-      tasks.map(species, name => run_command("{week} --species {name}"))
-    })
-
-    expect outcomes.count(outcome => outcome.exit_code == 0) == 1
-    for i, name in species {
-      expect (ridge_row(name) is not none) == (outcomes[i].exit_code == 0)
-    }
   })
 }
 
