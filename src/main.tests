@@ -6,10 +6,9 @@ import server/scenarios {
   CommandResult, Peers, checkpoint, peer_address, read_file, run_command, set_peer, write_file,
 }
 import sha256
-import time
 import ./fake_servers { Servers, deployment, label, picture, service }
 import ./model
-import ./scenes/sample { stoat_row, summary }
+import ./scenes/warnings { others_warning, unequal_warning }
 
 with scenarios
 
@@ -97,34 +96,10 @@ pub fn ridge_row(species: Str) -> Text? {
   copy table_text.lines()[1]
 }
 
-test "sites and deployments whose names differ at all are kept apart" {
-  (id, site) = each(("D1", "Ridge"), ("d1 ", "ridge "), (" d1", " ridge"))
-  services = [service(july(9, "10:00"), "working", 0)]
-  Peers.deployments.push(deployment(id, site, july(1, "09:00"), services, true))
-  with_servers(() => {
-    expect run_command(week).exit_code == 0
-    rows = rows_of("nights-stoat").map(row => row.replace(`"`, ""))
-    expect rows.size == 2 and rows.has(stoat_row) and rows.has("{site},0,0,0,0,0,0,0")
-  })
-}
-
 // Adds an expert's ruling on a picture that had shown no animal.
 fn add_ruling(names: List<Text>) {
   Peers.labels.push(label(99, "p5", "eru", "expert", july(30, "19:00"), json.encode(names)))
 }
-
-test "a lost camera leaves its site unchecked until it's written off" {
-  is_written_off = each(false, true)
-  services: List<Text> = if is_written_off { [service(july(2, "10:00"), "blocked", 0)] } else { [] }
-  Peers.deployments.push(deployment("lost", "ridge", july(1, "09:00"), services, is_written_off))
-  with_servers(() => {
-    expect run_command("out --from 2026-07-01 --to 2026-07-02").exit_code == 0
-    expect ridge_row("stoat")
-      == if is_written_off { "ridge,seen (dead),0" } else { "ridge,seen (unchecked),unchecked" }
-  })
-}
-
-// ## Wrong clocks
 
 // Replaces the sample with one camera, which is put out on the 1st and has no pictures yet.
 fn start_over(services: [Text], removed: Bool = false) {
@@ -142,260 +117,10 @@ fn add_agreed(at: Str, species: Str, card: Text? = none) {
   }
 }
 
-test "only a picture from more than a day before its service shows a dead camera's life" {
-  (at, cells) = each(
-    (july(6, "12:55"), "dead,dead,dead,dead,dead"),
-    (july(5, "14:00"), "dead,dead,dead,dead,dead"),
-    (july(5, "13:59"), "0,0,0,0,dead"),
-  )
-  start_over([service(july(6, "14:00"), "dead", 1)])
-  add_agreed(at, `["person"]`)
-  with_servers(() => {
-    expect run_command(five_nights).exit_code == 0
-    expect ridge_row("stoat") == "ridge,{cells}"
-  })
-}
-
 // Returns the JSON that names the card which came out at 14:00 on that day.
 fn card_of(day: Int) -> Text { json.quote(july(day, "14:00")) }
 
-// The first card has a stoat. The second has whoever put it in, at this time on the 3rd.
-fn two_cards(person_at: Str, first_card: Text?, second_card: Text?) {
-  start_over([service(july(3, "14:00"), "working", 1), service(july(6, "14:00"), "working", 1)])
-  add_agreed(july(2, "22:00"), `["stoat"]`, first_card)
-  add_agreed(july(3, person_at), `["person"]`, second_card)
-}
-
-test "a picture that names its card can be dated up to two hours before that went in" {
-  two_cards(each("13:58", "12:00"), card_of(3), each(card_of(6), `"2026-07-06T02:00:00Z"`))
-  with_servers(() => {
-    outcome = run_command(five_nights)
-    expect outcome.exit_code == 0 and outcome.stderr == others_warning(`"person"`)
-    expect ridge_row("stoat") == "ridge,0,1,0,0,0"
-  })
-}
-
-test "a picture that's dated further out costs just its own card's nights, with a warning" {
-  two_cards("11:59", card_of(3), card_of(6))
-  with_servers(() => {
-    expect run_command(five_nights).stderr
-      == "nights: warning: deployment d1: "
-        + "the clock was wrong for the card that went in at 2026-07-03T02:00:00Z: "
-        + "left out 1 picture dated more than two hours outside its time\n"
-    expect ridge_row("stoat") == "ridge,0,1,unreviewed,unreviewed,unreviewed"
-  })
-}
-
-test "if a picture's card is left out or null, its time decides" {
-  card: Text? = each(none, some("null"))
-  two_cards("13:58", card, card)
-  with_servers(() => {
-    expect run_command(five_nights).exit_code == 0
-    expect ridge_row("stoat")
-      == "ridge,unreviewed,seen (unreviewed),unreviewed,unreviewed,unreviewed"
-  })
-}
-
-test "a card that's no service of the picture's own deployment gives no results" {
-  // These are no service at all, the deployment's start, and another deployment's service.
-  card = each(july(3, "14:01"), july(1, "09:00"), july(4, "14:00"))
-  two_cards("13:58", card_of(3), json.quote(card))
-  services = [service(july(4, "14:00"), "working", 0)]
-  Peers.deployments.push(deployment("d2", "ridge", july(1, "09:00"), services, false))
-  with_servers(() => {
-    outcome = run_command(five_nights)
-    expect outcome.exit_code == 1 and outcome.stderr.contains("picture p1 ")
-    expect saved_files().is_empty()
-  })
-}
-
-test "a picture that names its card counts even just after its camera was removed" {
-  start_over([service(july(3, "14:00"), "working", 1)], removed: true)
-  add_agreed(july(3, "14:10"), `["stoat"]`, card_of(3))
-  services = [service(july(6, "14:00"), "working", 0)]
-  Peers.deployments.push(deployment("d2", "ridge", july(3, "14:00"), services, false))
-  with_servers(() => {
-    outcome = run_command(five_nights)
-    expect outcome.exit_code == 0 and outcome.stderr == ""
-    expect ridge_row("stoat") == "ridge,0,0,1,0,0"
-  })
-}
-
-type MinutesFast = Int where -120 <= it <= 120
 type OneOfSix = Int where 0 <= it < 6
-
-// This starts from what really happened, and knows none of the program's rules.
-test "however its clock drifts, a card's nights are lost just if one of its pictures is" (
-  drifts: [MinutesFast; 6],
-  lost: OneOfSix?,
-) {
-  // Each of three cards has whoever put it in, and whoever took it out.
-  changes = [july(1, "09:00"), july(2, "14:00"), july(4, "14:00"), july(6, "14:00")]
-  start_over(changes[1..].map(at => service(at, "working", 2)))
-  for i, drift in drifts {
-    if i == lost { continue }
-    (went_in, came_out) = (changes[i / 2], changes[i / 2 + 1])
-    taken = time.parse(if i % 2 == 0 { went_in } else { came_out }) else panic("it's a time")
-    add_agreed("{taken + 1m * drift}", `["person"]`, json.quote(came_out))
-  }
-
-  cells = match lost {
-    none => "0,0,0,0,0"
-    some(0 | 1) => "unreviewed,unreviewed,0,0,0"
-    some(2 | 3) => "0,unreviewed,unreviewed,unreviewed,0"
-    some(_) => "0,0,0,unreviewed,unreviewed"
-  }
-
-  with_servers(() => {
-    expect run_command(five_nights).exit_code == 0
-    expect ridge_row("stoat") == "ridge,{cells}"
-  })
-}
-
-test "labels from the future still count, and get one warning between them" {
-  one_picture(`["stoat"]`)
-  for (id, picture_id) in [(100, "p0"), (20, "unlisted"), (30, "p0")] {
-    at = "{Clock.now() + 25h + 1h * id}"
-    Peers.labels.push(label(id, picture_id, "ana", "volunteer", at, `["rat"]`))
-  }
-
-  with_servers(() => {
-    outcome = run_command("out --from 2026-07-01 --to 2026-07-02 --species stoat")
-    expect outcome.exit_code == 0 and ridge_row("stoat") == "ridge,0,unreviewed"
-    expect outcome.stderr.lines() == [
-      "nights: warning: 3 labels are dated more than 24 hours in the future, "
-        + "and can't be corrected by a new label: the lowest id is 20",
-      unlisted_warning("1 label", 20, "unlisted").trim_end(),
-      `nights: warning: no settled picture shows "stoat"`,
-    ]
-  })
-}
-
-test "the future is measured from when the run began, however long its download takes" {
-  Peers.labels_delay = 29s
-  (ahead, is_warned) = each((24h - 1m, false), (24h + 1m, true))
-  Peers.labels.push(label(99, "p0", "ana", "volunteer", "{Clock.now() + ahead}", `["stoat"]`))
-  with_servers(() => expect run_command(week).stderr.contains("future") == is_warned)
-}
-
-// The camera's only picture is from the night of the 2nd.
-fn one_picture(species: Str) {
-  start_over([service(july(6, "14:00"), "working", 1)])
-  add_agreed(july(2, "22:00"), species)
-}
-
-// ## Mistyped names and ids
-
-fn others_warning(names: Str) -> Text {
-  "nights: warning: these settled names get no table, and are counted as other species: {names}\n"
-}
-
-test "the settled names that get no table are listed, since they may be misspelt" {
-  start_over([service(july(6, "14:00"), "working", 3)], removed: true)
-  add_agreed(july(2, "22:00"), `["stoat"]`)
-  add_agreed(july(3, "22:00"), `["Mustelid"]`)
-  Peers.pictures.push(picture("ruled", "d1", july(4, "22:00")))
-  Peers.labels.push(label(99, "ruled", "eru", "expert", july(31, "19:00"), `["stoats"]`))
-  (options, cell, stderr): (Str, Str, Text) = each(
-    ("--species stoat --vague mustelids", "0", others_warning(`"mustelid", "stoats"`)),
-    ("--species stoat --vague mustelid", "unreviewed", others_warning(`"stoats"`)),
-    ("--vague mustelids", "0", ""),
-  )
-  with_servers(() => {
-    expect run_command("out --from 2026-07-01 --to 2026-07-05 {options}").stderr == stderr
-    expect ridge_row("stoat") == "ridge,0,1,{cell},0,0"
-  })
-}
-
-type OneOfFour = Int where 0 <= it < 4
-
-test "whichever species are asked for, each settled name has either a table or a warning" (
-  settled: [OneOfFour; 3],
-  asked: [OneOfFour; 2],
-  day: OneOfSix,
-) {
-  names: List<Str> = ["stoat", "stoats", "sto", "kererū"]
-  start_over([service(july(20, "14:00"), "working", 1)])
-  add_agreed(july(1 + 3 * day, "22:00"), json.encode(settled.map(i => copy names[i])))
-  options = asked.map(i => "--species {names[i].upper_ascii()}").join(" ")
-  with_servers(() => {
-    outcome = run_command("out --from 2026-07-02 --to 2026-07-05 {options}")
-    listed = outcome.stderr.lines().first_where(line => line.contains("other species")) else ""
-    for i, name in names {
-      expect listed.contains("\"{name}\"") == (settled.has(i) and ridge_row(name) is none)
-    }
-  })
-}
-
-fn unlisted_warning(labels: Str, id: Int, picture_id: Str) -> Text {
-  "nights: warning: ignored {labels} whose picture the camera server doesn't list: "
-    + "the lowest id is {id}, for picture \"{picture_id}\"\n"
-}
-
-const no_animal_warning =
-  "nights: warning: no species gets a table, since no picture is settled as an animal\n"
-
-test "labels for pictures that aren't listed get one warning between them" {
-  start_over([service(july(6, "14:00"), "working", 2)], removed: true)
-  add_agreed(july(2, "22:00"), `["stoat"]`)
-  Peers.pictures.push(picture("q", "d1", july(4, "22:00")))
-  at = july(30, "19:00")
-  ruling = label(9, "Q", "eru", "expert", at, `["stoat"]`)
-  Peers.labels.append([
-    label(2, "q", "ana", "volunteer", at, `["rat"]`),
-    label(3, "q", "ben", "volunteer", at, `["rat"]`),
-    label(10, "A", "ana", "volunteer", at, "[]"),
-    ruling,
-    ruling,
-  ])
-  with_servers(() => {
-    expect run_command(five_nights).stderr
-      == unlisted_warning("2 labels", 9, "Q") + others_warning(`"rat"`)
-    expect ridge_row("stoat") == "ridge,0,1,0,0,0"
-  })
-}
-
-test "if no label's picture is listed, a second warning says why there's no table" {
-  one_picture(`["stoat"]`)
-  Peers.pictures[0] = picture("P0", "d1", july(2, "22:00"))
-  with_servers(() => {
-    outcome = run_command(week)
-    expect outcome.exit_code == 0 and ridge_row("stoat") is none
-    expect outcome.stderr == unlisted_warning("2 labels", 0, "p0") + no_animal_warning
-  })
-}
-
-test "whatever the labels are for, none is ignored without a warning, and nor is an empty run" (
-  given: List<(u8, OneOfSix, OneOfFour)>,
-  is_asked: Bool,
-) {
-  // The server lists just the first three. The second and the third are left out for their dates.
-  ids: List<Str> = ["p", "early", "misdated", "P", "p ", ""]
-  start_over([service(july(6, "14:00"), "working", 2)])
-  Peers.pictures = [
-    picture("p", "d1", july(2, "22:00")),
-    picture("early", "d1", july(1, "08:00")),
-    picture("misdated", "d1", july(9, "22:00"), card_of(6)),
-  ]
-  answers: List<Str> = [`["stoat"]`, `["mustelid"]`, "[]", "null"]
-  by_id = Map.of(given, ((id, target, answer)) => (Int(id), (target, answer)))
-  for id, (target, answer) in by_id {
-    role = if id % 2 == 0 { "expert" } else { "volunteer" }
-    Peers.labels.push(label(id, ids[target], "eru", role, july(30, "19:00"), answers[answer]))
-  }
-
-  unlisted = by_id.keys().filter(id => by_id[id].0 >= 3)
-  with_servers(() => {
-    outcome = run_command("{if is_asked { five_nights } else { week }} --vague mustelid")
-    expect outcome.stderr.count("doesn't list") == min(1, unlisted.size)
-    if unlisted.min() is some(lowest) {
-      count = unlisted.size.with_noun("label", "labels")
-      expect outcome.stderr.contains(unlisted_warning(count, lowest, ids[by_id[lowest].0]))
-    }
-
-    expect outcome.stderr.contains(no_animal_warning) == rows_of("rates").is_empty()
-  })
-}
 
 // ## Comparing two periods
 
@@ -527,11 +252,6 @@ test "a pair counts only if the camera is known to have worked on both of its ni
     expect run_command(two_years).exit_code == 0
     expect rows_of("change-by-site") == ["stoat,ridge,{row}"]
   })
-}
-
-fn unequal_warning(pairs: Str, sites: Str) -> Text {
-  "nights: warning: left out {pairs} of nights at {sites}, "
-    + "for having different numbers of cameras at their midnights\n"
 }
 
 test "a pair counts only if the site had as many cameras at both midnights" {
