@@ -8,6 +8,7 @@ import server/scenarios {
 import sha256
 import ./fake_servers { Servers, deployment, label, picture, service }
 import ./model
+import ./scenes/comparisons { two_years }
 import ./scenes/warnings { others_warning, unequal_warning }
 
 with scenarios
@@ -79,6 +80,11 @@ pub fn rows_of(name: Str, folder: Str = "out") -> List<Text> {
   text.lines()[1..].map(line => copy line)
 }
 
+// Returns the fields of each row of one of the tables in a folder.
+pub fn fields_of(name: Str, folder: Str = "out") -> List<List<Text>> {
+  rows_of(name, folder).map(row => row.split(',').map(field => copy field))
+}
+
 // Runs the command with no server's address set, so one whose options are right is refused for
 // CAMERAS_URL.
 pub fn expect_refusal(arguments: Str, message: Str) {
@@ -119,12 +125,6 @@ fn add_agreed(at: Str, species: Str, card: Text? = none) {
 
 // Returns the JSON that names the card which came out at 14:00 on that day.
 fn card_of(day: Int) -> Text { json.quote(july(day, "14:00")) }
-
-type OneOfSix = Int where 0 <= it < 6
-
-// ## Comparing two periods
-
-const two_years = "{five_nights} --against 2025-07-01"
 
 fn in_july(year: Int, day: Int, clock_time: Str) -> Text {
   july(day, clock_time).replace("2026", "{year}")
@@ -183,216 +183,6 @@ fn only_ridge(shots: [Shot]) {
 
 fn three_stoats_then_one() {
   only_ridge([stoat(2025, 1), stoat(2025, 2), stoat(2025, 4), stoat(2026, 2)])
-}
-
-test "a comparison is printed after the rates, and changes none of the other tables" {
-  three_stoats_then_one()
-  with_servers(() => {
-    plain = run_command(five_nights.replace("out", "plain"))
-    change = """
-      species  pairs  before_fewest  before_most  after_fewest  after_most  fell  rose  same  open  verdict
-      stoat        5              3            3             1           1     1     0     0     0  too few sites
-
-      """
-    expect run_command(two_years) == CommandResult { stdout: "{plain.stdout}\n{change}" }
-    for name in ["nights-stoat", "rates", "rates-by-site", "rates-by-month"] {
-      expect read_file("out/{name}.csv") == read_file("plain/{name}.csv")
-    }
-
-    counts = "pairs,before_fewest,before_most,after_fewest,after_most"
-    expect read_file("out/change-by-site.csv")
-      == "\u{feff}species,site,{counts},change\nstoat,ridge,5,3,3,1,1,fell\n"
-    expect read_file("out/change.csv")
-      == "\u{feff}species,{counts},fell,rose,same,open,verdict\n"
-        + "stoat,5,3,3,1,1,1,0,0,0,too few sites\n"
-    expect read_file("out/review.csv") == "\u{feff}site,picture,why\n"
-    for name in ["change-by-site", "change", "review"] {
-      expect read_file("plain/{name}.csv") is none
-    }
-  })
-}
-
-test "the verdict weighs sites, however busy one of them is" {
-  (fell, rose, open, row) = each(
-    (8, 1, 0, "50,8,8,5,5,8,1,1,0,rarer"),
-    (0, 6, 0, "35,0,0,30,30,0,6,1,0,commoner"),
-    (7, 0, 1, "45,7,7,0,1,7,0,1,1,needs review"),
-    (4, 1, 0, "30,4,4,5,5,4,1,1,0,no clear change"),
-  )
-  only_ridge([])
-  for i in 0..fell {
-    add_site("fell {i}", [Shot { ..stoat(2025, 2), id: "f{i}" }])
-  }
-
-  for i in 0..rose {
-    add_site("rose {i}", List.filled_by(5, n => Shot { ..stoat(2026, 1 + n), id: "r{i}-{n}" }))
-  }
-
-  for i in 0..open { add_site("open {i}", [unlabeled("o{i}", 2026, 2, "22:00")]) }
-  with_servers(() => {
-    expect run_command(two_years).exit_code == 0
-    expect rows_of("change") == ["stoat,{row}"]
-  })
-}
-
-test "a pair counts only if the camera is known to have worked on both of its nights" {
-  (year, found, on_card, row) = each(
-    (2026, "working", 1, "5,3,3,1,1,fell"),
-    (2026, "dead", 1, "1,1,1,0,0,fell"),
-    (2026, "blocked", 1, "0,0,0,0,0,unpaired"),
-    (2026, "working", 2, "0,0,0,0,0,unpaired"),
-    (2025, "dead", 3, "3,2,2,1,1,fell"),
-    (2025, "working", 2, "0,0,0,0,0,unpaired"),
-  )
-  three_stoats_then_one()
-  services = [service(in_july(year, 6, "14:00"), found, on_card)]
-  Peers.deployments[year - 2025] =
-    deployment("ridge {year}", "ridge", in_july(year, 1, "09:00"), services, true)
-  with_servers(() => {
-    expect run_command(two_years).exit_code == 0
-    expect rows_of("change-by-site") == ["stoat,ridge,{row}"]
-  })
-}
-
-test "a pair counts only if the site had as many cameras at both midnights" {
-  (whole, seen) = (whole_stay(2025), [stoat(2025, 4)])
-  (second, shots, row, pairs): (Stay, List<Shot>, Str, Str) = each(
-    (whole, seen, "0,0,0,0,0,unpaired", "5 pairs"),
-    (Stay { ..whole, start: in_july(2025, 4, "00:00") }, seen, "2,1,1,1,1,same", "3 pairs"),
-    (Stay { ..whole, start: in_july(2025, 4, "00:01") }, seen, "3,1,1,1,1,same", "2 pairs"),
-    (Stay { ..whole, end: in_july(2025, 3, "00:00") }, [], "4,1,1,1,1,same", "1 pair"),
-    (Stay { ..whole, found: "blocked" }, [], "0,0,0,0,0,unpaired", ""),
-  )
-  only_ridge([stoat(2025, 2), stoat(2026, 2)])
-  add_camera("second", "ridge", second, shots)
-  with_servers(() => {
-    expect run_command(two_years).stderr
-      == if pairs == "" { "" } else { unequal_warning(pairs, "1 site") }
-    expect rows_of("change-by-site") == ["stoat,ridge,{row}"]
-  })
-}
-
-test "two cameras can be compared with two" {
-  only_ridge([stoat(2025, 2), stoat(2026, 2)])
-  for year in [2025, 2026] {
-    add_camera("second {year}", "ridge", whole_stay(year), [stoat(year, 4)])
-  }
-
-  with_servers(() => {
-    expect run_command(two_years).stderr == ""
-    expect rows_of("change-by-site") == ["stoat,ridge,5,2,2,2,2,same"]
-  })
-}
-
-test "a camera that takes over by day costs no pair, though the two overlap" {
-  start_over([service(july(3, "14:10"), "working", 1)], removed: true)
-  add_agreed(july(2, "22:00"), `["stoat"]`)
-  add_camera("next", "ridge", Stay { ..whole_stay(2026), start: july(3, "14:00") }, [])
-  add_camera("earlier", "ridge", whole_stay(2025), [stoat(2025, 2)])
-  with_servers(() => {
-    expect run_command(two_years).stderr == ""
-    expect rows_of("change-by-site") == ["stoat,ridge,5,1,1,1,1,same"]
-  })
-}
-
-test "taking away each site's second camera doesn't make stoats rarer" {
-  clear_servers()
-  for i in 0..6 {
-    site = "site {i}"
-    add_site(site, [2025, 2026].map(year => Shot { ..stoat(year, 2), id: "{site} {year}" }))
-    add_camera("second {i}", site, whole_stay(2025), [Shot { ..stoat(2025, 4), id: site }])
-  }
-
-  with_servers(() => {
-    outcome = run_command(two_years)
-    expect rows_of("change") == ["stoat,0,0,0,0,0,0,0,0,0,too few sites"]
-    expect outcome.stderr == unequal_warning("30 pairs", "6 sites")
-  })
-}
-
-// An extra camera is moved in the afternoon, and is out for some of one year's nights.
-type Extra { is_earlier: Bool, one_day: OneOfSix, other_day: OneOfSix }
-type Extras = List<Extra> where it.size <= 6
-
-// This starts from what really happened, and knows none of the program's rules.
-test "if every camera sees one stoat a night, no coming or going of cameras shows a change" (
-  extras: Extras,
-) {
-  only_ridge([2025, 2026].flat_map(year => List.filled_by(5, n => stoat(year, 1 + n, "17:00"))))
-  for i, extra in extras {
-    year = if extra.is_earlier { 2025 } else { 2026 }
-    came = 1 + min(extra.one_day, extra.other_day)
-    went = 1 + max(extra.one_day, extra.other_day)
-    stay = Stay { start: in_july(year, came, "14:00"), end: in_july(year, went, "15:00") }
-    shots = List.filled_by(went - came, n => stoat(year, came + n, "{18 + i}:00"))
-    add_camera("extra {i}", "ridge", stay, shots)
-  }
-
-  with_servers(() => {
-    expect run_command(two_years).exit_code == 0
-    expect fields_of("change-by-site", "out")[0][7][..] is "same" | "unpaired"
-  })
-}
-
-test "an unsettled picture may join two visits, which only matters if the ranges meet" {
-  between = unlabeled("p", 2026, 2, "22:25")
-  (early, late) = (stoat(2026, 2), stoat(2026, 2, "22:50"))
-  (shots, row): (List<Shot>, Str) = each(
-    ([stoat(2025, 2), early, between, late], "5,1,1,1,2,open"),
-    ([early, between, late], "5,0,0,1,2,rose"),
-    ([Shot { ..early, answers: [] }, between, Shot { ..late, answers: [] }], "5,0,0,0,2,open"),
-  )
-  only_ridge(shots)
-  with_servers(() => {
-    expect run_command(two_years).exit_code == 0
-    expect rows_of("change-by-site") == ["stoat,ridge,{row}"]
-    expect rows_of("review").has("ridge,p,too few") == row.ends_with("open")
-  })
-}
-
-test "an unsettled picture just before the first night may take a visit out of it" {
-  (at, row) = each(("11:40", "5,0,0,0,1,open"), ("11:39", "5,0,0,1,1,rose"))
-  only_ridge([stoat(2026, 1, "12:10"), unlabeled("p", 2026, 1, at)])
-  with_servers(() => {
-    expect run_command(two_years).exit_code == 0
-    expect rows_of("change-by-site") == ["stoat,ridge,{row}"]
-    expect rows_of("review").has("ridge,p,too few") == (at == "11:40")
-  })
-}
-
-test "the list to review says why, and begins with the site that has the fewest" {
-  only_ridge([Shot { ..stoat(2026, 3), id: "d", answers: [`["stoat"]`, "null"] }])
-  add_site("creek", [
-    Shot { ..stoat(2026, 1), id: "c" },
-    Shot { ..stoat(2026, 1), id: "a", answers: [`["mustelid"]`, `["mustelid"]`] },
-    Shot { ..stoat(2025, 2), id: "b", answers: [`["stoat"]`, `["rat"]`] },
-  ])
-  Peers.labels.push(label(99, "c", "eru", "expert", july(31, "19:00"), "null"))
-  with_servers(() => {
-    expect run_command("{two_years} --vague mustelid").exit_code == 0
-    expect rows_of("review")
-      == ["ridge,d,too few", "creek,b,split", "creek,a,vague", "creek,c,ruling"]
-  })
-}
-
-test "a site is listed once if any species is open, with just the pictures that bear on it" {
-  // The stoats fell whatever these show, but there may be a rat.
-  only_ridge([
-    stoat(2025, 1),
-    stoat(2025, 2),
-    stoat(2025, 3),
-    unlabeled("too early", 2026, 1, "11:29"),
-    unlabeled("p9", 2026, 1, "11:30"),
-    unlabeled("p10", 2026, 1, "11:30"),
-    unlabeled("between nights", 2026, 3, "11:45"),
-    unlabeled("too late", 2026, 6, "12:00"),
-  ])
-  with_servers(() => {
-    (others, ids): (Str, List<Str>) =
-      each(("", []), ("--species rat --species weka", ["p10", "p9", "between nights"]))
-    expect run_command("{two_years} {others}").exit_code == 0
-    expect rows_of("review") == ids.map(id => "ridge,{id},too few")
-  })
 }
 
 // ## Detection histories
@@ -614,11 +404,6 @@ test "the model's comparisons have every verdict, change and reason" {
   expect endings.keys().sorted().join(", ")
     == "commoner, fell, needs review, no clear change, open, rarer, rose, ruling, same, split, "
       + "too few, too few sites, unpaired, vague"
-}
-
-// Returns the fields of each row of one of the tables in a folder.
-fn fields_of(name: Str, folder: Str) -> List<List<Text>> {
-  rows_of(name, folder).map(row => row.split(',').map(field => copy field))
 }
 
 fn rule_on(ids: [Text], edit rng: random.Rng) {
