@@ -1,54 +1,14 @@
-// These tests run the real main against two fake servers, on a simulated machine.
-import random
-import server/scenarios {
-  CommandResult, Peers, checkpoint, peer_address, read_file, run_command, set_peer, write_file,
-}
-import ./fake_servers { Servers, deployment, label, picture, service }
-import ./model
-import ./scenes/warnings { others_warning, unequal_warning }
+// A scene runs the real main against two fake servers, on a simulated machine. The scenes are in
+// scenes/, with a file for each subject, and scenes/sample.tests has the simplest. Each one:
+// 1. adds records to the servers, by fake_records.tests or by the sample's `add_sample`
+// 2. calls `run_command` inside `with_servers`
+// 3. reads what was saved, by the functions below.
+import server/scenarios { peer_address, read_file, run_command }
 
-with scenarios
+// ## Running the command
 
-fn july(day: Int, clock_time: Str) -> Text { "2026-07-{day.zero_pad(2)}T{clock_time}:00+12:00" }
-
-// One camera, which is put out on the 1st and found dead on the 7th.
-fn ridge_camera(on_card: Int) -> Text {
-  deployment("d1", "ridge", july(1, "09:00"), [service(july(7, "10:00"), "dead", on_card)], true)
-}
-
-fn sample_servers() -> Servers {
-  var servers = Servers { deployments: [ridge_camera(on_card: 6)] }
-
-  // The stoat's visit crosses both midnight and a page boundary.
-  times = [july(1, "23:40"), july(1, "23:55"), july(2, "00:10"), july(2, "21:00")]
-  for i, at in times[..] + [july(3, "22:00"), july(5, "15:00")] {
-    servers.pictures.push(picture("p{i}", "d1", at))
-  }
-
-  given: List<(Str, Str, Str)> = [
-    ("p0", "ana", `["stoat"]`),
-    ("p0", "ben", `["Stoat"]`),
-    ("p1", "ana", `["rat"]`),
-    ("p1", "ben", `["stoat"]`),
-    ("p1", "ana", `["stoat"]`),
-    ("p2", "ana", `["stoat"]`),
-    ("p2", "ben", `["stoat"]`),
-    ("p3", "eru", `["rat"]`),
-    ("p3", "ana", `["stoat"]`),
-    ("p3", "ben", `["stoat"]`),
-    ("p4", "ana", "[]"),
-    ("p5", "ana", "[]"),
-    ("p5", "ben", "[]"),
-  ]
-  for id, (picture_id, person, species) in given {
-    role = if person == "eru" { "expert" } else { "volunteer" }
-    servers.labels.push(label(id, picture_id, person, role, july(10 + id, "19:00"), species))
-  }
-
-  servers
-}
-
-with Peers = sample_servers()
+pub const week = "out --from 2026-07-01 --to 2026-07-07"
+pub const five_nights = "out --from 2026-07-01 --to 2026-07-05 --species stoat"
 
 pub fn with_servers(scene: fn()) {
   variables: [Str] = [
@@ -57,6 +17,17 @@ pub fn with_servers(scene: fn()) {
   ]
   scenarios.run(main, autostart: false, settings: variables, scene)
 }
+
+// Runs the command with no server's address set, so one whose options are right is refused for
+// CAMERAS_URL.
+pub fn expect_refusal(arguments: Str, message: Str) {
+  scenarios.run(main, autostart: false, () => {
+    outcome = run_command(arguments)
+    expect outcome.exit_code == 2 and outcome.stdout == "" and outcome.stderr.contains(message)
+  })
+}
+
+// ## Reading what it saved
 
 // Returns the text of every file in the folder, in the order of their names.
 pub fn saved_files(folder: Str = "out") -> Map<Text, Text> {
@@ -81,174 +52,8 @@ pub fn fields_of(name: Str, folder: Str = "out") -> List<List<Text>> {
   rows_of(name, folder).map(row => row.split(',').map(field => copy field))
 }
 
-// Runs the command with no server's address set, so one whose options are right is refused for
-// CAMERAS_URL.
-pub fn expect_refusal(arguments: Str, message: Str) {
-  scenarios.run(main, autostart: false, () => {
-    outcome = run_command(arguments)
-    expect outcome.exit_code == 2 and outcome.stdout == "" and outcome.stderr.contains(message)
-  })
-}
-
-pub const week = "out --from 2026-07-01 --to 2026-07-07"
-pub const five_nights = "out --from 2026-07-01 --to 2026-07-05 --species stoat"
-
+// Returns the first site's row in a species' night table, or none if it has no table.
 pub fn ridge_row(species: Str) -> Text? {
   table_text = try read_file("out/nights-{species}.csv")
   copy table_text.lines()[1]
-}
-
-// ## Against the model
-
-test "the tables and rates match a plain model" (seed: u32) {
-  set_time_limit(120s)
-  world = model.World(seed)
-  with Peers = world.servers(seed) {
-    with_servers(() => {
-      all_species: List<Str> = ["mustelid", "rat", "stoat", "unknown", "weka"]
-      is_asked = each(false, true)
-      asked = if is_asked {
-        "--species weka --species Stoat --species rat --species RAT"
-      } else {
-        ""
-      }
-
-      outcome = run_command("out {world.options()} {asked}")
-      expect outcome.exit_code == 0
-
-      reported = all_species.filter(species => {
-        if is_asked { species is "rat" | "stoat" | "weka" } else { world.was_seen(species) }
-      })
-
-      expect all_species.filter(species => read_file("out/nights-{species}.csv") is not none)
-        == reported
-      for name, rows in world.files(reported) { expect rows_of(name) == rows }
-
-      others = all_species.filter(species => world.was_seen(species) and not reported.has(species))
-      warning = others_warning(others.map(name => "\"{name}\"").join(", "))
-      expect outcome.stderr.count("other species") == min(1, others.size)
-      expect others.is_empty() or outcome.stderr.contains(warning)
-    })
-  }
-}
-
-test "a comparison matches a plain model" (seed: u32) {
-  set_time_limit(120s)
-  world = model.World.with_two_periods(seed)
-  with Peers = world.servers(seed) {
-    with_servers(() => {
-      outcome = run_command("out {world.options()} --species stoat --species rat")
-      expect outcome.exit_code == 0
-      for name, rows in world.comparison(["rat", "stoat"]) { expect rows_of(name) == rows }
-      for name, rows in world.files(["rat", "stoat"]) { expect rows_of(name) == rows }
-
-      lost = world.unequal_pairs()
-      warning =
-        unequal_warning(lost.sum().with_noun("pair", "pairs"), lost.size.with_noun("site", "sites"))
-      expect outcome.stderr.count("numbers of cameras") == min(1, lost.size)
-      expect lost.is_empty() or outcome.stderr.contains(warning)
-    })
-  }
-}
-
-test "detection histories match a plain model" (seed: u32) {
-  set_time_limit(120s)
-  world = if seed % 4 == 0 { model.World.with_two_periods(seed) } else { model.World(seed) }
-  var rng = random.new(seed)
-  length = 1 + rng.below(min(world.dates.size, each(4, 100)))
-  with Peers = world.servers(seed) {
-    with_servers(() => {
-      outcome = run_command("out {world.options()} --occasion {length}")
-      expect outcome.exit_code == 0
-      expect outcome.stderr.count("left over") == min(1, world.dates.size % length)
-      for species in ["mustelid", "rat", "stoat", "unknown", "weka"] {
-        saved = read_file("out/detections-{species}.csv")
-        if world.was_seen(species) {
-          expect saved == "\u{feff}{world.history(species, length).join("\n")}\n"
-        } else {
-          expect saved is none
-        }
-      }
-    })
-  }
-}
-
-test "the model's comparisons have every verdict, change and reason" {
-  set_time_limit(120s)
-  var endings = Set<Text>()
-  for seed in 0..100 {
-    for _, rows in model.World.with_two_periods(u32(seed)).comparison(["stoat"]) {
-      for row in rows { endings.add(row.cut_last(',').1 else "") }
-    }
-  }
-
-  expect endings.keys().sorted().join(", ")
-    == "commoner, fell, needs review, no clear change, open, rarer, rose, ruling, same, split, "
-      + "too few, too few sites, unpaired, vague"
-}
-
-fn rule_on(ids: [Text], edit rng: random.Rng) {
-  answers: List<Str> = [`["stoat"]`, `["rat"]`, `["rat","stoat"]`, "[]"]
-  for id in ids {
-    answer = answers[rng.below(answers.size)]
-    Peers.labels.push(label(Peers.labels.size, id, "eru", "expert", july(30, "19:00"), answer))
-  }
-}
-
-// This knows none of the program's rules, and only compares two runs.
-test "settling pictures only narrows a comparison, and review.csv is enough to close it" (
-  seed: u32,
-) {
-  set_time_limit(120s)
-  world = model.World.with_two_periods(seed)
-  options = "{world.options()} --species stoat --species rat"
-  with Peers = world.servers(seed) {
-    with_servers(() => {
-      expect run_command("first {options}").exit_code == 0
-
-      var rng = random.new(seed)
-      follows_list = each(false, true)
-      ids = if follows_list {
-        fields_of("review", "first").map(row => row[1])
-      } else {
-        world.unsettled_ids().filter(_ => rng.below(3) > 0)
-      }
-
-      rule_on(ids, edit rng)
-      expect run_command("second {options}").exit_code == 0
-
-      sites_after = fields_of("change-by-site", "second")
-      for i, was in fields_of("change-by-site", "first") {
-        now = sites_after[i]
-        expect now[..3] == was[..3]
-        for column in [3, 5] {
-          nested = [was[column], now[column], now[column + 1], was[column + 1]]
-          expect nested.map(text => text.to_int() else panic("it's a count")).is_sorted()
-        }
-
-        expect was[7] == "open" or now[7] == was[7]
-        expect not (follows_list and now[7] == "open")
-      }
-
-      verdicts_after = fields_of("change", "second")
-      for i, was in fields_of("change", "first") {
-        expect was[10] == "needs review" or verdicts_after[i][10] == was[10]
-      }
-    })
-  }
-}
-
-test "the model's worlds have every kind of cell, even as the clocks or the year change" {
-  set_time_limit(120s)
-  worlds = List.filled_by(1000, seed => model.World(u32(seed)))
-  for night in model.odd_nights {
-    cells = worlds
-      .filter(world => world.dates.has(night))
-      .flat_map(world => world.cells([night], "stoat"))
-    for kind in [
-      "0", "2", "continued", "dead", "no camera", "unchecked", "unreviewed", "seen (dead)",
-    ] {
-      expect cells.has(kind)
-    }
-  }
 }
