@@ -68,8 +68,8 @@ test "a picture that wasn't on a dead camera's card doesn't bring it to life" {
     == [:doubted(:unreviewed, false), :doubted(:dead, true)]
 }
 
-test "pictures that were uploaded twice don't make up for one that's missing" {
-  // The card had three pictures. Its first two are here twice, and the second night's isn't here.
+test "a card's nights don't count if the server has more pictures than it had" {
+  // The card had three pictures, and the server has four: its first two, under two ids each.
   var twice = camera("a", "ridge", [60, 61], on_card: 3)
   twice.photos.append(camera("b", "ridge", [60, 61]).photos)
   found = survey_with_stoats([twice], ["a60", "a61", "b60", "b61"])

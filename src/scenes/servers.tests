@@ -133,28 +133,11 @@ test "whatever the timeout, each server's pages are read just if they arrive wit
 
 // ## Retries and long lists
 
-test "a 408 doesn't end the run" {
-  add_sample()
-  Peers.labels_refusals = [408]
-  with_servers(() => expect run_command(week) == CommandResult { stdout: summary })
-}
-
-// Makes the list of labels over a hundred pages long, without changing the results. An expert has
-// ruled on this picture.
-fn lengthen_labels() {
-  for _ in 0..200 { add_label(vote("p3", "cy", "[]")) }
-}
-
-test "a long list is read from a server that refuses each page once" {
-  add_sample()
-  lengthen_labels()
-  Peers.labels_refusals = [503]
-  with_servers(() => expect run_command(week) == CommandResult { stdout: summary })
-}
-
 test "every page gets its five tries, however many the pages before it took" {
   add_sample()
-  lengthen_labels()
+
+  // These make the list over a hundred pages long. An expert has ruled on their picture.
+  for _ in 0..200 { add_label(vote("p3", "cy", "[]")) }
   Peers.labels_refusals = List.filled(each(1..=4), each(408, 429, 500, 502, 503, 504))
   with_servers(() => expect run_command(week) == CommandResult { stdout: summary })
 }
