@@ -7,11 +7,11 @@ pub shared type Servers {
   pub deployments: List<Text> = [],
   pub pictures: List<Text> = [],
   pub labels: List<Text> = [],
+  pub pages_after_labels: List<List<Text>> = [],  // The list goes on with these, just as they are.
   pub page_size: Size = 2,
   pub cameras_delay: Duration = 0s,
   pub labels_delay: Duration = 0s,
   pub labels_refusals: List<u16> = [],  // Each page of labels gets these statuses before it's sent.
-  pub labels_pages: List<List<Text>> = [],  // If there are any, they're sent in place of `labels`.
   pub labels_calls: Size = 0,
 }
 
@@ -35,27 +35,29 @@ pub Servers is Peers {
 }
 
 fn Servers.cameras_page(self, records: [Text], request: PeerRequest) -> FakeResponse {
-  FakeResponse { ..page(records, @page_size, request), delay_ms: @cameras_delay.ms() }
+  FakeResponse { ..@page(records, [], request), delay_ms: @cameras_delay.ms() }
 }
 
 fn Servers.labels_page(edit self, request: PeerRequest) -> FakeResponse {
   attempt = @labels_calls % (@labels_refusals.size + 1)
   @labels_calls += 1
   if @labels_refusals.get(attempt) is some(status) { return FakeResponse { status } }
-  if not @labels_pages.is_empty() { return given_page(@labels_pages, request) }
-  FakeResponse { ..page(@labels, @page_size, request), delay_ms: @labels_delay.ms() }
+  FakeResponse { ..@page(@labels, @pages_after_labels, request), delay_ms: @labels_delay.ms() }
 }
 
-// Each page begins with the last record of the one before, as when a list grows while it's read.
-fn page(records: [Text], size: Size, request: PeerRequest) -> FakeResponse {
-  start = (request.query.get("cursor") else "0").to_int() else return FakeResponse { status: 400 }
-  end = min(start + size, records.size)
-  FakeResponse { body: page_text(records[max(start - 1, 0)..end], end, records.size) }
-}
-
-fn given_page(pages: [List<Text>], request: PeerRequest) -> FakeResponse {
+// A cursor is a page's index. Each page of `records` begins with the last record of the one before,
+// as when a list grows while it's read.
+fn Servers.page(
+  self,
+  records: [Text],
+  pages_after: [List<Text>],
+  request: PeerRequest,
+) -> FakeResponse {
   index = (request.query.get("cursor") else "0").to_int() else return FakeResponse { status: 400 }
-  FakeResponse { body: page_text(pages[index], index + 1, pages.size) }
+  page_count = max(1, records.size.ceil_div(@page_size))
+  (start, end) = (max(index * @page_size - 1, 0), min((index + 1) * @page_size, records.size))
+  items = if index < page_count { records[start..end] } else { pages_after[index - page_count] }
+  FakeResponse { body: page_text(items, index + 1, page_count + pages_after.size) }
 }
 
 // The page is the last if its `cursor` has reached `end`.

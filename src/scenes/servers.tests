@@ -147,9 +147,9 @@ test "a list is given up on once 1,000 pages bring nothing new, unless it ends t
   add_sample()
   (idle, has_more, is_read) = each((999, true, true), (1000, false, true), (1000, true, false))
   filler: List<Text> = each([], [Peers.labels[0]])
-  Peers.labels_pages = [Peers.labels] + List.filled(idle, filler)
+  Peers.pages_after_labels = List.filled(idle, filler)
   if has_more {
-    Peers.labels_pages.push([ruling("p4", `["stoat"]`).record()])
+    Peers.pages_after_labels.push([ruling("p4", `["stoat"]`).record()])
   }
 
   with_servers(() => {
