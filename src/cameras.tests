@@ -1,4 +1,4 @@
-fn hour(n: Int) -> Moment { Moment.epoch() + 1h * n }
+import ./test_times { hour }
 
 fn service(at: Int, found: Finding, pictures: Size) -> Service {
   Service { at: hour(at), found, pictures }
@@ -17,7 +17,7 @@ fn history_of(take services: List<Service>, photos: [Photo], is_removed: Bool = 
   deployment = Deployment { site: "ridge", start: hour(0), services, is_removed }
   deployment.spans(photos)
     .filter(span => span.period.start < span.period.end)
-    .map(span => "{span.state.name} from {span.period.start.seconds() / 3600}")
+    .map(span => "{span.state.name} from {(span.period.start - hour(0)) / 1h}")
     .join(", ")
 }
 

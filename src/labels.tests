@@ -1,14 +1,16 @@
+import ./test_times { minute }
+
 const stoat: Answer = ["stoat"]
 const rat: Answer = ["rat"]
 const nothing: Answer = []
 
 // A label's id is its minute.
-fn vote(minute: Int, person: Str, answer: Answer?) -> Label {
-  Label { id: minute, person, role: :volunteer, at: Moment.epoch() + 1m * minute, answer }
+fn vote(id: Int, person: Str, answer: Answer?) -> Label {
+  Label { id, person, role: :volunteer, at: minute(id), answer }
 }
 
-fn ruling(minute: Int, person: Str, answer: Answer?) -> Label {
-  Label { ..vote(minute, person, answer), role: :expert }
+fn ruling(id: Int, person: Str, answer: Answer?) -> Label {
+  Label { ..vote(id, person, answer), role: :expert }
 }
 
 test "agreement takes a quorum, and two thirds of the answers" {

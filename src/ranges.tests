@@ -1,8 +1,5 @@
-import ./timeline { Period, Timeline }
-
-fn minute(n: Int) -> Moment { Moment.epoch() + 1m * n }
-
-fn minutes(start: Int, end: Int) -> Period { Period { start: minute(start), end: minute(end) } }
+import ./test_times { minute, minutes }
+import ./timeline { Timeline }
 
 // The minutes from 0 to 200 count, and so do those from 300 to 400.
 fn stoat_range(stoats: [Int], unsettled: [Int]) -> (Int, Int) {

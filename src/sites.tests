@@ -1,10 +1,7 @@
 import ./labels { Answer }
+import ./test_times { hour, hours }
 
 const stoat: Answer = ["stoat"]
-
-fn hour(n: Int) -> Moment { Moment.epoch() + 1h * n }
-
-fn hours(start: Int, end: Int) -> Period { Period { start: hour(start), end: hour(end) } }
 
 fn span(start: Int, end: Int, state: cameras.State) -> Span {
   Span { period: hours(start, end), state }

@@ -1,8 +1,6 @@
-// In July, New Zealand's noon is midnight in UTC, so hour 0 begins the first night.
-const first_night = time.Date { year: 2026, month: 7, day: 1 }
-const second_night = time.Date { year: 2026, month: 7, day: 2 }
+import ./test_times { first_night, minute }
 
-fn minute(n: Int) -> Moment { first_night.start_of_day() + 1m * n }
+const second_night = time.Date { year: 2026, month: 7, day: 2 }
 
 // Returns a camera that worked for both nights. Each photo's id is its camera and its minute.
 fn camera(id: Str, site: Str, photos: [Int], on_card: Size? = none) -> Camera {

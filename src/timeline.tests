@@ -1,6 +1,4 @@
-fn minute(n: Int) -> Moment { Moment.epoch() + 1m * n }
-
-fn minutes(start: Int, end: Int) -> Period { Period { start: minute(start), end: minute(end) } }
+import ./test_times { minute, minutes }
 
 test "a period has its start, but not its end" {
   line = Timeline([minute(20), minute(10), minute(15), minute(10), minute(9)])

@@ -1,6 +1,7 @@
+import ./test_times { minute }
+
 fn start_minutes(sightings: [Int]) -> List<Int> {
-  times = sightings.map(minute => Moment.epoch() + 1m * minute)
-  starts(Timeline(times), 30m).times.map(at => at.seconds() / 60)
+  starts(Timeline(sightings.map(n => minute(n))), 30m).times.map(at => (at - minute(0)) / 1m)
 }
 
 test start_minutes {
