@@ -86,17 +86,3 @@ fn group_by_picture(records: Map<Int, LabelRecord>) -> Map<Text, List<Label>> {
 
   by_picture
 }
-
-// Such a label stays its author's latest, so they can't correct it.
-pub fn warning_about_future(by_picture: Map<Text, List<Label>>, began: Moment) -> Text? {
-  var ids = List<Int>()
-  for _, given in by_picture {
-    for label in given {
-      if label.at - began > 24h { ids.push(label.id) }
-    }
-  }
-
-  lowest = try ids.min()
-  "{ids.size.with_noun("label is", "labels are")} dated more than 24 hours in the future, "
-    + "and can't be corrected by a new label: the lowest id is {lowest}"
-}

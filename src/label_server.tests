@@ -28,12 +28,3 @@ test "a blank names no species, and isn't a vote for no animal" {
 test "a label with no \"species\" isn't taken for \"can't tell\"" {
   expect read_label(`"Species": ["stoat"]`) fails pages.Failure.unreadable(_)
 }
-
-test "a label is only in the future if it's more than 24 hours after the run began" {
-  label = read_label(`"species": []`)
-  by_picture = Map<Text, List<Label>>.of_pairs([("p1", [label])])
-  expect warning_about_future(by_picture, label.at - 24h) is none
-  expect warning_about_future(by_picture, label.at - 24h - 1us)
-    == "1 label is dated more than 24 hours in the future, "
-      + "and can't be corrected by a new label: the lowest id is 1"
-}

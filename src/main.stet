@@ -18,9 +18,11 @@ import ./label_server
 import ./labels { Quorum, Rules }
 import ./occasions
 import ./pages
+import ./pairs
 import ./report { Report }
 import ./survey { Survey }
 import ./visits { Gap }
+import ./warnings
 
 type SpeciesName = Text where not label_server.species_key(it).is_empty(), "can't be blank"
 
@@ -76,6 +78,11 @@ fn Options.rules(self) -> Rules {
   Rules { quorum: @quorum, vague: label_server.species_keys(@vague) }
 }
 
+// Returns the species that get a table.
+fn Options.reported_species(self, found: Survey) -> List<Text> {
+  if @species.is_empty() { found.species } else { label_server.species_keys(@species) }
+}
+
 table Problem   | exit_code: u8 {
   contradictory | 1
   bad_setup     | 2
@@ -109,20 +116,21 @@ fn connect(timeout: pages.Timeout) -> (web.Client, web.Client) {
   (cameras_api, labels_api)
 }
 
-fn read_survey(options: Options, began: Moment) -> Survey {
+// Returns the survey, and the warnings about the records that it was made from.
+fn read_survey(options: Options, began: Moment) -> (Survey, List<Text>) {
   // The survey is of all that both servers sent, with the options that were given.
   claim if succeeds {
     last camera_server.read returned cameras
       and last label_server.read returned labels_by_photo
-      and result == Survey(cameras, labels_by_photo, options.rules(), options.first, options.last)
+      and result.0 == Survey(cameras, labels_by_photo, options.rules(), options.first, options.last)
   }
 
   // A label whose picture isn't listed always gets its warning.
   claim if succeeds {
     last camera_server.read returned cameras
       and last label_server.read returned labels_by_photo
-      and if survey.warning_about_unlisted(cameras, labels_by_photo) is some(warning) {
-        warn(warning) called
+      and every warning in warnings.unlisted_labels(cameras, labels_by_photo) {
+        result.1.has(warning)
       }
   }
 
@@ -134,10 +142,18 @@ fn read_survey(options: Options, began: Moment) -> Survey {
     () => camera_server.read(cameras_api) catch e { fail server_failure("camera server", e) },
     () => label_server.read(labels_api) catch e { fail server_failure("label server", e) },
   )
-  if label_server.warning_about_future(labels_by_photo, began) is some(warning) { warn(warning) }
-  if survey.warning_about_unlisted(cameras, labels_by_photo) is some(warning) { warn(warning) }
 
-  Survey(cameras, labels_by_photo, options.rules(), options.first, options.last)
+  about_records = warnings.about_records(cameras, labels_by_photo, began)
+  found = Survey(cameras, labels_by_photo, options.rules(), options.first, options.last)
+  (found, about_records)
+}
+
+// This spares the user a long download that couldn't be saved.
+fn refuse_if_taken(folder: Path) {
+  is_taken = io.exists(folder) catch e { fail Failure { problem: :not_saved, message: "{e}" } }
+  if is_taken {
+    fail Failure { problem: :bad_setup, message: "{folder} already exists" }
+  }
 }
 
 // The folder appears whole or not at all, so it never mixes two runs' tables.
@@ -154,59 +170,49 @@ fn run(options: Options) {
   claim before save(_, _) { pages.read_all never failed }
 
   // What's saved is the report on that survey.
-  claim before Report.new(reported, _, gap, against, occasion) {
-    last read_survey(options, _) returned found
+  claim before Report.new(reported, _, gap, paired, occasion) {
+    last read_survey(options, _) returned (found, _)
       and identical(reported, found)
       and gap == options.gap
-      and against == options.against
+      and identical(paired, options.against.map(first => pairs.paired_sites(found, first)))
       and occasion == options.occasion
-  }
-
-  // A settled name that gets no table always gets its warning.
-  claim before Report.new(reported, all_species, _, _, _) {
-    if reported.warning_about_names(all_species) is some(warning) { warn(warning) called }
   }
 
   claim before save(_, files) { last Report.new returned results and files == results.files }
 
+  // Each warning about the records is given, and a settled name that gets no table gets its own.
+  claim before Report.new(reported, all_species, _, _, _) {
+    last read_survey returned (_, about_records)
+      and every warning in about_records { warn(warning) called }
+      and every warning in warnings.other_species(reported, all_species) { warn(warning) called }
+  }
+
   began = Clock.now()
-
-  // This spares the user a long download that couldn't be saved.
   folder = options.folder.path()
-  is_taken = io.exists(folder) catch e { fail Failure { problem: :not_saved, message: "{e}" } }
-  if is_taken {
-    fail Failure { problem: :bad_setup, message: "{folder} already exists" }
-  }
+  refuse_if_taken(folder)
 
-  found = read_survey(options, began)
-  for warning in found.warnings { warn(warning) }
+  (found, about_records) = read_survey(options, began)
+  all_species = options.reported_species(found)
+  paired = options.against.map(first => pairs.paired_sites(found, first))
+  about_tables = warnings.about_tables(found, all_species, options.occasion, paired)
+  warn_of_all(about_records + about_tables)
 
-  asked = label_server.species_keys(options.species)
-  for name in asked {
-    if not found.species.has(name) { warn("no settled picture shows \"{name}\"") }
-  }
-
-  if options.occasion is some(length) {
-    spare = occasions.left_over(found.dates.size, length)
-    if spare > 0 {
-      warn("{spare.with_noun("night was", "nights were")} left over, too few for an occasion")
-    }
-  }
-
-  all_species = if asked.is_empty() { found.species } else { asked }
-  if all_species.is_empty() {
-    warn("no species gets a table, since no picture is settled as an animal")
-  }
-
-  if found.warning_about_names(all_species) is some(warning) { warn(warning) }
-
-  results = Report(found, all_species, options.gap, options.against, options.occasion)
-  if results.warning is some(warning) { warn(warning) }
+  results = Report(found, all_species, options.gap, paired, options.occasion)
   save(folder, results.files) catch e {
     fail Failure { problem: :not_saved, message: "can't save the tables: {e.operator_message()}" }
   }
 
   for line in results.summary.lines() { Console.print(line) }
+}
+
+fn warn_of_all(messages: [Text]) {
+  claim every message in messages { warn(message) called }
+
+  for i, message in messages {
+    invariant every done in messages[..i] { warn(done) called }
+
+    warn(message)
+  }
 }
 
 fn warn(message: Str) { Log.line("nights: warning: {system.unquoted_line(message)}") }

@@ -136,14 +136,6 @@ fn PairedSite.new(name: Str, site: Site, earlier: [Period]) -> PairedSite {
   }
 }
 
-pub fn warning_about_cameras(paired: [PairedSite]) -> Text? {
-  counts = paired.map(site => site.unequal).filter(count => count > 0)
-  if counts.is_empty() { return none }
-  "left out {counts.sum().with_noun("pair", "pairs")} of nights "
-    + "at {counts.size.with_noun("site", "sites")}, "
-    + "for having different numbers of cameras at their midnights"
-}
-
 pub fn PairedSite.compare(self, species: Str, gap: Gap) -> SiteResult {
   claim result.pairs == @after.periods.size
   claim result.before.is_exact(ranges.candidates_in(@pictures, species), @before, gap)

@@ -4,10 +4,9 @@ import csv
 import sha256
 import time { Date, YearMonth }
 import unicode
-import ./calendar { NightDate }
 import ./changes
 import ./occasions { Detection }
-import ./pairs
+import ./pairs { PairedSite }
 import ./rates
 import ./sites { Cell, Doubt }
 import ./survey { Survey }
@@ -15,8 +14,8 @@ import ./visits
 
 pub data File { name: Text, text: Text }
 
-// `summary` and `warning` are for the terminal.
-pub data Report { files: List<File>, summary: Text, warning: Text? = none }
+// `summary` is for the terminal.
+pub data Report { files: List<File>, summary: Text }
 
 pub type Row = List<Text>
 
@@ -31,19 +30,19 @@ const rate_columns: Row = [
   "unwatched_nights",
 ]
 
-// `against` is the first night of an earlier period to compare with. `occasion` is how many nights
+// `paired` is the sites to compare with an earlier period. `occasion` is how many nights
 // each column of a detection history has.
 pub fn Report.new(
   found: Survey,
   all_species: [Text],
   gap: visits.Gap,
-  against: NightDate? = none,
+  paired: List<PairedSite>? = none,
   occasion: occasions.Length? = none,
 ) -> Report {
   // Each species has its own table, and its rates are made from that table's cells.
   claim result.files.size
     == all_species.size * (if occasion is none { 1 } else { 2 })
-      + if against is none { 3 } else { 6 }
+      + if paired is none { 3 } else { 6 }
   claim every i, species in all_species {
     result.files[i]
       == csv_file(file_name("nights-", species), night_rows(found, grid_of(found, species, gap)))
@@ -107,14 +106,13 @@ pub fn Report.new(
   }
 
   summary = unicode.format_table(totals, [:left, :right, :right, :right, :right, :right])
-  earlier = against else return Report { files, summary }
+  paired_sites = paired else return Report { files, summary }
 
-  compared = comparison(found, all_species, gap, earlier)
-  Report { ..compared, files: files + compared.files, summary: summary + "\n" + compared.summary }
+  compared = comparison(paired_sites, all_species, gap)
+  Report { files: files + compared.files, summary: summary + "\n" + compared.summary }
 }
 
-fn comparison(found: Survey, all_species: [Text], gap: visits.Gap, against: NightDate) -> Report {
-  paired = pairs.paired_sites(found, against)
+fn comparison(paired: [PairedSite], all_species: [Text], gap: visits.Gap) -> Report {
   tables = changes.Tables(paired, all_species, gap)
   Report {
     files: [
@@ -126,7 +124,6 @@ fn comparison(found: Survey, all_species: [Text], gap: visits.Gap, against: Nigh
       tables.overall,
       [unicode.Align.left] + List.filled(9, unicode.Align.right),
     ),
-    warning: pairs.warning_about_cameras(paired),
   }
 }
 

@@ -21,7 +21,6 @@ fn sample_report(creek: Str = "creek") -> Report {
     dates: first.through(last),
     sites: [(creek, Site(nights, [], [], [])), ("ridge", Site(nights, [], spans, pictures))],
     species: [],
-    warnings: [],
   }
 
   Report(found, ["rat", "stoat"], 30m)
@@ -65,7 +64,7 @@ test "each month's rate is from its own nights, through a leap day and two new y
   }
 
   site = Site(nights, [], spans, pictures)
-  found = Survey { dates, sites: [("ridge", site)], species: [], warnings: [] }
+  found = Survey { dates, sites: [("ridge", site)], species: [] }
   expect Report(found, ["stoat"], 30m).lines("rates-by-month.csv")[1..] == [
     "stoat,2023-12,0,2,0.00,0,0",
     "stoat,2024-01,1,31,3.23,0,0",

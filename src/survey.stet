@@ -74,7 +74,6 @@ pub data Survey {
   dates: List<time.Date>,
   sites: List<(Text, Site)>,  // These are sorted by name.
   species: List<Text>,        // Every species in a settled picture, of any date, sorted.
-  warnings: List<Text>,       // What someone could put right in the records.
 }
 
 // The spans cover just the times when the site had a camera, and doubt just those when one of its
@@ -147,7 +146,7 @@ pub fn Survey.new(
   claim every name: Text { result.species.has(name) == was_seen(name, result.sites) }
 
   nights = calendar.nights(first, last)
-  var records = Map<Text, SiteRecords>(), warnings = List<Text>()
+  var records = Map<Text, SiteRecords>()
   for i, camera in all_cameras {
     invariant every name: Text {
       records.has(name) == all_cameras[..i].any(done => done.deployment.site == name)
@@ -158,8 +157,6 @@ pub fn Survey.new(
     invariant every name, site in records {
       are_pictures_of(name, site.pictures, all_cameras[..i], labels_by_photo, rules)
     }
-
-    warnings.append(camera.problems().map(problem => "deployment {camera.id}: {problem}"))
 
     edit site = records.get_or_insert(camera.deployment.site, SiteRecords {})
     site.stays.push(camera.deployment.period())
@@ -172,7 +169,7 @@ pub fn Survey.new(
   })
 
   species = species_at(named_sites)
-  Survey { dates: first.through(last), sites: named_sites, species, warnings }
+  Survey { dates: first.through(last), sites: named_sites, species }
 }
 
 type SiteRecords { stays: List<Period> = [], spans: List<Span> = [], pictures: List<Picture> = [] }
@@ -201,75 +198,3 @@ fn species_at(named_sites: [(Text, Site)]) -> List<Text> {
 
   species.keys().sorted()
 }
-
-// `reported` is the species that get a table. Any other name may be a misspelling of one of them.
-pub fn Survey.warning_about_names(self, reported: [Text]) -> Text? {
-  claim (result is none) == every name in @species { reported.has(name) }
-
-  others = @species.filter(name => not reported.has(name))
-  if others.is_empty() { return none }
-  "these settled names get no table, and are counted as other species: "
-    + others.map(name => "\"{name}\"").join(", ")
-}
-
-spec fn is_listed(id: Text, all_cameras: [Camera]) -> Bool {
-  all_cameras.any(camera => camera.photos.any(photo => photo.id == id))
-}
-
-// Such a label's picture may be a real one, whose id was mistyped.
-pub fn warning_about_unlisted(all_cameras: [Camera], labels_by_photo: LabelsByPhoto) -> Text? {
-  claim (result is none)
-    == every id, given in labels_by_photo { given.is_empty() or is_listed(id, all_cameras) }
-
-  var listed = Set<Text>()
-  for i, camera in all_cameras {
-    for j, photo in camera.photos {
-      invariant every id: Text {
-        listed.has(id)
-          == (is_listed(id, all_cameras[..i]) or camera.photos[..j].any(done => done.id == id))
-      }
-
-      listed.add(photo.id)
-    }
-  }
-
-  var ignored = List<(Int, Text)>()
-  for id, given in labels_by_photo {
-    if listed.has(id) { continue }
-    for label in given { ignored.push((label.id, id)) }
-  }
-
-  (lowest, picture) = try ignored.min()
-  "ignored {ignored.size.with_noun("label", "labels")} whose picture the camera server doesn't list: "
-    + "the lowest id is {lowest}, for picture \"{picture}\""
-}
-
-fn Camera.problems(self) -> List<Text> {
-  var problems = List<Text>()
-  strays = @photos.count(photo => photo.card is none and not @deployment.accepts(photo))
-  if strays > 0 {
-    problems.push("{left_out(strays)} dated when the camera wasn't at its site")
-  }
-
-  for card in @deployment.cards(@photos) {
-    name = "the card that went in at {time.Timestamp.of(card.period.start)}"
-    (uploaded, taken) = (card.uploaded.times.size, card.service.pictures)
-    counts = "the card had {taken}, and the server has {uploaded}"
-    if uploaded < taken { problems.push("pictures are missing from {name}: {counts}") }
-    if uploaded > taken {
-      problems.push("the server has more pictures than {name}: {counts}")
-    }
-
-    misdated = card.misdated_count()
-    if misdated > 0 {
-      problems.push(
-        "the clock was wrong for {name}: "
-          + "{left_out(misdated)} dated more than two hours outside its time"
-      )
-    }
-  }
-
-  problems
-}
-
-fn left_out(count: Size) -> Text { "left out {count.with_noun("picture", "pictures")}" }

@@ -1,9 +1,10 @@
 import ./test_times { first_night, minute }
+import ./warnings
 
 const second_night = time.Date { year: 2026, month: 7, day: 2 }
 
 // Returns a camera that worked for both nights. Each photo's id is its camera and its minute.
-fn camera(id: Str, site: Str, photos: [Int], on_card: Size? = none) -> Camera {
+pub fn camera(id: Str, site: Str, photos: [Int], on_card: Size? = none) -> Camera {
   pictures = on_card else photos.size
   services: List<cameras.Service> = [
     cameras.Service { at: minute(2 * 24 * 60), found: :working, pictures },
@@ -22,17 +23,19 @@ fn survey_with_stoats(all_cameras: [Camera], stoats: [Str]) -> Survey {
   Survey(all_cameras, rulings, Rules { quorum: 2 }, first_night, second_night)
 }
 
+fn warnings_about(all_cameras: [Camera]) -> List<Text> {
+  warnings.about_records(all_cameras, Map(), began: minute(0))
+}
+
 fn Survey.stoat_row(self, site: Size) -> List<sites.Cell> { @sites[site].1.row("stoat", 30m) }
 
 test "a stoat that passes two of a site's cameras makes one visit, but two sites make two" {
-  found = survey_with_stoats(
-    [camera("a", "ridge", [60]), camera("b", "creek", [61]), camera("c", "ridge", [62])],
-    ["a60", "b61", "c62"],
-  )
+  three = [camera("a", "ridge", [60]), camera("b", "creek", [61]), camera("c", "ridge", [62])]
+  found = survey_with_stoats(three, ["a60", "b61", "c62"])
   expect found.sites.map(named => named.0[..]) == ["creek", "ridge"]
   expect found.stoat_row(0) == [:counted(1), :counted(0)]
   expect found.stoat_row(1) == [:counted(1), :counted(0)]
-  expect found.species == ["stoat"] and found.warnings.is_empty()
+  expect found.species == ["stoat"] and warnings_about(three).is_empty()
 }
 
 test "a visit that crosses midnight counts once" {
@@ -46,9 +49,10 @@ test "a picture that nobody has labeled is unreviewed" {
 }
 
 test "a picture that a wrong clock moves out of the deployment leaves no absence behind" {
-  found = survey_with_stoats([camera("a", "ridge", [-5], on_card: 1)], ["a-5"])
+  slow = camera("a", "ridge", [-5], on_card: 1)
+  found = survey_with_stoats([slow], ["a-5"])
   expect found.stoat_row(0) == [:doubted(:unreviewed, false), :doubted(:unreviewed, false)]
-  expect found.warnings == [
+  expect warnings_about([slow]) == [
     "deployment a: left out 1 picture dated when the camera wasn't at its site",
     "deployment a: pictures are missing from the card that went in at 2026-07-01T00:00:00Z: "
       + "the card had 1, and the server has 0",
@@ -72,19 +76,8 @@ test "a card's nights don't count if the server has more pictures than it had" {
   twice.photos.append(camera("b", "ridge", [60, 61]).photos)
   found = survey_with_stoats([twice], ["a60", "a61", "b60", "b61"])
   expect found.stoat_row(0) == [:doubted(:unreviewed, true), :doubted(:unreviewed, false)]
-  expect found.warnings == [
+  expect warnings_about([twice]) == [
     "deployment a: the server has more pictures than the card that went in at 2026-07-01T00:00:00Z: "
       + "the card had 3, and the server has 4",
-  ]
-}
-
-test "a card with both a wrong count and a wrong clock gets a warning for each" {
-  var muddled = camera("a", "ridge", [-500, -121, -120], on_card: 5)
-  for edit photo in muddled.photos { photo.card = minute(2 * 24 * 60) }
-  expect survey_with_stoats([muddled], []).warnings == [
-    "deployment a: pictures are missing from the card that went in at 2026-07-01T00:00:00Z: "
-      + "the card had 5, and the server has 3",
-    "deployment a: the clock was wrong for the card that went in at 2026-07-01T00:00:00Z: "
-      + "left out 2 pictures dated more than two hours outside its time",
   ]
 }
