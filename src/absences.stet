@@ -3,9 +3,9 @@
 import ./calendar { NightDate }
 import ./cameras { Service, Span }
 import ./labels { Rules }
-import ./report
 import ./sites { Picture }
 import ./survey { Camera, LabelsByPhoto, Survey, status_of }
+import ./tables/night_table { grid_of, night_rows }
 import ./timeline { Period }
 import ./visits { Gap }
 
@@ -98,10 +98,10 @@ pub proof fn zero_means_absent(
   require site_index < found.sites.size and column < found.dates.size
 
   // A run that crashes saves no table.
-  require report.night_rows(found, report.grid_of(found, species, gap)) returns _
+  require night_rows(found, grid_of(found, species, gap)) returns _
   require settling_returns(all_cameras, labels_by_photo, rules)
 
-  spec rows = report.night_rows(found, report.grid_of(found, species, gap))
+  spec rows = night_rows(found, grid_of(found, species, gap))
   spec row = rows[1 + site_index]
   spec site = found.sites[site_index].1
   spec night = site.nights[column]

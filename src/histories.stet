@@ -3,9 +3,10 @@ import ./absences
 import ./calendar { NightDate }
 import ./labels { Rules }
 import ./occasions
-import ./report
 import ./sites { Picture }
 import ./survey { Camera, LabelsByPhoto, Survey, status_of }
+import ./tables/history_table { history_rows }
+import ./tables/night_table { grid_of, night_rows }
 import ./timeline { Period }
 import ./visits { Gap }
 
@@ -46,14 +47,14 @@ pub proof fn history_follows_the_records(
   require site_index < found.sites.size and column < found.dates.size / length
 
   // A run that crashes saves no table.
-  require report.night_rows(found, report.grid_of(found, species, gap)) returns _
+  require night_rows(found, grid_of(found, species, gap)) returns _
   require occasions.split(found.dates.size, length) returns _
-  require report.history_rows(found, report.grid_of(found, species, gap), length) returns _
+  require history_rows(found, grid_of(found, species, gap), length) returns _
   require absences.settling_returns(all_cameras, labels_by_photo, rules)
 
-  spec rows = report.history_rows(found, report.grid_of(found, species, gap), length)
+  spec rows = history_rows(found, grid_of(found, species, gap), length)
   spec row = rows[1 + site_index]
-  spec night_row = report.night_rows(found, report.grid_of(found, species, gap))[1 + site_index]
+  spec night_row = night_rows(found, grid_of(found, species, gap))[1 + site_index]
   spec site = found.sites[site_index].1
   spec start = column * length
   claim row.size == 1 + found.dates.size / length and row[0] == night_row[0]
@@ -71,7 +72,7 @@ pub proof fn history_follows_the_records(
 
   spec occasion = occasions.split(found.dates.size, length)[column]
   prove occasion.start == start and occasion.end == start + length
-  spec cells = report.grid_of(found, species, gap)[site_index]
+  spec cells = grid_of(found, species, gap)[site_index]
   prove cells.size == found.dates.size
   prove (row[1 + column] == "1") == (occasion.detection(cells) is :seen)
   prove every i in start..start + length { (night_row[1 + i] == "0") == (cells[i] is :counted(0)) }

@@ -21,6 +21,7 @@ import ./pages
 import ./pairs
 import ./report { Report }
 import ./survey { Survey }
+import ./tables/csv_files { File }
 import ./visits { Gap }
 import ./warnings
 
@@ -157,7 +158,7 @@ fn refuse_if_taken(folder: Path) {
 }
 
 // The folder appears whole or not at all, so it never mixes two runs' tables.
-fn save(folder: Path, files: [report.File]) {
+fn save(folder: Path, files: [File]) {
   tree = system.TreeOptions { max_total_bytes: Size.largest(), mode: 0o666 }
   file_trees.save_tree_with(folder, tree, writer => {
     for file in files { writer.add_file(file.name, fill: add => add(file.text)) }

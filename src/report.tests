@@ -98,16 +98,3 @@ test "a name can't break a row, or run as a formula" {
   expect sample_report("a,b").lines("nights-rat.csv")[1].starts_with(`"a,b",no camera`)
   expect sample_report("=1+1").lines("nights-rat.csv")[1].contains("'=1+1")
 }
-
-test file_name {
-  "nights-", "kererū"         => "nights-kererū"
-  "nights-", "ship rat"       => "nights-ship rat"
-  "nights-", "stoat/weasel"   => "nights-stoat%2Fweasel"
-  "nights-", "stoat%2Fweasel" => "nights-stoat%252Fweasel"
-}
-
-test "a species' name is only cut if its file's name would be too long" {
-  (prefix, room) = each(("nights-", 244), ("detections-", 240))
-  expect file_name(prefix, "a".repeat(room)) == prefix + "a".repeat(room)
-  expect file_name(prefix, "a".repeat(room + 1)).starts_with(prefix + "a".repeat(room - 17) + "+")
-}

@@ -1,9 +1,9 @@
 // Lays out the tables that compare the survey's nights with an earlier period's.
-import ./labels { Holdup }
-import ./pairs { PairedSite }
-import ./report { Row }
-import ./verdicts { SiteResult, Verdict }
-import ./visits { Gap }
+import ../labels { Holdup }
+import ../pairs { PairedSite }
+import ../verdicts { SiteResult, Verdict }
+import ../visits { Gap }
+import ./layout { Row, row_of }
 
 // Each table begins with its headings.
 pub data Tables { by_site: List<Row>, overall: List<Row>, review: List<Row> }
@@ -12,8 +12,8 @@ const count_columns: Row = ["pairs", "before_fewest", "before_most", "after_fewe
 const verdict_columns: Row = ["fell", "rose", "same", "open", "verdict"]
 
 pub fn Tables.new(sites: [PairedSite], all_species: [Text], gap: Gap) -> Tables {
-  var by_site: List<Row> = [report.row_of(["species", "site"], count_columns + ["change"])]
-  var overall: List<Row> = [report.row_of(["species"], count_columns + verdict_columns)]
+  var by_site: List<Row> = [row_of(["species", "site"], count_columns + ["change"])]
+  var overall: List<Row> = [row_of(["species"], count_columns + verdict_columns)]
   var are_open = List.filled(sites.size, false)
   for species in all_species {
     results = sites.map(site => site.compare(species, gap))
@@ -29,7 +29,7 @@ pub fn Tables.new(sites: [PairedSite], all_species: [Text], gap: Gap) -> Tables 
 }
 
 fn site_row(species: Str, site: Str, found: SiteResult) -> Row {
-  report.row_of([species, site], count_texts([found]) + [copy found.change().name])
+  row_of([species, site], count_texts([found]) + [copy found.change().name])
 }
 
 fn overall_row(species: Str, results: [SiteResult]) -> Row {
@@ -41,7 +41,7 @@ fn overall_row(species: Str, results: [SiteResult]) -> Row {
     "{changes.count(change => change is :open)}",
     verdict_text(verdicts.verdict(changes)),
   ]
-  report.row_of([species], count_texts(results) + weighed)
+  row_of([species], count_texts(results) + weighed)
 }
 
 table verdict_text(verdict: Verdict) -> Str {
@@ -61,13 +61,13 @@ fn review_table(sites: [PairedSite], are_open: [Bool], gap: Gap) -> List<Row> {
 
   // The sort is stable, so ties stay in the order of their names.
   backlogs.sort_by(rows => rows.size)
-  [report.row_of(["site", "picture", "why"], [])] + backlogs.flatten()
+  [row_of(["site", "picture", "why"], [])] + backlogs.flatten()
 }
 
 fn review_rows(site: PairedSite, gap: Gap) -> List<Row> {
   site.to_review(gap).map(picture => {
     :unsettled(holdup) = picture.status else panic("only unsettled pictures are listed")
-    report.row_of([site.name, picture.id, holdup_text(holdup)], [])
+    row_of([site.name, picture.id, holdup_text(holdup)], [])
   })
 }
 
