@@ -179,7 +179,9 @@ fn run(options: Options) {
       and occasion == options.occasion
   }
 
-  claim before save(_, files) { last Report.new returned results and files == results.files }
+  claim before save(_, files) {
+    last Report.new returned results and files == results.into_files()
+  }
 
   // Each warning about the records is given, and a settled name that gets no table gets its own.
   claim before Report.new(reported, all_species, _, _, _) {
@@ -199,11 +201,12 @@ fn run(options: Options) {
   warn_of_all(about_records + about_tables)
 
   results = Report(found, all_species, options.gap, paired, options.occasion)
-  save(folder, results.files) catch e {
+  summary = results.summary()
+  save(folder, results.into_files()) catch e {
     fail Failure { problem: :not_saved, message: "can't save the tables: {e.operator_message()}" }
   }
 
-  for line in results.summary.lines() { Console.print(line) }
+  for line in summary.lines() { Console.print(line) }
 }
 
 fn warn_of_all(messages: [Text]) {

@@ -27,7 +27,8 @@ fn sample_report(creek: Str = "creek") -> Report {
 }
 
 fn Report.lines(self, name: Str) -> List<Text> {
-  file = @files.first_where(each_file => each_file.name == name) else panic("there's no {name}")
+  file =
+    @into_files().first_where(each_file => each_file.name == name) else panic("there's no {name}")
   file.text.trim_prefix("\u{feff}").lines().map(line => copy line)
 }
 
@@ -85,7 +86,7 @@ test "each month's rate is from its own nights, through a leap day and two new y
 
 test "each file begins with a byte-order mark and its columns' names" {
   columns = "visits,working_nights,visits_per_100_nights,unreviewed_nights,unwatched_nights"
-  expect sample_report().files.map(file => "{file.name}: {file.text.cut('\n').0}") == [
+  expect sample_report().into_files().map(file => "{file.name}: {file.text.cut('\n').0}") == [
     "nights-rat.csv: \u{feff}site,2026-07-30,2026-07-31,2026-08-01",
     "nights-stoat.csv: \u{feff}site,2026-07-30,2026-07-31,2026-08-01",
     "rates.csv: \u{feff}species,{columns}",

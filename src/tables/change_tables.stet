@@ -3,15 +3,16 @@ import ../labels { Holdup }
 import ../pairs { PairedSite }
 import ../verdicts { SiteResult, Verdict }
 import ../visits { Gap }
+import ./csv_files { File, csv_file }
 import ./layout { Row, row_of }
 
 // Each table begins with its headings.
-pub data Tables { by_site: List<Row>, overall: List<Row>, review: List<Row> }
+pub data ChangeTables { by_site: List<Row>, overall: List<Row>, review: List<Row> }
 
 const count_columns: Row = ["pairs", "before_fewest", "before_most", "after_fewest", "after_most"]
 const verdict_columns: Row = ["fell", "rose", "same", "open", "verdict"]
 
-pub fn Tables.new(sites: [PairedSite], all_species: [Text], gap: Gap) -> Tables {
+pub fn ChangeTables.new(sites: [PairedSite], all_species: [Text], gap: Gap) -> ChangeTables {
   var by_site: List<Row> = [row_of(["species", "site"], count_columns + ["change"])]
   var overall: List<Row> = [row_of(["species"], count_columns + verdict_columns)]
   var are_open = List.filled(sites.size, false)
@@ -25,7 +26,17 @@ pub fn Tables.new(sites: [PairedSite], all_species: [Text], gap: Gap) -> Tables 
     overall.push(overall_row(species, results))
   }
 
-  Tables { by_site, overall, review: review_table(sites, are_open, gap) }
+  ChangeTables { by_site, overall, review: review_table(sites, are_open, gap) }
+}
+
+pub fn ChangeTables.files(self) -> List<File> {
+  claim result.size == 3
+
+  [csv_file("change-by-site", @by_site), csv_file("change", @overall), csv_file("review", @review)]
+}
+
+pub fn ChangeTables.summary(self) -> Text {
+  layout.lined_up(@overall, words: ["species", "verdict"])
 }
 
 fn site_row(species: Str, site: Str, found: SiteResult) -> Row {

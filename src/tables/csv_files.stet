@@ -5,7 +5,9 @@ import sha256
 import unicode
 import ./layout { Row }
 
-pub data File { name: Text, text: Text }
+pub type File { pub readonly name: Text, pub readonly text: Text }
+  // No disk refuses a file for the length of its name.
+  claim @name.size <= 255
 
 // This is what's left of the 255 bytes that a file's name can have.
 const max_name_bytes = 255 - ".csv".size
@@ -30,6 +32,8 @@ pub fn file_name(prefix: Str, species: Str) -> Text {
 
 // Without the byte-order mark, Excel garbles the macrons in Māori names.
 pub fn csv_file(name: Str, rows: [Row]) -> File {
+  proved require name.size <= max_name_bytes
+
   claim result.name == "{name}.csv"
 
   var sheet = csv.Writer.for_people(',', line_ending: :lf)

@@ -1,8 +1,15 @@
 // Lays out a species' detection history, from the cells of its night table.
 import ../occasions { Detection }
 import ../survey { Survey }
+import ./csv_files { File, csv_file, file_name }
 import ./layout { Row, row_of }
 import ./night_table { Grid }
+
+pub fn history_file(species: Str, found: Survey, grid: Grid, length: occasions.Length) -> File {
+  claim result == csv_file(file_name("detections-", species), history_rows(found, grid, length))
+
+  csv_file(file_name("detections-", species), history_rows(found, grid, length))
+}
 
 pub fn history_rows(found: Survey, grid: Grid, length: occasions.Length) -> List<Row> {
   // Each cell is beside its own site's name, and under the date of its occasion's first night.

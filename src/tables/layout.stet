@@ -1,4 +1,5 @@
-// What every table is made of.
+// What every table is made of, and how one is lined up for the terminal.
+import unicode { Align }
 
 pub type Row = List<Text>
 
@@ -7,4 +8,13 @@ pub fn row_of(keys: [Str], values: [Text]) -> Row {
   claim every i, key in keys { result[i] == key }
 
   keys.map(key => copy key) + values
+}
+
+// The first row has the headings. The columns that `words` names go left, and the numbers go right.
+pub fn lined_up(rows: [Row], words: [Text]) -> Text {
+  unicode.format_table(rows, rows[0].map(heading => if words.has(heading) {
+    Align.left
+  } else {
+    Align.right
+  }))
 }

@@ -2,6 +2,7 @@
 import ../sites { Cell, Doubt }
 import ../survey { Survey }
 import ../visits
+import ./csv_files { File, csv_file, file_name }
 import ./layout { Row, row_of }
 
 // One species' cells, with a row for each of a survey's sites and a column for each of its dates.
@@ -12,6 +13,12 @@ pub fn grid_of(found: Survey, species: Str, gap: visits.Gap) -> Grid {
   claim every i, (_, site) in found.sites { result[i] == site.row(species, gap) }
 
   found.sites.map(named => named.1.row(species, gap))
+}
+
+pub fn night_file(species: Str, found: Survey, grid: Grid) -> File {
+  claim result == csv_file(file_name("nights-", species), night_rows(found, grid))
+
+  csv_file(file_name("nights-", species), night_rows(found, grid))
 }
 
 pub fn night_rows(found: Survey, grid: Grid) -> List<Row> {

@@ -4,6 +4,7 @@ import ../months { columns_by_month }
 import ../rates
 import ../sites { Cell }
 import ../survey { Survey }
+import ./csv_files { File, csv_file }
 import ./layout { Row, row_of }
 import ./night_table { Grid }
 
@@ -15,11 +16,37 @@ const rate_columns: Row = [
   "unwatched_nights",
 ]
 
-pub fn rate_table(keys: [Str], take rows: List<Row>) -> List<Row> {
-  claim result == [row_of(keys, rate_columns)] + old rows
+// These are the rows below each table's headings.
+pub data RateTables { overall: List<Row> = [], by_site: List<Row> = [], by_month: List<Row> = [] }
 
-  rows.insert(0, row_of(keys, rate_columns))
-  rows
+pub fn RateTables.add(edit self, species: Str, found: Survey, grid: Grid) {
+  @overall.push(overall_row(species, grid))
+  @by_site.append(site_rows(species, found, grid))
+  @by_month.append(month_rows(species, found.dates, grid))
+}
+
+pub fn RateTables.files(self) -> List<File> {
+  claim result == [
+    csv_file("rates", with_headings(["species"], @overall)),
+    csv_file("rates-by-site", with_headings(["species", "site"], @by_site)),
+    csv_file("rates-by-month", with_headings(["species", "month"], @by_month)),
+  ]
+
+  [
+    csv_file("rates", with_headings(["species"], @overall)),
+    csv_file("rates-by-site", with_headings(["species", "site"], @by_site)),
+    csv_file("rates-by-month", with_headings(["species", "month"], @by_month)),
+  ]
+}
+
+pub fn RateTables.summary(self) -> Text {
+  layout.lined_up(with_headings(["species"], @overall), words: ["species"])
+}
+
+fn with_headings(keys: [Str], rows: [Row]) -> List<Row> {
+  claim result == [row_of(keys, rate_columns)] + rows
+
+  [row_of(keys, rate_columns)] + rows
 }
 
 pub fn overall_row(species: Str, grid: Grid) -> Row {
