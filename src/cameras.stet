@@ -224,6 +224,11 @@ pub fn Deployment.spans(self, photos: [Photo]) -> List<Span> {
     }
   }
 
+  // Nor is any part in two spans, so a site's spans say how many cameras it had.
+  claim every at: Moment {
+    result.count(span => span.period.has(at)) == Int(@period().has(at))
+  }
+
   var spans = List<Span>()
   proof all_are_in_order(@services)
   for done, card in @cards(photos) {
@@ -231,7 +236,29 @@ pub fn Deployment.spans(self, photos: [Photo]) -> List<Span> {
       if @start <= at < @left_before(done) { spans.any(span => span.period.has(at)) }
     }
 
+    invariant every at: Moment {
+      spans.count(span => span.period.has(at)) == Int(@start <= at < @left_before(done))
+    }
+
+    invariant every span in spans {
+      every at: Moment {
+        if span.period.has(at) { (span.state is :working) == was_working(at, self, photos) }
+      }
+    }
+
     died = alive_until(card.period.start, card.service, card.uploaded)
+
+    // Only this card has a say in whether the camera worked during its time.
+    spec on_card = times_on(@card(done), photos)
+    prove (card.state() is :working)
+      == (on_card.size == card.service.pictures
+        and on_card.all(taken => is_near(taken, card.period)))
+    prove every at: Moment {
+      if card.period.has(at) {
+        was_working(at, self, photos) == (at < died and card.state() is :working)
+      }
+    }
+
     spans.push(Span { period: Period { start: card.period.start, end: died }, state: card.state() })
     spans.push(Span { period: Period { start: died, end: card.period.end }, state: :dead })
   }

@@ -21,7 +21,7 @@ spec fn were_watched(night: Period, partner: Period, site: Site) -> Bool {
 }
 
 spec fn had_equal_cameras(night: Period, partner: Period, site: Site) -> Bool {
-  survey.stays_at(night.start + 12h, site.stays) == survey.stays_at(partner.start + 12h, site.stays)
+  sites.spans_at(night.start + 12h, site.spans) == sites.spans_at(partner.start + 12h, site.spans)
 }
 
 // Those of `nights` before `end` that can be compared with their partners.
@@ -116,10 +116,11 @@ fn PairedSite.new(name: Str, site: Site, earlier: [Period]) -> PairedSite {
     invariant before == counted(earlier, site.nights, site, i)
     invariant after == counted(site.nights, earlier, site, i)
 
-    if not (site.is_watched(earlier[i]) and site.is_watched(night)) { continue }
+    cameras_before = site.cameras_watching(earlier[i]) else continue
+    cameras_after = site.cameras_watching(night) else continue
 
     // Two cameras see more visits than one, however many animals there are.
-    if site.cameras_at(calendar.midnight(earlier[i])) == site.cameras_at(calendar.midnight(night)) {
+    if cameras_before == cameras_after {
       before.push(earlier[i])
       after.push(night)
     } else {

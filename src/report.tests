@@ -19,7 +19,7 @@ fn sample_report(creek: Str = "creek") -> Report {
   pictures = [1, 5, 50].map(n => stoat_at(nights[0].start + 1h * n))
   found = Survey {
     dates: first.through(last),
-    sites: [(creek, Site(nights, [], [], [])), ("ridge", Site(nights, [], spans, pictures))],
+    sites: [(creek, Site(nights, [], [])), ("ridge", Site(nights, spans, pictures))],
     species: [],
   }
 
@@ -64,7 +64,7 @@ test "each month's rate is from its own nights, through a leap day and two new y
     pictures.push(stoat_at(nights[i].start))
   }
 
-  site = Site(nights, [], spans, pictures)
+  site = Site(nights, spans, pictures)
   found = Survey { dates, sites: [("ridge", site)], species: [] }
   expect Report(found, ["stoat"], 30m).lines("rates-by-month.csv")[1..] == [
     "stoat,2023-12,0,2,0.00,0,0",

@@ -114,8 +114,8 @@ proof fn same_pairs(
 ) {
   require survey.are_spans_of(site, old_site.spans, all_cameras)
     and survey.are_spans_of(site, new_site.spans, all_cameras)
-  require survey.are_stays_of(site, old_site.stays, all_cameras)
-    and survey.are_stays_of(site, new_site.stays, all_cameras)
+  require survey.has_a_span_for_each_camera(site, old_site.spans, all_cameras)
+    and survey.has_a_span_for_each_camera(site, new_site.spans, all_cameras)
   decreases end
 
   claim pairs.counted(nights, partners, old_site, end)

@@ -1,4 +1,5 @@
 // Decides what each night at one site says about a species.
+import ./calendar
 import ./cameras { Span }
 import ./labels { Status }
 import ./timeline { Period, Timeline }
@@ -29,6 +30,8 @@ pub spec fn was_watched(night: Period, spans: [Span]) -> Bool {
     if span.period.overlaps(night) { span.state is :working }
   }
 }
+
+pub spec fn spans_at(at: Moment, spans: [Span]) -> Int { spans.count(span => span.period.has(at)) }
 
 spec fn is_within_spans(night: Period, spans: [Span]) -> Bool {
   every at: Moment {
@@ -64,24 +67,41 @@ fn is_covered(night: Period, spans: [Span]) -> Bool {
   true
 }
 
+fn spans_during(night: Period, spans: [Span]) -> List<Span> {
+  claim every span in result { span.period.overlaps(night) }
+  claim was_watched(night, result) == was_watched(night, spans)
+  claim every at: Moment {
+    if night.has(at) { spans_at(at, result) == spans_at(at, spans) }
+  }
+
+  spans.filter(span => span.period.overlaps(night))
+}
+
+// Returns why the night can't be counted, whatever its pictures turn out to show.
+fn doubt_about_cameras(night: Period, during: [Span]) -> Doubt? {
+  proved require every span in during { span.period.overlaps(night) }
+
+  claim (result is none) == was_watched(night, during)
+
+  if during.any(span => span.state is :dead) { return :dead }
+  if not is_covered(night, during) { return :no_camera }
+  if during.any(span => span.state is :unchecked) { return :unchecked }
+  if during.any(span => span.state is :incomplete | :surplus | :misdated) { return :unreviewed }
+  none
+}
+
 fn doubt_about(night: Period, spans: [Span], unsettled: Timeline) -> Doubt? {
   claim (result is none)
     == (was_watched(night, spans) and every at in unsettled.times { not night.has(at) })
 
-  states = spans.filter(span => span.period.overlaps(night)).map(span => span.state)
-  if states.has(:dead) { return :dead }
-  if not is_covered(night, spans) { return :no_camera }
-  if states.has(:unchecked) { return :unchecked }
-  if states.any(state => state is :incomplete | :surplus | :misdated) { return :unreviewed }
-  if not unsettled.during(night).is_empty() { return :unreviewed }
-  none
+  if doubt_about_cameras(night, spans_during(night, spans)) is some(doubt) { return doubt }
+  if unsettled.during(night).is_empty() { none } else { :unreviewed }
 }
 
 // All of a site's cameras together, so that an animal which passes two of them makes one visit.
 pub type Site {
   pub readonly nights: List<Period>,
-  pub readonly stays: List<Period>,  // When each camera was here, in whatever state.
-  pub readonly spans: List<Span>,
+  pub readonly spans: List<Span>,  // Each instant is in one span for each camera that was here.
   pub readonly pictures: List<Picture>,
   doubts: List<Doubt?>,  // These are the same for every species, so they're worked out once.
 }
@@ -90,30 +110,31 @@ pub type Site {
     (@doubts[i] is none) == (was_watched(night, @spans) and was_reviewed(night, @pictures))
   }
 
-pub fn Site.new(nights: [Period], stays: [Period], spans: [Span], pictures: [Picture]) -> Site {
-  claim result.nights == nights and result.stays == stays
-  claim result.spans == spans and result.pictures == pictures
+pub fn Site.new(nights: [Period], spans: [Span], pictures: [Picture]) -> Site {
+  claim result.nights == nights and result.spans == spans and result.pictures == pictures
 
   unsettled =
     Timeline(pictures.filter(picture => picture.status is :unsettled(_)).map(picture => picture.at))
   Site {
     nights,
-    stays,
     spans,
     pictures,
     doubts: nights.map(night => doubt_about(night, spans, unsettled)),
   }
 }
 
-// Returns whether this would be a working night once every picture was settled. It needn't be one
-// of the site's own nights.
-pub fn Site.is_watched(self, night: Period) -> Bool {
-  claim result == was_watched(night, @spans)
+// Returns how many cameras the site had at midnight, if this would be a working night once every
+// picture was settled. It needn't be one of the site's own nights.
+pub fn Site.cameras_watching(self, night: Period) -> Size? {
+  require night.has(calendar.midnight(night))
 
-  doubt_about(night, @spans, unsettled: Timeline([])) is none
+  claim (result is not none) == was_watched(night, @spans)
+  claim if result is some(count) { count == spans_at(night.start + 12h, @spans) }
+
+  during = spans_during(night, @spans)
+  if doubt_about_cameras(night, during) is not none { return none }
+  during.count(span => span.period.has(calendar.midnight(night)))
 }
-
-pub fn Site.cameras_at(self, at: Moment) -> Size { @stays.count(stay => stay.has(at)) }
 
 fn Site.sightings(self, species: Str) -> Timeline {
   claim every at: Moment {

@@ -14,7 +14,7 @@ fn picture(at: Int, shows: Answer?) -> Picture {
 
 // Returns two nights of the stoat table. They meet at hour 24.
 fn stoat_row(spans: [Span], pictures: [Picture] = []) -> List<Cell> {
-  Site([hours(0, 24), hours(24, 48)], stays: [], spans: spans, pictures: pictures).row("stoat", 2h)
+  Site([hours(0, 24), hours(24, 48)], spans, pictures).row("stoat", 2h)
 }
 
 const watched = [span(0, 48, :working)]
@@ -76,4 +76,13 @@ test "a visit that runs into the next night counts once, and leaves no absence t
   expect stoat_row(watched, [picture(23, stoat), picture(25, stoat), picture(40, stoat)])
     == [:counted(1), :counted(1)]
   expect stoat_row(watched, [picture(-1, stoat), picture(0, stoat)]) == [:continued, :counted(0)]
+}
+
+fn cameras_watching(spans: [Span]) -> Size? { Site([], spans, []).cameras_watching(hours(0, 24)) }
+
+test "a watched night has as many cameras as it has spans at its midnight" {
+  expect cameras_watching([span(0, 12, :working), span(12, 12, :dead), span(12, 24, :working)]) == 1
+  expect cameras_watching([span(0, 24, :working), span(12, 13, :working)]) == 2
+  expect cameras_watching([span(0, 24, :working), span(11, 12, :working)]) == 1
+  expect cameras_watching([span(0, 24, :working), span(11, 12, :dead)]) is none
 }

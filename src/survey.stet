@@ -4,7 +4,6 @@ import ./calendar { NightDate }
 import ./cameras { Deployment, Photo, Span }
 import ./labels { Label, Rules, Status }
 import ./sites { Picture, Site }
-import ./timeline { Period }
 
 // A deployment, and all the pictures that the server has from it.
 pub data Camera { id: Text, deployment: Deployment, photos: List<Photo> }
@@ -23,6 +22,10 @@ pub spec fn Camera.was_working(self, at: Moment) -> Bool {
 fn Camera.spans(self) -> List<Span> {
   claim every at: Moment {
     @deployment.period().has(at) == any span in result { span.period.has(at) }
+  }
+
+  claim every at: Moment {
+    sites.spans_at(at, result) == Int(@deployment.period().has(at))
   }
 
   claim every span in result {
@@ -86,12 +89,12 @@ pub spec fn are_spans_of(site: Str, spans: [Span], all_cameras: [Camera]) -> Boo
   }
 }
 
-// At every instant, there's one stay for each camera that the site had.
-pub spec fn are_stays_of(site: Str, stays: [Period], all_cameras: [Camera]) -> Bool {
-  every at: Moment { stays_at(at, stays) == cameras_at(site, at, all_cameras) }
+// At every instant, there's one span for each camera that the site had.
+pub spec fn has_a_span_for_each_camera(site: Str, spans: [Span], all_cameras: [Camera]) -> Bool {
+  every at: Moment {
+    sites.spans_at(at, spans) == cameras_at(site, at, all_cameras)
+  }
 }
-
-pub spec fn stays_at(at: Moment, stays: [Period]) -> Int { stays.count(stay => stay.has(at)) }
 
 pub spec fn cameras_at(site: Str, at: Moment, all_cameras: [Camera]) -> Int {
   all_cameras.count(camera => camera.was_at(site, at))
@@ -136,7 +139,10 @@ pub fn Survey.new(
   claim every i in 1..result.sites.size { result.sites[i - 1].0 < result.sites[i].0 }
 
   // A site has the records of all its own cameras, and of no others.
-  claim every (name, site) in result.sites { are_stays_of(name, site.stays, all_cameras) }
+  claim every (name, site) in result.sites {
+    has_a_span_for_each_camera(name, site.spans, all_cameras)
+  }
+
   claim every (name, site) in result.sites { are_spans_of(name, site.spans, all_cameras) }
   claim every (name, site) in result.sites {
     are_pictures_of(name, site.pictures, all_cameras, labels_by_photo, rules)
@@ -152,27 +158,29 @@ pub fn Survey.new(
       records.has(name) == all_cameras[..i].any(done => done.deployment.site == name)
     }
 
-    invariant every name, site in records { are_stays_of(name, site.stays, all_cameras[..i]) }
+    invariant every name, site in records {
+      has_a_span_for_each_camera(name, site.spans, all_cameras[..i])
+    }
+
     invariant every name, site in records { are_spans_of(name, site.spans, all_cameras[..i]) }
     invariant every name, site in records {
       are_pictures_of(name, site.pictures, all_cameras[..i], labels_by_photo, rules)
     }
 
     edit site = records.get_or_insert(camera.deployment.site, SiteRecords {})
-    site.stays.push(camera.deployment.period())
     site.spans.append(camera.spans())
     site.pictures.append(camera.pictures(labels_by_photo, rules))
   }
 
   named_sites = records.keys().sorted().map(name => {
-    (copy name, Site(nights, records[name].stays, records[name].spans, records[name].pictures))
+    (copy name, Site(nights, records[name].spans, records[name].pictures))
   })
 
   species = species_at(named_sites)
   Survey { dates: first.through(last), sites: named_sites, species }
 }
 
-type SiteRecords { stays: List<Period> = [], spans: List<Span> = [], pictures: List<Picture> = [] }
+type SiteRecords { spans: List<Span> = [], pictures: List<Picture> = [] }
 
 spec fn is_in(species: Text, pictures: [Picture]) -> Bool {
   any picture in pictures { picture.status is :settled(answer) and answer.has(species) }
