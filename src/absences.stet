@@ -2,9 +2,9 @@
 // Nothing here runs.
 import ./calendar { NightDate }
 import ./cameras { Service, Span }
-import ./labels { Rules }
-import ./sites { Picture }
-import ./survey { Camera, LabelsByPhoto, Survey, status_of }
+import ./labels { LabelsByPicture, Rules }
+import ./sites { SitePicture }
+import ./survey { Camera, Survey, status_of }
 import ./tables/night_table { grid_of, night_rows }
 import ./timeline { Period }
 import ./visits { Gap }
@@ -21,21 +21,21 @@ spec fn was_watched(site: Str, night: Period, all_cameras: [Camera]) -> Bool {
   }
 }
 
-// Every photo from that site and night is settled, and as something other than the species.
+// Every picture from that site and night is settled, and as something other than the species.
 spec fn was_ruled_out(
   species: Str,
   site: Str,
   night: Period,
   all_cameras: [Camera],
-  labels_by_photo: LabelsByPhoto,
+  labels_by_picture: LabelsByPicture,
   rules: Rules,
 ) -> Bool {
   every camera in all_cameras {
-    every photo in camera.photos {
-      if night.has(photo.at)
+    every picture in camera.pictures {
+      if night.has(picture.at)
           and camera.deployment.site == site
-          and camera.deployment.accepts(photo) {
-        status_of(photo, labels_by_photo, rules) is :settled(answer)
+          and camera.deployment.accepts(picture) {
+        status_of(picture, labels_by_picture, rules) is :settled(answer)
           and answer.all(name => name != species)
       }
     }
@@ -46,37 +46,39 @@ spec fn is_next(service: Service, camera: Camera, at: Moment) -> Bool {
   at < service.at and camera.deployment.services.all(other => not (at < other.at < service.at))
 }
 
-// The camera was next found dead, and may have been dead by this instant, for all that its photos
+// The camera was next found dead, and may have been dead by this instant, for all that its pictures
 // show. Each is dated no later than this, or could be from the service: people may be there for an
 // hour before it, and the clock may be two hours slow.
 spec fn may_have_been_dead(camera: Camera, at: Moment) -> Bool {
   any service in camera.deployment.services {
     is_next(service, camera, at)
       and service.found is :dead
-      and camera.photos.all(photo => photo.at <= at or photo.at + 2h >= service.at - 1h)
+      and camera.pictures.all(picture => picture.at <= at or picture.at + 2h >= service.at - 1h)
   }
 }
 
-// The camera's photos all name their cards, and the server lacks one from the card that was in it.
-spec fn lacks_a_photo(camera: Camera, at: Moment) -> Bool {
-  camera.photos.all(photo => photo.card is not none) and any service in camera.deployment.services {
-    is_next(service, camera, at)
-      and camera.photos.count(photo => photo.card == service.at) < service.pictures
-  }
+// The camera's pictures all name their cards, and the server lacks one from the card that was in
+// it.
+spec fn lacks_a_picture(camera: Camera, at: Moment) -> Bool {
+  camera.pictures.all(picture => picture.card is not none)
+    and any service in camera.deployment.services {
+      is_next(service, camera, at)
+        and camera.pictures.count(picture => picture.card == service.at) < service.pictures
+    }
 }
 
 spec fn is_in_doubt(camera: Camera, at: Moment) -> Bool {
-  may_have_been_dead(camera, at) or lacks_a_photo(camera, at)
+  may_have_been_dead(camera, at) or lacks_a_picture(camera, at)
 }
 
-// Settling doesn't crash, as it would if memory ran out. It may still leave a photo unreviewed.
+// Settling doesn't crash, as it would if memory ran out. It may still leave a picture unreviewed.
 pub spec fn settling_returns(
   all_cameras: [Camera],
-  labels_by_photo: LabelsByPhoto,
+  labels_by_picture: LabelsByPicture,
   rules: Rules,
 ) -> Bool {
   every camera in all_cameras {
-    every photo in camera.photos { status_of(photo, labels_by_photo, rules) returns _ }
+    every picture in camera.pictures { status_of(picture, labels_by_picture, rules) returns _ }
   }
 }
 
@@ -84,7 +86,7 @@ pub spec fn settling_returns(
 // the night that its column names.
 pub proof fn zero_means_absent(
   all_cameras: [Camera],
-  labels_by_photo: LabelsByPhoto,
+  labels_by_picture: LabelsByPicture,
   rules: Rules,
   first: NightDate,
   last: NightDate,
@@ -93,13 +95,13 @@ pub proof fn zero_means_absent(
   site_index: Size,
   column: Size,
 ) {
-  spec found = Survey(all_cameras, labels_by_photo, rules, first, last)
+  spec found = Survey(all_cameras, labels_by_picture, rules, first, last)
 
   require site_index < found.sites.size and column < found.dates.size
 
   // A run that crashes saves no table.
   require night_rows(found, grid_of(found, species, gap)) returns _
-  require settling_returns(all_cameras, labels_by_photo, rules)
+  require settling_returns(all_cameras, labels_by_picture, rules)
 
   spec rows = night_rows(found, grid_of(found, species, gap))
   spec row = rows[1 + site_index]
@@ -109,10 +111,10 @@ pub proof fn zero_means_absent(
     and calendar.is_night_of(night, found.dates[column])
   claim (row[1 + column] == "0")
     == (was_watched(row[0], night, all_cameras)
-      and was_ruled_out(species, row[0], night, all_cameras, labels_by_photo, rules))
+      and was_ruled_out(species, row[0], night, all_cameras, labels_by_picture, rules))
 
-  // Whatever those rules say, neither a dead camera with a slow clock nor a card that lacks a photo
-  // ever gives an absence.
+  // Whatever those rules say, neither a dead camera with a slow clock nor a card that lacks a
+  // picture ever gives an absence.
   claim every camera in all_cameras {
     every at: Moment {
       if night.has(at) and camera.was_at(row[0], at) and is_in_doubt(camera, at) {
@@ -121,13 +123,13 @@ pub proof fn zero_means_absent(
     }
   }
 
-  // Nor does a photo whose winning answer has a vague name in it.
+  // Nor does a picture whose winning answer has a vague name in it.
   claim every camera in all_cameras {
-    every photo in camera.photos {
-      if night.has(photo.at)
+    every picture in camera.pictures {
+      if night.has(picture.at)
           and camera.deployment.site == row[0]
-          and camera.deployment.accepts(photo)
-          and labels_by_photo.get(photo.id) is some(given)
+          and camera.deployment.accepts(picture)
+          and labels_by_picture.get(picture.id) is some(given)
           and labels.winning_answer(given, rules.quorum) is some(answer)
           and rules.vague.any(name => answer.has(name)) {
         row[1 + column] != "0"
@@ -136,7 +138,7 @@ pub proof fn zero_means_absent(
   }
 
   spans_show_watching(row[0], night, site.spans, all_cameras)
-  pictures_rule_out(species, row[0], night, site.pictures, all_cameras, labels_by_photo, rules)
+  pictures_rule_out(species, row[0], night, site.pictures, all_cameras, labels_by_picture, rules)
   prove every camera in all_cameras {
     every at: Moment {
       if camera.was_working(at) { not is_in_doubt(camera, at) }
@@ -164,24 +166,24 @@ proof fn pictures_rule_out(
   species: Str,
   site: Str,
   night: Period,
-  pictures: [Picture],
+  pictures: [SitePicture],
   all_cameras: [Camera],
-  labels_by_photo: LabelsByPhoto,
+  labels_by_picture: LabelsByPicture,
   rules: Rules,
 ) {
-  require settling_returns(all_cameras, labels_by_photo, rules)
-  require survey.are_pictures_of(site, pictures, all_cameras, labels_by_photo, rules)
+  require settling_returns(all_cameras, labels_by_picture, rules)
+  require survey.are_pictures_of(site, pictures, all_cameras, labels_by_picture, rules)
 
   claim (sites.was_reviewed(night, pictures) and not sites.was_pictured(species, night, pictures))
-    == was_ruled_out(species, site, night, all_cameras, labels_by_photo, rules)
+    == was_ruled_out(species, site, night, all_cameras, labels_by_picture, rules)
 
   prove every camera in all_cameras {
-    every photo in camera.photos {
-      if camera.deployment.site == site and camera.deployment.accepts(photo) {
-        pictures.has(Picture {
-          id: photo.id,
-          at: photo.at,
-          status: status_of(photo, labels_by_photo, rules),
+    every picture in camera.pictures {
+      if camera.deployment.site == site and camera.deployment.accepts(picture) {
+        pictures.has(SitePicture {
+          id: picture.id,
+          at: picture.at,
+          status: status_of(picture, labels_by_picture, rules),
         })
       }
     }

@@ -2,7 +2,7 @@
 import json { Json }
 import time
 import web
-import ./cameras { Deployment, Photo, Service }
+import ./cameras { Deployment, Picture, Service }
 import ./pages { Failure }
 import ./survey { Camera }
 
@@ -19,7 +19,7 @@ data PictureRecord is Json { id: Text, deployment: Text, taken_at: Moment, card:
 pub fn read(api: web.Client) -> List<Camera> {
   // Pictures come first, so that an upload meanwhile can't bring one with an unknown deployment or
   // card. It can bring a service without its pictures, but the service's count of them shows that.
-  pictures = pages.read_all<PictureRecord, Text>(api, "pictures", picture => picture.id)
+  pictures = pages.read_all<PictureRecord, Text>(api, "pictures", record => record.id)
   deployments = pages.read_all<DeploymentRecord, Text>(api, "deployments", record => record.id)
   joined(deployments, pictures, Clock.now()).values()
 }
@@ -42,19 +42,19 @@ fn joined(
 
   // A camera gets every picture that has its exact id, and no others.
   claim if succeeds {
-    every id, picture in pictures {
-      result.get(picture.deployment) is some(camera)
-        and camera.photos.has(Photo { id, at: picture.taken_at, card: picture.card })
+    every id, record in pictures {
+      result.get(record.deployment) is some(camera)
+        and camera.pictures.has(Picture { id, at: record.taken_at, card: record.card })
     }
   }
 
   claim if succeeds {
     every id, camera in result {
-      every photo in camera.photos {
-        pictures.get(photo.id) is some(picture)
-          and picture.deployment == id
-          and picture.taken_at == photo.at
-          and picture.card == photo.card
+      every picture in camera.pictures {
+        pictures.get(picture.id) is some(record)
+          and record.deployment == id
+          and record.taken_at == picture.at
+          and record.card == picture.card
       }
     }
   }
@@ -62,47 +62,48 @@ fn joined(
   // A card that a picture names is one of its own camera's.
   claim if succeeds {
     every _, camera in result {
-      every photo in camera.photos {
-        photo.card is none or camera.deployment.services.any(service => photo.card == service.at)
+      every picture in camera.pictures {
+        picture.card is none
+          or camera.deployment.services.any(service => picture.card == service.at)
       }
     }
   }
 
   // A camera gets each picture just once, since they're counted against its cards.
   claim if succeeds {
-    every _, camera in result { are_distinct(camera.photos) }
+    every _, camera in result { are_distinct(camera.pictures) }
   }
 
   var found = Map<Text, Camera>()
   for id, record in deployments {
-    found[id] = Camera { id, deployment: checked(record, now), photos: [] }
+    found[id] = Camera { id, deployment: checked(record, now), pictures: [] }
   }
 
-  for id, picture in pictures {
+  for id, record in pictures {
     invariant every _, known in found {
-      are_distinct(known.photos) and every photo in known.photos { not _rest.has(photo.id) }
+      are_distinct(known.pictures) and every picture in known.pictures { not _rest.has(picture.id) }
     }
 
-    edit camera = found.get(picture.deployment) else fail Failure.contradictory(
-      "picture {id} is from an unknown deployment, {picture.deployment}"
+    edit camera = found.get(record.deployment) else fail Failure.contradictory(
+      "picture {id} is from an unknown deployment, {record.deployment}"
     )
-    photo = Photo { id, at: picture.taken_at, card: picture.card }
-    if photo.card is some(came_out) and camera.deployment.service_of(photo) is none {
+    picture = Picture { id, at: record.taken_at, card: record.card }
+    if picture.card is some(came_out) and camera.deployment.service_of(picture) is none {
       fail Failure.contradictory(
         "picture {id} is from a card that came out at {time.Timestamp.of(came_out)}, "
           + "but deployment {camera.id} has no service then"
       )
     }
 
-    camera.photos.push(photo)
+    camera.pictures.push(picture)
   }
 
   found
 }
 
-spec fn are_distinct(photos: [Photo]) -> Bool {
-  every j, photo in photos {
-    every i in 0..j { photos[i].id != photo.id }
+spec fn are_distinct(pictures: [Picture]) -> Bool {
+  every j, picture in pictures {
+    every i in 0..j { pictures[i].id != picture.id }
   }
 }
 

@@ -19,7 +19,7 @@ test "a deployment gets its pictures, and its services are put in order" {
   camera = read_one([august, july], picture)
   expect camera.deployment.start == time.parse("2026-07-01T00:00:00Z")
   expect camera.deployment.services.map(service => service.found) == [:working, :dead]
-  expect camera.photos.map(photo => "{photo.id} {photo.at}") == ["p1 2026-07-01T15:00:00.000Z"]
+  expect camera.pictures.map(taken => "{taken.id} {taken.at}") == ["p1 2026-07-01T15:00:00.000Z"]
 }
 
 test "records that can't be true are refused" {

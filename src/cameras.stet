@@ -1,4 +1,4 @@
-// Works out when a camera was functioning, from its service records and its photos.
+// Works out when a camera was functioning, from its service records and its pictures.
 import json { Json }
 import ./timeline { Period, Timeline }
 
@@ -9,8 +9,9 @@ pub type Finding = working | dead | blocked
 // `pictures` is how many the camera had taken since it was last left.
 pub data Service is Json { at: Moment, found: Finding, pictures: Size }
 
+// A picture as the camera server lists it. One that's accepted becomes a `sites.SitePicture`.
 // `at` is by the camera's clock. `card` is when its card came out, if the server says so.
-pub data Photo { id: Text, at: Moment, card: Moment? = none }
+pub data Picture { id: Text, at: Moment, card: Moment? = none }
 
 // One camera's stay at one site. If it was removed, that was at its last service.
 pub data Deployment { site: Text, start: Moment, services: List<Service>, is_removed: Bool }
@@ -44,7 +45,7 @@ pub data Span { period: Period, state: State }
 // before the service. So pictures this close to a service are no sign that it had been alive.
 const distrusted_time: Duration = 24h
 
-// A photo that names its card may be dated this long before that went in, or after it came out.
+// A picture that names its card may be dated this long before that went in, or after it came out.
 const max_drift: Duration = 2h
 
 const end_of_time = Moment.checked_from_micros(1 << 59) else panic("that's the latest Moment")
@@ -79,8 +80,8 @@ pub fn Deployment.card(self, service: Size) -> Period {
   Period { start: @left_before(service), end: @services[service].at }
 }
 
-pub spec fn is_on(photo: Photo, card: Period) -> Bool {
-  if photo.card is none { card.has(photo.at) } else { photo.card == card.end }
+pub spec fn is_on(picture: Picture, card: Period) -> Bool {
+  if picture.card is none { card.has(picture.at) } else { picture.card == card.end }
 }
 
 fn is_near(at: Moment, card: Period) -> Bool {
@@ -89,65 +90,65 @@ fn is_near(at: Moment, card: Period) -> Bool {
   card.start - at <= max_drift and at - card.end <= max_drift
 }
 
-// Returns the index of the service when the photo's card came out, if there was one.
-pub fn Deployment.service_of(self, photo: Photo) -> Size? {
+// Returns the index of the service when the picture's card came out, if there was one.
+pub fn Deployment.service_of(self, picture: Picture) -> Size? {
   claim if result is some(i) { i < @services.size }
-  claim every i in 0..@services.size { (result == i) == is_on(photo, @card(i)) }
+  claim every i in 0..@services.size { (result == i) == is_on(picture, @card(i)) }
 
   proof all_are_in_order(@services)
-  if photo.card is some(came_out) {
+  if picture.card is some(came_out) {
     named = @services.partition_point(service => service.at < came_out)
     return if @services.get(named)?.at == came_out { named } else { none }
   }
 
-  next = @services.partition_point(service => service.at <= photo.at)
-  if photo.at >= @start and next < @services.size { next } else { none }
+  next = @services.partition_point(service => service.at <= picture.at)
+  if picture.at >= @start and next < @services.size { next } else { none }
 }
 
-// Any other photo was taken somewhere else, or by a clock that was too far out.
-pub fn Deployment.accepts(self, photo: Photo) -> Bool {
+// Any other picture was taken somewhere else, or by a clock that was too far out.
+pub fn Deployment.accepts(self, picture: Picture) -> Bool {
   claim result
-    == if photo.card is none {
-      @period().has(photo.at)
+    == if picture.card is none {
+      @period().has(picture.at)
     } else {
-      any i in 0..@services.size { is_on(photo, @card(i)) and is_near(photo.at, @card(i)) }
+      any i in 0..@services.size { is_on(picture, @card(i)) and is_near(picture.at, @card(i)) }
     }
 
-  if photo.card is none { return @period().has(photo.at) }
-  @service_of(photo) is some(i) and is_near(photo.at, @card(i))
+  if picture.card is none { return @period().has(picture.at) }
+  @service_of(picture) is some(i) and is_near(picture.at, @card(i))
 }
 
-// Returns the times of the photos on each service's card.
-fn Deployment.times_by_card(self, photos: [Photo]) -> List<List<Moment>> {
+// Returns the times of the pictures on each service's card.
+fn Deployment.times_by_card(self, pictures: [Picture]) -> List<List<Moment>> {
   claim result.size == @services.size
-  claim every i, times in result { times == times_on(@card(i), photos) }
+  claim every i, times in result { times == times_on(@card(i), pictures) }
 
   var by_card = List.filled(@services.size, List<Moment>())
-  for done, photo in photos {
-    invariant every i, times in by_card { times == times_on(@card(i), photos[..done]) }
+  for done, picture in pictures {
+    invariant every i, times in by_card { times == times_on(@card(i), pictures[..done]) }
 
-    if @service_of(photo) is some(i) { by_card[i].push(photo.at) }
+    if @service_of(picture) is some(i) { by_card[i].push(picture.at) }
   }
 
   by_card
 }
 
-spec fn times_on(card: Period, photos: [Photo]) -> List<Moment> {
-  photos.filter(photo => is_on(photo, card)).map(photo => photo.at)
+spec fn times_on(card: Period, pictures: [Picture]) -> List<Moment> {
+  pictures.filter(picture => is_on(picture, card)).map(picture => picture.at)
 }
 
 // A card, the service when it came out, and the times of the pictures that the server has from it.
 pub data Card { period: Period, service: Service, uploaded: Timeline }
 
-pub fn Deployment.cards(self, photos: [Photo]) -> List<Card> {
+pub fn Deployment.cards(self, pictures: [Picture]) -> List<Card> {
   claim result.size == @services.size
   claim every i, card in result {
     card.period == @card(i)
       and card.service == @services[i]
-      and is_permutation(card.uploaded.times, times_on(@card(i), photos))
+      and is_permutation(card.uploaded.times, times_on(@card(i), pictures))
   }
 
-  times = @times_by_card(photos)
+  times = @times_by_card(pictures)
   List.filled_by(@services.size, i => {
     Card { period: @card(i), service: @services[i], uploaded: Timeline(times[i]) }
   })
@@ -171,10 +172,10 @@ spec fn is_shown_alive(at: Moment, service: Service, on_card: [Moment]) -> Bool 
 
 // The camera worked at this instant. The server has just as many pictures from that card as it had,
 // and none is dated far from the card's time.
-pub spec fn was_working(at: Moment, deployment: Deployment, photos: [Photo]) -> Bool {
+pub spec fn was_working(at: Moment, deployment: Deployment, pictures: [Picture]) -> Bool {
   any i, service in deployment.services {
     card = deployment.card(i)
-    on_card = times_on(card, photos)
+    on_card = times_on(card, pictures)
     card.has(at)
       and is_shown_alive(at, service, on_card)
       and on_card.size == service.pictures
@@ -200,11 +201,11 @@ fn alive_until(left: Moment, service: Service, pictures: Timeline) -> Moment {
 }
 
 // Divides the deployment's time by the state that its camera was in. Some spans may be empty.
-pub fn Deployment.spans(self, photos: [Photo]) -> List<Span> {
+pub fn Deployment.spans(self, pictures: [Picture]) -> List<Span> {
   // A camera is only said to work when there's evidence of that.
   claim every span in result {
     every at: Moment {
-      if span.state is :working and span.period.has(at) { was_working(at, self, photos) }
+      if span.state is :working and span.period.has(at) { was_working(at, self, pictures) }
     }
   }
 
@@ -212,7 +213,7 @@ pub fn Deployment.spans(self, photos: [Photo]) -> List<Span> {
   claim every span in result {
     every at: Moment {
       if span.period.has(at) {
-        @period().has(at) and (span.state is :working or not was_working(at, self, photos))
+        @period().has(at) and (span.state is :working or not was_working(at, self, pictures))
       }
     }
   }
@@ -231,7 +232,7 @@ pub fn Deployment.spans(self, photos: [Photo]) -> List<Span> {
 
   var spans = List<Span>()
   proof all_are_in_order(@services)
-  for done, card in @cards(photos) {
+  for done, card in @cards(pictures) {
     invariant every at: Moment {
       if @start <= at < @left_before(done) { spans.any(span => span.period.has(at)) }
     }
@@ -242,20 +243,20 @@ pub fn Deployment.spans(self, photos: [Photo]) -> List<Span> {
 
     invariant every span in spans {
       every at: Moment {
-        if span.period.has(at) { (span.state is :working) == was_working(at, self, photos) }
+        if span.period.has(at) { (span.state is :working) == was_working(at, self, pictures) }
       }
     }
 
     died = alive_until(card.period.start, card.service, card.uploaded)
 
     // Only this card has a say in whether the camera worked during its time.
-    spec on_card = times_on(@card(done), photos)
+    spec on_card = times_on(@card(done), pictures)
     prove (card.state() is :working)
       == (on_card.size == card.service.pictures
         and on_card.all(taken => is_near(taken, card.period)))
     prove every at: Moment {
       if card.period.has(at) {
-        was_working(at, self, photos) == (at < died and card.state() is :working)
+        was_working(at, self, pictures) == (at < died and card.state() is :working)
       }
     }
 

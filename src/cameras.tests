@@ -4,18 +4,18 @@ fn service(at: Int, found: Finding, pictures: Size) -> Service {
   Service { at: hour(at), found, pictures }
 }
 
-fn photo(at: Int, card: Int? = none) -> Photo {
-  Photo { id: "p{at}", at: hour(at), card: card.map(n => hour(n)) }
+fn picture(at: Int, card: Int? = none) -> Picture {
+  Picture { id: "p{at}", at: hour(at), card: card.map(n => hour(n)) }
 }
 
 // Describes the spans of a camera that was put out at hour 0.
-fn history(take services: List<Service>, pictures: [Int], is_removed: Bool = true) -> Text {
-  history_of(services, pictures.map(n => photo(n)), is_removed)
+fn history(take services: List<Service>, taken_at: [Int], is_removed: Bool = true) -> Text {
+  history_of(services, taken_at.map(n => picture(n)), is_removed)
 }
 
-fn history_of(take services: List<Service>, photos: [Photo], is_removed: Bool = true) -> Text {
+fn history_of(take services: List<Service>, pictures: [Picture], is_removed: Bool = true) -> Text {
   deployment = Deployment { site: "ridge", start: hour(0), services, is_removed }
-  deployment.spans(photos)
+  deployment.spans(pictures)
     .filter(span => span.period.start < span.period.end)
     .map(span => "{span.state.name} from {(span.period.start - hour(0)) / 1h}")
     .join(", ")
@@ -55,23 +55,23 @@ test "one card's surplus doesn't make up for another's shortfall" {
 
 test "a picture that names its card can be two hours out either way, and no more" {
   services: List<Service> = [service(100, :working, 0), service(200, :working, 1)]
-  expect history_of(services, [photo(each(98, 202), card: 200)])
+  expect history_of(services, [picture(each(98, 202), card: 200)])
     == "working from 0, working from 100"
 
   at = each(hour(98) - 1us, hour(202) + 1us)
-  expect history_of(services, [Photo { ..photo(0, card: 200), at }])
+  expect history_of(services, [Picture { ..picture(0, card: 200), at }])
     == "working from 0, misdated from 100"
 }
 
 test "a picture that names its card is a sign of life for no other" {
-  expect history_of([service(100, :dead, 0), service(200, :dead, 1)], [photo(50, card: 200)])
+  expect history_of([service(100, :dead, 0), service(200, :dead, 1)], [picture(50, card: 200)])
     == "dead from 0, dead from 100"
-  expect history_of([service(100, :working, 1), service(200, :dead, 0)], [photo(102, card: 100)])
+  expect history_of([service(100, :working, 1), service(200, :dead, 0)], [picture(102, card: 100)])
     == "working from 0, dead from 100"
 }
 
 test "a dead camera's card isn't brought to life by a picture dated before it went in" {
-  expect history_of([service(100, :working, 0), service(200, :dead, 1)], [photo(99, card: 200)])
+  expect history_of([service(100, :working, 0), service(200, :dead, 1)], [picture(99, card: 200)])
     == "working from 0, dead from 100"
 }
 
@@ -106,7 +106,7 @@ test "whatever pictures a server loses or gains, no dead or unseen hour passes f
   services = [service(100, if died is none { :working } else { :dead }, on_card.size)]
   deployment = Deployment { site: "ridge", start: hour(0), services, is_removed: true }
   on_server = on_card[lost.size..] + foreign
-  for span in deployment.spans(on_server.map(n => photo(n))) {
+  for span in deployment.spans(on_server.map(n => picture(n))) {
     if span.state is not :working { continue }
     expect span.period.end <= hour(died else 100)
     expect not lost.any(n => span.period.has(hour(n)))

@@ -1,30 +1,30 @@
 // Proves what a detection history says, from the servers' records to its rows. Nothing here runs.
 import ./absences
 import ./calendar { NightDate }
-import ./labels { Rules }
+import ./labels { LabelsByPicture, Rules }
 import ./occasions
-import ./sites { Picture }
-import ./survey { Camera, LabelsByPhoto, Survey, status_of }
+import ./sites { SitePicture }
+import ./survey { Camera, Survey, status_of }
 import ./tables/history_table { history_rows }
 import ./tables/night_table { grid_of, night_rows }
 import ./timeline { Period }
 import ./visits { Gap }
 
-// A photo from that site and night is settled as the species, and isn't left out for its date.
-spec fn was_photographed(
+// A picture from that site and night is settled as the species, and isn't left out for its date.
+spec fn was_pictured(
   species: Str,
   site: Str,
   night: Period,
   all_cameras: [Camera],
-  labels_by_photo: LabelsByPhoto,
+  labels_by_picture: LabelsByPicture,
   rules: Rules,
 ) -> Bool {
   any camera in all_cameras {
-    any photo in camera.photos {
-      night.has(photo.at)
+    any picture in camera.pictures {
+      night.has(picture.at)
         and camera.deployment.site == site
-        and camera.deployment.accepts(photo)
-        and status_of(photo, labels_by_photo, rules) is :settled(answer)
+        and camera.deployment.accepts(picture)
+        and status_of(picture, labels_by_picture, rules) is :settled(answer)
         and answer.any(name => name == species)
     }
   }
@@ -32,7 +32,7 @@ spec fn was_photographed(
 
 pub proof fn history_follows_the_records(
   all_cameras: [Camera],
-  labels_by_photo: LabelsByPhoto,
+  labels_by_picture: LabelsByPicture,
   rules: Rules,
   first: NightDate,
   last: NightDate,
@@ -42,7 +42,7 @@ pub proof fn history_follows_the_records(
   site_index: Size,
   column: Size,
 ) {
-  spec found = Survey(all_cameras, labels_by_photo, rules, first, last)
+  spec found = Survey(all_cameras, labels_by_picture, rules, first, last)
 
   require site_index < found.sites.size and column < found.dates.size / length
 
@@ -50,7 +50,7 @@ pub proof fn history_follows_the_records(
   require night_rows(found, grid_of(found, species, gap)) returns _
   require occasions.split(found.dates.size, length) returns _
   require history_rows(found, grid_of(found, species, gap), length) returns _
-  require absences.settling_returns(all_cameras, labels_by_photo, rules)
+  require absences.settling_returns(all_cameras, labels_by_picture, rules)
 
   spec rows = history_rows(found, grid_of(found, species, gap), length)
   spec row = rows[1 + site_index]
@@ -63,7 +63,7 @@ pub proof fn history_follows_the_records(
 
   // A settled picture of the species always makes a 1, and nothing else does.
   claim (row[1 + column] == "1") == any i in start..start + length {
-    was_photographed(species, row[0], site.nights[i], all_cameras, labels_by_photo, rules)
+    was_pictured(species, row[0], site.nights[i], all_cameras, labels_by_picture, rules)
   }
 
   // No night becomes an absence by being in an occasion. So all that absences.stet proves of a 0
@@ -78,9 +78,9 @@ pub proof fn history_follows_the_records(
   prove every i in start..start + length { (night_row[1 + i] == "0") == (cells[i] is :counted(0)) }
   prove every night in site.nights {
     sites.was_pictured(species, night, site.pictures)
-      == was_photographed(species, row[0], night, all_cameras, labels_by_photo, rules)
+      == was_pictured(species, row[0], night, all_cameras, labels_by_picture, rules)
   } by {
-    pictures_show(species, row[0], night, site.pictures, all_cameras, labels_by_photo, rules)
+    pictures_show(species, row[0], night, site.pictures, all_cameras, labels_by_picture, rules)
   }
 }
 
@@ -88,24 +88,24 @@ proof fn pictures_show(
   species: Str,
   site: Str,
   night: Period,
-  pictures: [Picture],
+  pictures: [SitePicture],
   all_cameras: [Camera],
-  labels_by_photo: LabelsByPhoto,
+  labels_by_picture: LabelsByPicture,
   rules: Rules,
 ) {
-  require absences.settling_returns(all_cameras, labels_by_photo, rules)
-  require survey.are_pictures_of(site, pictures, all_cameras, labels_by_photo, rules)
+  require absences.settling_returns(all_cameras, labels_by_picture, rules)
+  require survey.are_pictures_of(site, pictures, all_cameras, labels_by_picture, rules)
 
   claim sites.was_pictured(species, night, pictures)
-    == was_photographed(species, site, night, all_cameras, labels_by_photo, rules)
+    == was_pictured(species, site, night, all_cameras, labels_by_picture, rules)
 
   prove every camera in all_cameras {
-    every photo in camera.photos {
-      if camera.deployment.site == site and camera.deployment.accepts(photo) {
-        pictures.has(Picture {
-          id: photo.id,
-          at: photo.at,
-          status: status_of(photo, labels_by_photo, rules),
+    every picture in camera.pictures {
+      if camera.deployment.site == site and camera.deployment.accepts(picture) {
+        pictures.has(SitePicture {
+          id: picture.id,
+          at: picture.at,
+          status: status_of(picture, labels_by_picture, rules),
         })
       }
     }

@@ -2,7 +2,7 @@
 import json { Json }
 import unicode
 import web
-import ./labels { Answer, Label, Role }
+import ./labels { Answer, Label, LabelsByPicture, Role }
 import ./pages
 
 data LabelRecord is Json {
@@ -49,8 +49,7 @@ fn answer_from(names: [Text]) -> Answer? {
   keys
 }
 
-// Returns the labels by their picture's id.
-pub fn read(api: web.Client) -> Map<Text, List<Label>> {
+pub fn read(api: web.Client) -> LabelsByPicture {
   group_by_picture(pages.read_all<LabelRecord, Int>(api, "labels", record => record.id))
 }
 
@@ -67,7 +66,7 @@ fn LabelRecord.label(self) -> Label {
   Label { id: @id, person: @person, role: @role, at: @at, answer }
 }
 
-fn group_by_picture(records: Map<Int, LabelRecord>) -> Map<Text, List<Label>> {
+fn group_by_picture(records: Map<Int, LabelRecord>) -> LabelsByPicture {
   // A picture gets every label that has its exact id, and no others.
   claim every _, record in records {
     result.get(record.picture) is some(given) and given.has(record.label())
@@ -79,10 +78,10 @@ fn group_by_picture(records: Map<Int, LabelRecord>) -> Map<Text, List<Label>> {
     }
   }
 
-  var by_picture = Map<Text, List<Label>>()
+  var labels_by_picture = LabelsByPicture()
   for _, record in records {
-    by_picture.get_or_insert(record.picture, []).push(record.label())
+    labels_by_picture.get_or_insert(record.picture, []).push(record.label())
   }
 
-  by_picture
+  labels_by_picture
 }

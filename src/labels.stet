@@ -12,6 +12,9 @@ pub Role is Json
 // Someone who changes their mind adds another label. `answer` is none if they can't tell.
 pub data Label { id: Int, person: Text, role: Role, at: Moment, answer: Answer? }
 
+// All the labels that each picture has been given, by its id.
+pub type LabelsByPicture = Map<Text, List<Label>>
+
 // The fewest volunteers who can settle a picture.
 pub type Quorum = Int where it >= 1
 

@@ -122,15 +122,16 @@ fn read_survey(options: Options, began: Moment) -> (Survey, List<Text>) {
   // The survey is of all that both servers sent, with the options that were given.
   claim if succeeds {
     last camera_server.read returned cameras
-      and last label_server.read returned labels_by_photo
-      and result.0 == Survey(cameras, labels_by_photo, options.rules(), options.first, options.last)
+      and last label_server.read returned labels_by_picture
+      and result.0
+        == Survey(cameras, labels_by_picture, options.rules(), options.first, options.last)
   }
 
   // A label whose picture isn't listed always gets its warning.
   claim if succeeds {
     last camera_server.read returned cameras
-      and last label_server.read returned labels_by_photo
-      and every warning in warnings.unlisted_labels(cameras, labels_by_photo) {
+      and last label_server.read returned labels_by_picture
+      and every warning in warnings.unlisted_labels(cameras, labels_by_picture) {
         result.1.has(warning)
       }
   }
@@ -139,13 +140,13 @@ fn read_survey(options: Options, began: Moment) -> (Survey, List<Text>) {
     fail Failure { problem: :bad_setup, message: "{e}" }
   }
 
-  (cameras, labels_by_photo) = tasks.all(
+  (cameras, labels_by_picture) = tasks.all(
     () => camera_server.read(cameras_api) catch e { fail server_failure("camera server", e) },
     () => label_server.read(labels_api) catch e { fail server_failure("label server", e) },
   )
 
-  about_records = warnings.about_records(cameras, labels_by_photo, began)
-  found = Survey(cameras, labels_by_photo, options.rules(), options.first, options.last)
+  about_records = warnings.about_records(cameras, labels_by_picture, began)
+  found = Survey(cameras, labels_by_picture, options.rules(), options.first, options.last)
   (found, about_records)
 }
 

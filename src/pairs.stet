@@ -1,19 +1,19 @@
 // Pairs each site's nights with those of an earlier period, so that like is compared with like.
 import ./calendar { NightDate }
-import ./labels { Rules }
+import ./labels { LabelsByPicture, Rules }
 import ./ranges { Range }
-import ./sites { Picture, Site }
-import ./survey { Camera, LabelsByPhoto, Survey }
+import ./sites { SitePicture, Site }
+import ./survey { Camera, Survey }
 import ./timeline { Nights, Period }
 import ./verdicts { SiteResult }
 import ./visits { Gap }
 
 pub type PairedSite {
   pub readonly name: Text,
-  pub readonly before: Nights,           // The earlier night of each pair that counts.
-  pub readonly after: Nights,            // Their partners, in the same order.
-  pub readonly pictures: List<Picture>,  // These are sorted by time, and then by id.
-  pub readonly unequal: Size,            // The pairs that only fail for their numbers of cameras.
+  pub readonly before: Nights,  // The earlier night of each pair that counts.
+  pub readonly after: Nights,  // Their partners, in the same order.
+  pub readonly pictures: List<SitePicture>,  // These are sorted by time, and then by id.
+  pub readonly unequal: Size,  // The pairs that only fail for their numbers of cameras.
 }
 
 spec fn were_watched(night: Period, partner: Period, site: Site) -> Bool {
@@ -73,13 +73,13 @@ pub fn nights_from(first: NightDate, count: Size) -> List<Period> {
 // cameras at their midnights.
 pub proof fn pairs_have_equal_cameras(
   all_cameras: [Camera],
-  labels_by_photo: LabelsByPhoto,
+  labels_by_picture: LabelsByPicture,
   rules: Rules,
   first: NightDate,
   last: NightDate,
   against: NightDate,
 ) {
-  spec found = Survey(all_cameras, labels_by_photo, rules, first, last)
+  spec found = Survey(all_cameras, labels_by_picture, rules, first, last)
 
   require paired_sites(found, against) returns _
 
@@ -151,8 +151,8 @@ pub fn PairedSite.compare(self, species: Str, gap: Gap) -> SiteResult {
 }
 
 // Returns the unsettled pictures that could bear on the counts, by time and then by id.
-pub fn PairedSite.to_review(self, gap: Gap) -> List<Picture> {
-  claim every picture: Picture {
+pub fn PairedSite.to_review(self, gap: Gap) -> List<SitePicture> {
+  claim every picture: SitePicture {
     result.has(picture)
       == (@pictures.has(picture)
         and picture.status is :unsettled(_)

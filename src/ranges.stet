@@ -2,7 +2,7 @@
 // pictures turn out.
 part proofs/ranges
 
-import ./sites { Picture }
+import ./sites { SitePicture }
 import ./timeline { Nights }
 import ./visits { Gap }
 
@@ -14,7 +14,11 @@ pub data Candidate { at: Moment, is_sure: Bool }
 // All of one site's candidates, of any date, since a visit can run on from outside the nights.
 pub type Candidates = List<Candidate> where every i in 1..it.size { it[i - 1].at <= it[i].at }
 
-pub spec fn are_candidates_in(candidates: [Candidate], pictures: [Picture], species: Str) -> Bool {
+pub spec fn are_candidates_in(
+  candidates: [Candidate],
+  pictures: [SitePicture],
+  species: Str,
+) -> Bool {
   every candidate: Candidate {
     candidates.has(candidate) == any picture in pictures {
       picture.at == candidate.at and match picture.status {
@@ -26,7 +30,7 @@ pub spec fn are_candidates_in(candidates: [Candidate], pictures: [Picture], spec
 }
 
 // The pictures have to be in order of time.
-pub fn candidates_in(pictures: [Picture], species: Str) -> Candidates {
+pub fn candidates_in(pictures: [SitePicture], species: Str) -> Candidates {
   claim are_candidates_in(result, pictures, species)
 
   var candidates = List<Candidate>()

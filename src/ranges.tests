@@ -3,9 +3,9 @@ import ./timeline { Timeline }
 
 // The minutes from 0 to 200 count, and so do those from 300 to 400.
 fn stoat_range(stoats: [Int], unsettled: [Int]) -> (Int, Int) {
-  pictures = stoats.map(n => Picture { id: "s{n}", at: minute(n), status: :settled(["stoat"]) })
-    + unsettled.map(n => Picture { id: "u{n}", at: minute(n), status: :unsettled(:split) })
-    + [Picture { id: "rat", at: minute(25), status: :settled(["rat"]) }]
+  pictures = stoats.map(n => SitePicture { id: "s{n}", at: minute(n), status: :settled(["stoat"]) })
+    + unsettled.map(n => SitePicture { id: "u{n}", at: minute(n), status: :unsettled(:split) })
+    + [SitePicture { id: "rat", at: minute(25), status: :settled(["rat"]) }]
   candidates = candidates_in(pictures.sorted_by(picture => picture.at), "stoat")
   range = Range(candidates, Nights([minutes(0, 200), minutes(300, 400)]), 30m)
   (range.fewest, range.most)

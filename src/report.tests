@@ -1,10 +1,12 @@
 import time
 import ./calendar
 import ./cameras { Span }
-import ./sites { Picture, Site }
+import ./sites { SitePicture, Site }
 import ./timeline { Period }
 
-fn stoat_at(at: Moment) -> Picture { Picture { id: "{at}", at, status: :settled(["stoat"]) } }
+fn stoat_at(at: Moment) -> SitePicture {
+  SitePicture { id: "{at}", at, status: :settled(["stoat"]) }
+}
 
 // Three nights around the end of July. The ridge's camera sees a stoat twice on the first, and is
 // dead on the third. The creek has no camera.
@@ -58,7 +60,7 @@ test "each month's rate is from its own nights, through a leap day and two new y
   spans = nights.map(night => Span { period: night, state: :working })
 
   // A stoat comes on the first night of January, the first two of February, and so on.
-  var pictures = List<Picture>()
+  var pictures = List<SitePicture>()
   for i, date in dates {
     if date.day > date.month { continue }
     pictures.push(stoat_at(nights[i].start))

@@ -1,17 +1,17 @@
 // Proves what settling more pictures can do to a comparison. Nothing here runs.
 import ./absences
 import ./calendar { NightDate }
-import ./labels { Rules }
-import ./survey { Camera, LabelsByPhoto, Survey, status_of }
+import ./labels { LabelsByPicture, Rules }
+import ./survey { Camera, Survey, status_of }
 import ./pairs { PairedSite }
 import ./ranges { Candidate, Outcome, Range }
-import ./sites { Picture, Site }
+import ./sites { SitePicture, Site }
 import ./timeline { Nights, Period }
 import ./verdicts { SiteResult }
 import ./visits { Gap }
 
 // It's the same picture, and if it was settled before, it still has that answer.
-spec fn became(was: Picture, now: Picture) -> Bool {
+spec fn became(was: SitePicture, now: SitePicture) -> Bool {
   now.id == was.id
     and now.at == was.at
     and (was.status is :unsettled(_) or now.status == was.status)
@@ -28,8 +28,8 @@ spec fn is_later_state(was: PairedSite, now: PairedSite) -> Bool {
 // New labels that leave the settled pictures as they were only move each site to a later state.
 pub proof fn labels_only_settle(
   all_cameras: [Camera],
-  old_labels: LabelsByPhoto,
-  new_labels: LabelsByPhoto,
+  old_labels: LabelsByPicture,
+  new_labels: LabelsByPicture,
   rules: Rules,
   first: NightDate,
   last: NightDate,
@@ -66,14 +66,14 @@ pub proof fn labels_only_settle(
 
 spec fn keeps_answers(
   all_cameras: [Camera],
-  old_labels: LabelsByPhoto,
-  new_labels: LabelsByPhoto,
+  old_labels: LabelsByPicture,
+  new_labels: LabelsByPicture,
   rules: Rules,
 ) -> Bool {
   every camera in all_cameras {
-    every photo in camera.photos {
-      status_of(photo, old_labels, rules) is :unsettled(_)
-        or status_of(photo, new_labels, rules) == status_of(photo, old_labels, rules)
+    every picture in camera.pictures {
+      status_of(picture, old_labels, rules) is :unsettled(_)
+        or status_of(picture, new_labels, rules) == status_of(picture, old_labels, rules)
     }
   }
 }
@@ -129,11 +129,11 @@ proof fn same_pairs(
 
 proof fn pictures_became(
   site: Str,
-  was: [Picture],
-  now: [Picture],
+  was: [SitePicture],
+  now: [SitePicture],
   all_cameras: [Camera],
-  old_labels: LabelsByPhoto,
-  new_labels: LabelsByPhoto,
+  old_labels: LabelsByPicture,
+  new_labels: LabelsByPicture,
   rules: Rules,
 ) {
   require absences.settling_returns(all_cameras, old_labels, rules)
@@ -146,13 +146,17 @@ proof fn pictures_became(
   claim now.all(later => was.any(picture => became(picture, later)))
 
   prove every camera in all_cameras {
-    every photo in camera.photos {
-      if camera.deployment.site == site and camera.deployment.accepts(photo) {
-        was.has(Picture { id: photo.id, at: photo.at, status: status_of(photo, old_labels, rules) })
-          and now.has(Picture {
-            id: photo.id,
-            at: photo.at,
-            status: status_of(photo, new_labels, rules),
+    every picture in camera.pictures {
+      if camera.deployment.site == site and camera.deployment.accepts(picture) {
+        was.has(SitePicture {
+          id: picture.id,
+          at: picture.at,
+          status: status_of(picture, old_labels, rules),
+        })
+          and now.has(SitePicture {
+            id: picture.id,
+            at: picture.at,
+            status: status_of(picture, new_labels, rules),
           })
       }
     }

@@ -5,7 +5,8 @@ import ./labels { Status }
 import ./timeline { Period, Timeline }
 import ./visits
 
-pub data Picture { id: Text, at: Moment, status: Status }
+// A `cameras.Picture` that isn't left out for its date, with what its labels say of it.
+pub data SitePicture { id: Text, at: Moment, status: Status }
 
 // Why a night can't be counted.
 pub type Doubt = dead | no_camera | unchecked | unreviewed
@@ -41,13 +42,13 @@ spec fn is_within_spans(night: Period, spans: [Span]) -> Bool {
   }
 }
 
-pub spec fn was_reviewed(night: Period, pictures: [Picture]) -> Bool {
+pub spec fn was_reviewed(night: Period, pictures: [SitePicture]) -> Bool {
   every picture in pictures {
     if night.has(picture.at) { picture.status is :settled(_) }
   }
 }
 
-pub spec fn was_pictured(species: Str, night: Period, pictures: [Picture]) -> Bool {
+pub spec fn was_pictured(species: Str, night: Period, pictures: [SitePicture]) -> Bool {
   any picture in pictures {
     night.has(picture.at)
       and picture.status is :settled(answer)
@@ -102,7 +103,7 @@ fn doubt_about(night: Period, spans: [Span], unsettled: Timeline) -> Doubt? {
 pub type Site {
   pub readonly nights: List<Period>,
   pub readonly spans: List<Span>,  // Each instant is in one span for each camera that was here.
-  pub readonly pictures: List<Picture>,
+  pub readonly pictures: List<SitePicture>,
   doubts: List<Doubt?>,  // These are the same for every species, so they're worked out once.
 }
   claim @doubts.size == @nights.size
@@ -110,7 +111,7 @@ pub type Site {
     (@doubts[i] is none) == (was_watched(night, @spans) and was_reviewed(night, @pictures))
   }
 
-pub fn Site.new(nights: [Period], spans: [Span], pictures: [Picture]) -> Site {
+pub fn Site.new(nights: [Period], spans: [Span], pictures: [SitePicture]) -> Site {
   claim result.nights == nights and result.spans == spans and result.pictures == pictures
 
   unsettled =

@@ -7,13 +7,13 @@ fn span(start: Int, end: Int, state: cameras.State) -> Span {
   Span { period: hours(start, end), state }
 }
 
-fn picture(at: Int, shows: Answer?) -> Picture {
+fn picture(at: Int, shows: Answer?) -> SitePicture {
   status: Status = if shows is some(answer) { :settled(answer) } else { :unsettled(:too_few) }
-  Picture { id: "p{at}", at: hour(at), status }
+  SitePicture { id: "p{at}", at: hour(at), status }
 }
 
 // Returns two nights of the stoat table. They meet at hour 24.
-fn stoat_row(spans: [Span], pictures: [Picture] = []) -> List<Cell> {
+fn stoat_row(spans: [Span], pictures: [SitePicture] = []) -> List<Cell> {
   Site([hours(0, 24), hours(24, 48)], spans, pictures).row("stoat", 2h)
 }
 

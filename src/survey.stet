@@ -1,22 +1,19 @@
 // Brings the two servers' records together, site by site.
 import time
 import ./calendar { NightDate }
-import ./cameras { Deployment, Photo, Span }
-import ./labels { Label, Rules, Status }
-import ./sites { Picture, Site }
+import ./cameras { Deployment, Picture, Span }
+import ./labels { LabelsByPicture, Rules, Status }
+import ./sites { SitePicture, Site }
 
 // A deployment, and all the pictures that the server has from it.
-pub data Camera { id: Text, deployment: Deployment, photos: List<Photo> }
-
-// All the labels that each photo has been given, by its id.
-pub type LabelsByPhoto = Map<Text, List<Label>>
+pub data Camera { id: Text, deployment: Deployment, pictures: List<Picture> }
 
 pub spec fn Camera.was_at(self, site: Str, at: Moment) -> Bool {
   @deployment.site == site and @deployment.period().has(at)
 }
 
 pub spec fn Camera.was_working(self, at: Moment) -> Bool {
-  cameras.was_working(at, @deployment, @photos)
+  cameras.was_working(at, @deployment, @pictures)
 }
 
 fn Camera.spans(self) -> List<Span> {
@@ -34,42 +31,49 @@ fn Camera.spans(self) -> List<Span> {
     }
   }
 
-  @deployment.spans(@photos)
+  @deployment.spans(@pictures)
 }
 
-pub fn status_of(photo: Photo, labels_by_photo: LabelsByPhoto, rules: Rules) -> Status {
-  // A photo is settled by all of its own labels, and by no others.
-  claim if labels_by_photo.has(photo.id) {
-    result == labels.settle(labels_by_photo[photo.id], rules)
+pub fn status_of(picture: Picture, labels_by_picture: LabelsByPicture, rules: Rules) -> Status {
+  // A picture is settled by all of its own labels, and by no others.
+  claim if labels_by_picture.has(picture.id) {
+    result == labels.settle(labels_by_picture[picture.id], rules)
   } else {
     result is :unsettled(:too_few)
   }
 
-  given = labels_by_photo.get(photo.id) else return :unsettled(:too_few)
+  given = labels_by_picture.get(picture.id) else return :unsettled(:too_few)
   labels.settle(given, rules)
 }
 
-fn Camera.pictures(self, labels_by_photo: LabelsByPhoto, rules: Rules) -> List<Picture> {
-  claim every picture: Picture {
-    result.has(picture) == @took(picture, labels_by_photo, rules)
+fn Camera.site_pictures(
+  self,
+  labels_by_picture: LabelsByPicture,
+  rules: Rules,
+) -> List<SitePicture> {
+  claim every kept: SitePicture { result.has(kept) == @took(kept, labels_by_picture, rules) }
+
+  var accepted = List<SitePicture>()
+  for picture in @pictures {
+    if not @deployment.accepts(picture) { continue }
+    status = status_of(picture, labels_by_picture, rules)
+    accepted.push(SitePicture { id: picture.id, at: picture.at, status })
   }
 
-  var pictures = List<Picture>()
-  for photo in @photos {
-    if not @deployment.accepts(photo) { continue }
-    status = status_of(photo, labels_by_photo, rules)
-    pictures.push(Picture { id: photo.id, at: photo.at, status })
-  }
-
-  pictures
+  accepted
 }
 
-spec fn Camera.took(self, picture: Picture, labels_by_photo: LabelsByPhoto, rules: Rules) -> Bool {
-  any photo in @photos {
-    @deployment.accepts(photo)
-      and photo.id == picture.id
-      and photo.at == picture.at
-      and status_of(photo, labels_by_photo, rules) == picture.status
+spec fn Camera.took(
+  self,
+  kept: SitePicture,
+  labels_by_picture: LabelsByPicture,
+  rules: Rules,
+) -> Bool {
+  any picture in @pictures {
+    @deployment.accepts(picture)
+      and picture.id == kept.id
+      and picture.at == kept.at
+      and status_of(picture, labels_by_picture, rules) == kept.status
   }
 }
 
@@ -102,21 +106,21 @@ pub spec fn cameras_at(site: Str, at: Moment, all_cameras: [Camera]) -> Int {
 
 pub spec fn are_pictures_of(
   site: Str,
-  pictures: [Picture],
+  pictures: [SitePicture],
   all_cameras: [Camera],
-  labels_by_photo: LabelsByPhoto,
+  labels_by_picture: LabelsByPicture,
   rules: Rules,
 ) -> Bool {
-  every picture: Picture {
+  every picture: SitePicture {
     pictures.has(picture) == any camera in all_cameras {
-      camera.deployment.site == site and camera.took(picture, labels_by_photo, rules)
+      camera.deployment.site == site and camera.took(picture, labels_by_picture, rules)
     }
   }
 }
 
 pub fn Survey.new(
   all_cameras: [Camera],
-  labels_by_photo: LabelsByPhoto,
+  labels_by_picture: LabelsByPicture,
   rules: Rules,
   first: NightDate,
   last: NightDate,
@@ -145,7 +149,7 @@ pub fn Survey.new(
 
   claim every (name, site) in result.sites { are_spans_of(name, site.spans, all_cameras) }
   claim every (name, site) in result.sites {
-    are_pictures_of(name, site.pictures, all_cameras, labels_by_photo, rules)
+    are_pictures_of(name, site.pictures, all_cameras, labels_by_picture, rules)
   }
 
   // The dates have no say in which species are listed.
@@ -164,12 +168,12 @@ pub fn Survey.new(
 
     invariant every name, site in records { are_spans_of(name, site.spans, all_cameras[..i]) }
     invariant every name, site in records {
-      are_pictures_of(name, site.pictures, all_cameras[..i], labels_by_photo, rules)
+      are_pictures_of(name, site.pictures, all_cameras[..i], labels_by_picture, rules)
     }
 
     edit site = records.get_or_insert(camera.deployment.site, SiteRecords {})
     site.spans.append(camera.spans())
-    site.pictures.append(camera.pictures(labels_by_photo, rules))
+    site.pictures.append(camera.site_pictures(labels_by_picture, rules))
   }
 
   named_sites = records.keys().sorted().map(name => {
@@ -180,9 +184,9 @@ pub fn Survey.new(
   Survey { dates: first.through(last), sites: named_sites, species }
 }
 
-type SiteRecords { spans: List<Span> = [], pictures: List<Picture> = [] }
+type SiteRecords { spans: List<Span> = [], pictures: List<SitePicture> = [] }
 
-spec fn is_in(species: Text, pictures: [Picture]) -> Bool {
+spec fn is_in(species: Text, pictures: [SitePicture]) -> Bool {
   any picture in pictures { picture.status is :settled(answer) and answer.has(species) }
 }
 

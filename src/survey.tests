@@ -1,24 +1,25 @@
+import ./labels { Label }
 import ./test_times { first_night, minute }
 import ./warnings
 
 const second_night = time.Date { year: 2026, month: 7, day: 2 }
 
-// Returns a camera that worked for both nights. Each photo's id is its camera and its minute.
-pub fn camera(id: Str, site: Str, photos: [Int], on_card: Size? = none) -> Camera {
-  pictures = on_card else photos.size
+// Returns a camera that worked for both nights. Each picture's id is its camera and its minute.
+pub fn camera(id: Str, site: Str, taken_at: [Int], on_card: Size? = none) -> Camera {
+  pictures = on_card else taken_at.size
   services: List<cameras.Service> = [
     cameras.Service { at: minute(2 * 24 * 60), found: :working, pictures },
   ]
   Camera {
     id,
     deployment: Deployment { site, start: minute(0), services, is_removed: true },
-    photos: photos.map(n => Photo { id: "{id}{n}", at: minute(n) }),
+    pictures: taken_at.map(n => Picture { id: "{id}{n}", at: minute(n) }),
   }
 }
 
 fn survey_with_stoats(all_cameras: [Camera], stoats: [Str]) -> Survey {
   ruling = Label { id: 1, person: "eru", role: :expert, at: minute(0), answer: some(["stoat"]) }
-  var rulings = Map<Text, List<Label>>()
+  var rulings = LabelsByPicture()
   for id in stoats { rulings[id] = [ruling] }
   Survey(all_cameras, rulings, Rules { quorum: 2 }, first_night, second_night)
 }
@@ -73,7 +74,7 @@ test "a picture that wasn't on a dead camera's card doesn't bring it to life" {
 test "a card's nights don't count if the server has more pictures than it had" {
   // The card had three pictures, and the server has four: its first two, under two ids each.
   var twice = camera("a", "ridge", [60, 61], on_card: 3)
-  twice.photos.append(camera("b", "ridge", [60, 61]).photos)
+  twice.pictures.append(camera("b", "ridge", [60, 61]).pictures)
   found = survey_with_stoats([twice], ["a60", "a61", "b60", "b61"])
   expect found.stoat_row(0) == [:doubted(:unreviewed, true), :doubted(:unreviewed, false)]
   expect warnings_about([twice]) == [

@@ -2,20 +2,21 @@
 // `about_tables`, in the order that they're listed there. Each kind has a function, whose list
 // is empty if there's nothing to warn of.
 import time
+import ./labels { LabelsByPicture }
 import ./occasions
 import ./pairs { PairedSite }
-import ./survey { Camera, LabelsByPhoto, Survey }
+import ./survey { Camera, Survey }
 
 // Returns what someone could put right in the servers' records. `began` is when the run began.
 pub fn about_records(
   all_cameras: [Camera],
-  labels_by_photo: LabelsByPhoto,
+  labels_by_picture: LabelsByPicture,
   began: Moment,
 ) -> List<Text> {
-  claim every warning in unlisted_labels(all_cameras, labels_by_photo) { result.has(warning) }
+  claim every warning in unlisted_labels(all_cameras, labels_by_picture) { result.has(warning) }
 
-  future_labels(labels_by_photo, began)
-    + unlisted_labels(all_cameras, labels_by_photo)
+  future_labels(labels_by_picture, began)
+    + unlisted_labels(all_cameras, labels_by_picture)
     + all_cameras.flat_map(camera => stray_pictures(camera) + faulty_cards(camera))
 }
 
@@ -38,9 +39,9 @@ pub fn about_tables(
 // ## About the records
 
 // Such a label stays its author's latest, so they can't correct it.
-fn future_labels(labels_by_photo: LabelsByPhoto, began: Moment) -> List<Text> {
+fn future_labels(labels_by_picture: LabelsByPicture, began: Moment) -> List<Text> {
   var ids = List<Int>()
-  for _, given in labels_by_photo {
+  for _, given in labels_by_picture {
     for label in given {
       if label.at - began > 24h { ids.push(label.id) }
     }
@@ -54,42 +55,44 @@ fn future_labels(labels_by_photo: LabelsByPhoto, began: Moment) -> List<Text> {
 }
 
 spec fn is_listed(id: Text, all_cameras: [Camera]) -> Bool {
-  all_cameras.any(camera => camera.photos.any(photo => photo.id == id))
+  all_cameras.any(camera => camera.pictures.any(picture => picture.id == id))
 }
 
 // Such a label's picture may be a real one, whose id was mistyped.
-pub fn unlisted_labels(all_cameras: [Camera], labels_by_photo: LabelsByPhoto) -> List<Text> {
+pub fn unlisted_labels(all_cameras: [Camera], labels_by_picture: LabelsByPicture) -> List<Text> {
   claim result.is_empty()
-    == every id, given in labels_by_photo { given.is_empty() or is_listed(id, all_cameras) }
+    == every id, given in labels_by_picture { given.is_empty() or is_listed(id, all_cameras) }
 
   var listed = Set<Text>()
   for i, camera in all_cameras {
-    for j, photo in camera.photos {
+    for j, picture in camera.pictures {
       invariant every id: Text {
         listed.has(id)
-          == (is_listed(id, all_cameras[..i]) or camera.photos[..j].any(done => done.id == id))
+          == (is_listed(id, all_cameras[..i]) or camera.pictures[..j].any(done => done.id == id))
       }
 
-      listed.add(photo.id)
+      listed.add(picture.id)
     }
   }
 
   var ignored = List<(Int, Text)>()
-  for id, given in labels_by_photo {
+  for id, given in labels_by_picture {
     if listed.has(id) { continue }
     for label in given { ignored.push((label.id, id)) }
   }
 
-  (lowest, picture) = ignored.min() else return []
+  (lowest, picture_id) = ignored.min() else return []
   count = ignored.size.with_noun("label", "labels")
   [
     "ignored {count} whose picture the camera server doesn't list: "
-      + "the lowest id is {lowest}, for picture \"{picture}\"",
+      + "the lowest id is {lowest}, for picture \"{picture_id}\"",
   ]
 }
 
 fn stray_pictures(camera: Camera) -> List<Text> {
-  strays = camera.photos.count(photo => photo.card is none and not camera.deployment.accepts(photo))
+  strays = camera.pictures.count(
+    picture => picture.card is none and not camera.deployment.accepts(picture)
+  )
   if strays == 0 { return [] }
   ["deployment {camera.id}: {left_out(strays)} dated when the camera wasn't at its site"]
 }
@@ -97,7 +100,7 @@ fn stray_pictures(camera: Camera) -> List<Text> {
 // Card by card, these are pictures that are missing or surplus, and then a wrong clock.
 fn faulty_cards(camera: Camera) -> List<Text> {
   var faults = List<Text>()
-  for card in camera.deployment.cards(camera.photos) {
+  for card in camera.deployment.cards(camera.pictures) {
     name = "the card that went in at {time.Timestamp.of(card.period.start)}"
     (uploaded, taken) = (card.uploaded.times.size, card.service.pictures)
     counts = "the card had {taken}, and the server has {uploaded}"
