@@ -232,7 +232,7 @@ pub proof fn settling_narrows_a_site(was: PairedSite, now: PairedSite, species: 
   range_narrows(first.after, second.after, wide, narrow, was.after, now.after, gap)
 }
 
-spec fn are_narrowed(wide: [Candidate], narrow: [Candidate]) -> Bool {
+spec fn keeps_sure_and_adds_none(wide: [Candidate], narrow: [Candidate]) -> Bool {
   wide.all(candidate => not candidate.is_sure or narrow.has(candidate))
     and narrow.all(candidate => wide.any(other => other.at == candidate.at))
 }
@@ -248,7 +248,7 @@ proof fn candidates_narrow(
   require ranges.are_candidates_in(wide, was.pictures, species)
   require ranges.are_candidates_in(narrow, now.pictures, species)
 
-  claim are_narrowed(wide, narrow)
+  claim keeps_sure_and_adds_none(wide, narrow)
 
   prove every candidate in narrow {
     wide.has(candidate) or wide.has(Candidate { at: candidate.at, is_sure: false })
@@ -264,7 +264,7 @@ proof fn range_narrows(
   same_nights: Nights,
   gap: Gap,
 ) {
-  require are_narrowed(wide, narrow) and nights.periods == same_nights.periods
+  require keeps_sure_and_adds_none(wide, narrow) and nights.periods == same_nights.periods
   require first.is_exact(wide, nights, gap) and second.is_exact(narrow, same_nights, gap)
 
   claim is_within(second, first)

@@ -186,12 +186,12 @@ pub fn Survey.new(
 
 type SiteRecords { spans: List<Span> = [], pictures: List<SitePicture> = [] }
 
-spec fn is_in(species: Text, pictures: [SitePicture]) -> Bool {
+spec fn is_settled_in(species: Text, pictures: [SitePicture]) -> Bool {
   any picture in pictures { picture.status is :settled(answer) and answer.has(species) }
 }
 
 spec fn was_seen(species: Text, named_sites: [(Text, Site)]) -> Bool {
-  any (_, site) in named_sites { is_in(species, site.pictures) }
+  any (_, site) in named_sites { is_settled_in(species, site.pictures) }
 }
 
 fn species_at(named_sites: [(Text, Site)]) -> List<Text> {
@@ -201,7 +201,8 @@ fn species_at(named_sites: [(Text, Site)]) -> List<Text> {
   for i, (_, site) in named_sites {
     for j, picture in site.pictures {
       invariant every name: Text {
-        species.has(name) == (was_seen(name, named_sites[..i]) or is_in(name, site.pictures[..j]))
+        species.has(name)
+          == (was_seen(name, named_sites[..i]) or is_settled_in(name, site.pictures[..j]))
       }
 
       if picture.status is :settled(answer) { species.extend(answer) }

@@ -75,7 +75,7 @@ proof fn more_heads_are_rarer(coins: Int, fewer: Int, more: Int) {
 
 // Whatever becomes of the open sites, only a verdict of `needs_review` can change.
 pub proof fn verdict_stands(was: [Change], now: [Change]) {
-  require are_narrowed(was, now)
+  require only_open_sites_changed(was, now)
 
   claim verdict_on(was) is :needs_review or verdict_on(now) == verdict_on(was)
 
@@ -102,14 +102,14 @@ pub proof fn verdict_stands(was: [Change], now: [Change]) {
   only_a_majority_convinces(now.count_of(:rose), left)
 }
 
-pub spec fn are_narrowed(was: [Change], now: [Change]) -> Bool {
+pub spec fn only_open_sites_changed(was: [Change], now: [Change]) -> Bool {
   now.size == was.size and every i, change in was {
     if change is :open { now[i] is not :unpaired } else { now[i] == change }
   }
 }
 
 proof fn counts_after_review(was: [Change], now: [Change]) {
-  require are_narrowed(was, now)
+  require only_open_sites_changed(was, now)
 
   claim now.count_of(:fell) + now.count_of(:rose) + now.count_of(:open) + now.count_of(:same)
     == was.count_of(:fell) + was.count_of(:rose) + was.count_of(:open) + was.count_of(:same)
