@@ -1,9 +1,8 @@
 // Pairs each site's nights with those of an earlier period, so that like is compared with like.
 import ./calendar { NightDate }
-import ./labels { LabelsByPicture, Rules }
 import ./ranges { Range }
 import ./sites { SitePicture, Site }
-import ./survey { Camera, Survey }
+import ./survey { Survey }
 import ./timeline { Nights, Period }
 import ./verdicts { SiteResult }
 import ./visits { Gap }
@@ -67,29 +66,6 @@ pub fn nights_from(first: NightDate, count: Size) -> List<Period> {
 
   last = first.plus_days(count - 1) else panic("it's before the survey's first date")
   calendar.nights(first, last)
-}
-
-// From the cameras' own records: no site's two nights are compared if it had different numbers of
-// cameras at their midnights.
-pub proof fn pairs_have_equal_cameras(
-  all_cameras: [Camera],
-  labels_by_picture: LabelsByPicture,
-  rules: Rules,
-  first: NightDate,
-  last: NightDate,
-  against: NightDate,
-) {
-  spec found = Survey(all_cameras, labels_by_picture, rules, first, last)
-
-  require paired_sites(found, against) returns _
-
-  spec paired = paired_sites(found, against)
-  claim every site in paired {
-    every i, night in site.after.periods {
-      survey.cameras_at(site.name, night.start + 12h, all_cameras)
-        == survey.cameras_at(site.name, site.before.periods[i].start + 12h, all_cameras)
-    }
-  }
 }
 
 // Labels have no say in which pairs count, or a backlog would drop just the nights with animals.

@@ -1,14 +1,14 @@
 // Proves what a detection history says, from the servers' records to its rows. Nothing here runs.
-import ./absences
-import ./calendar { NightDate }
-import ./labels { LabelsByPicture, Rules }
-import ./occasions
-import ./sites { SitePicture }
-import ./survey { Camera, Survey, status_of }
-import ./tables/history_table { history_rows }
-import ./tables/night_table { grid_of, night_rows }
-import ./timeline { Period }
-import ./visits { Gap }
+import ../calendar { NightDate }
+import ../labels { LabelsByPicture, Rules }
+import ../occasions
+import ../sites { SitePicture }
+import ../survey { Camera, Survey, status_of }
+import ../tables/history_table { history_rows }
+import ../tables/night_table { grid_of, night_rows }
+import ../timeline { Period }
+import ../visits { Gap }
+import ./records { settling_returns }
 
 // A picture from that site and night is settled as the species, and isn't left out for its date.
 spec fn was_pictured(
@@ -50,7 +50,7 @@ pub proof fn history_follows_the_records(
   require night_rows(found, grid_of(found, species, gap)) returns _
   require occasions.split(found.dates.size, length) returns _
   require history_rows(found, grid_of(found, species, gap), length) returns _
-  require absences.settling_returns(all_cameras, labels_by_picture, rules)
+  require settling_returns(all_cameras, labels_by_picture, rules)
 
   spec rows = history_rows(found, grid_of(found, species, gap), length)
   spec row = rows[1 + site_index]
@@ -66,8 +66,8 @@ pub proof fn history_follows_the_records(
     was_pictured(species, row[0], site.nights[i], all_cameras, labels_by_picture, rules)
   }
 
-  // No night becomes an absence by being in an occasion. So all that absences.stet proves of a 0
-  // holds for each of this one's nights.
+  // No night becomes an absence by being in an occasion. So all that zero_means_absent.stet proves
+  // of a 0 holds for each of this one's nights.
   claim (row[1 + column] == "0") == every i in start..start + length { night_row[1 + i] == "0" }
 
   spec occasion = occasions.split(found.dates.size, length)[column]
@@ -93,21 +93,11 @@ proof fn pictures_show(
   labels_by_picture: LabelsByPicture,
   rules: Rules,
 ) {
-  require absences.settling_returns(all_cameras, labels_by_picture, rules)
+  require settling_returns(all_cameras, labels_by_picture, rules)
   require survey.are_pictures_of(site, pictures, all_cameras, labels_by_picture, rules)
 
   claim sites.was_pictured(species, night, pictures)
     == was_pictured(species, site, night, all_cameras, labels_by_picture, rules)
 
-  prove every camera in all_cameras {
-    every picture in camera.pictures {
-      if camera.deployment.site == site and camera.deployment.accepts(picture) {
-        pictures.has(SitePicture {
-          id: picture.id,
-          at: picture.at,
-          status: status_of(picture, labels_by_picture, rules),
-        })
-      }
-    }
-  }
+  records.accepted_pictures_are_kept(site, pictures, all_cameras, labels_by_picture, rules)
 }

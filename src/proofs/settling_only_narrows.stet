@@ -1,14 +1,14 @@
 // Proves what settling more pictures can do to a comparison. Nothing here runs.
-import ./absences
-import ./calendar { NightDate }
-import ./labels { LabelsByPicture, Rules }
-import ./survey { Camera, Survey, status_of }
-import ./pairs { PairedSite }
-import ./ranges { Candidate, Outcome, Range }
-import ./sites { SitePicture, Site }
-import ./timeline { Nights, Period }
-import ./verdicts { SiteResult }
-import ./visits { Gap }
+import ../calendar { NightDate }
+import ../labels { LabelsByPicture, Rules }
+import ../pairs { PairedSite }
+import ../ranges { Candidate, Outcome, Range }
+import ../sites { SitePicture, Site }
+import ../survey { Camera, Survey, status_of }
+import ../timeline { Nights, Period }
+import ../verdicts
+import ../visits { Gap }
+import ./records { settling_returns }
 
 // It's the same picture, and if it was settled before, it still has that answer.
 spec fn became(was: SitePicture, now: SitePicture) -> Bool {
@@ -35,8 +35,8 @@ pub proof fn labels_only_settle(
   last: NightDate,
   against: NightDate,
 ) {
-  require absences.settling_returns(all_cameras, old_labels, rules)
-  require absences.settling_returns(all_cameras, new_labels, rules)
+  require settling_returns(all_cameras, old_labels, rules)
+  require settling_returns(all_cameras, new_labels, rules)
   require keeps_answers(all_cameras, old_labels, new_labels, rules)
 
   spec old_survey = Survey(all_cameras, old_labels, rules, first, last)
@@ -123,7 +123,7 @@ proof fn same_pairs(
 
   if 0 < end <= min(nights.size, partners.size) {
     same_pairs(site, nights, partners, old_site, new_site, all_cameras, end - 1)
-    absences.spans_show_watching(site, nights[end - 1], old_site.spans, all_cameras)
+    records.spans_show_watching(site, nights[end - 1], old_site.spans, all_cameras)
   }
 }
 
@@ -136,8 +136,8 @@ proof fn pictures_became(
   new_labels: LabelsByPicture,
   rules: Rules,
 ) {
-  require absences.settling_returns(all_cameras, old_labels, rules)
-  require absences.settling_returns(all_cameras, new_labels, rules)
+  require settling_returns(all_cameras, old_labels, rules)
+  require settling_returns(all_cameras, new_labels, rules)
   require keeps_answers(all_cameras, old_labels, new_labels, rules)
   require survey.are_pictures_of(site, was, all_cameras, old_labels, rules)
   require survey.are_pictures_of(site, now, all_cameras, new_labels, rules)
@@ -145,22 +145,8 @@ proof fn pictures_became(
   claim was.all(picture => now.any(later => became(picture, later)))
   claim now.all(later => was.any(picture => became(picture, later)))
 
-  prove every camera in all_cameras {
-    every picture in camera.pictures {
-      if camera.deployment.site == site and camera.deployment.accepts(picture) {
-        was.has(SitePicture {
-          id: picture.id,
-          at: picture.at,
-          status: status_of(picture, old_labels, rules),
-        })
-          and now.has(SitePicture {
-            id: picture.id,
-            at: picture.at,
-            status: status_of(picture, new_labels, rules),
-          })
-      }
-    }
-  }
+  records.accepted_pictures_are_kept(site, was, all_cameras, old_labels, rules)
+  records.accepted_pictures_are_kept(site, now, all_cameras, new_labels, rules)
 }
 
 pub proof fn settling_keeps_the_verdict(

@@ -1,25 +1,14 @@
 // Proves the program's main rule from end to end: from the servers' records to a 0 in a table.
 // Nothing here runs.
-import ./calendar { NightDate }
-import ./cameras { Service, Span }
-import ./labels { LabelsByPicture, Rules }
-import ./sites { SitePicture }
-import ./survey { Camera, Survey, status_of }
-import ./tables/night_table { grid_of, night_rows }
-import ./timeline { Period }
-import ./visits { Gap }
-
-// At every instant of the night the site had a camera, and all that it had are known to have
-// worked.
-spec fn was_watched(site: Str, night: Period, all_cameras: [Camera]) -> Bool {
-  every at: Moment {
-    if night.has(at) {
-      all_cameras.any(camera => camera.was_at(site, at)) and every camera in all_cameras {
-        if camera.was_at(site, at) { camera.was_working(at) }
-      }
-    }
-  }
-}
+import ../calendar { NightDate }
+import ../cameras { Service }
+import ../labels { LabelsByPicture, Rules }
+import ../sites { SitePicture }
+import ../survey { Camera, Survey, status_of }
+import ../tables/night_table { grid_of, night_rows }
+import ../timeline { Period }
+import ../visits { Gap }
+import ./records { settling_returns, was_watched }
 
 // Every picture from that site and night is settled, and as something other than the species.
 spec fn was_ruled_out(
@@ -69,17 +58,6 @@ spec fn lacks_a_picture(camera: Camera, at: Moment) -> Bool {
 
 spec fn is_in_doubt(camera: Camera, at: Moment) -> Bool {
   may_have_been_dead(camera, at) or lacks_a_picture(camera, at)
-}
-
-// Settling doesn't crash, as it would if memory ran out. It may still leave a picture unreviewed.
-pub spec fn settling_returns(
-  all_cameras: [Camera],
-  labels_by_picture: LabelsByPicture,
-  rules: Rules,
-) -> Bool {
-  every camera in all_cameras {
-    every picture in camera.pictures { status_of(picture, labels_by_picture, rules) returns _ }
-  }
 }
 
 // A cell is 0 exactly when the site that its row names was watched, and the species ruled out, on
@@ -137,7 +115,7 @@ pub proof fn zero_means_absent(
     }
   }
 
-  spans_show_watching(row[0], night, site.spans, all_cameras)
+  records.spans_show_watching(row[0], night, site.spans, all_cameras)
   pictures_rule_out(species, row[0], night, site.pictures, all_cameras, labels_by_picture, rules)
   prove every camera in all_cameras {
     every at: Moment {
@@ -156,12 +134,6 @@ proof fn doubt_is_heeded(camera: Camera) {
   cameras.all_are_in_order(camera.deployment.services)
 }
 
-pub proof fn spans_show_watching(site: Str, night: Period, spans: [Span], all_cameras: [Camera]) {
-  require survey.are_spans_of(site, spans, all_cameras)
-
-  claim sites.was_watched(night, spans) == was_watched(site, night, all_cameras)
-}
-
 proof fn pictures_rule_out(
   species: Str,
   site: Str,
@@ -177,15 +149,5 @@ proof fn pictures_rule_out(
   claim (sites.was_reviewed(night, pictures) and not sites.was_pictured(species, night, pictures))
     == was_ruled_out(species, site, night, all_cameras, labels_by_picture, rules)
 
-  prove every camera in all_cameras {
-    every picture in camera.pictures {
-      if camera.deployment.site == site and camera.deployment.accepts(picture) {
-        pictures.has(SitePicture {
-          id: picture.id,
-          at: picture.at,
-          status: status_of(picture, labels_by_picture, rules),
-        })
-      }
-    }
-  }
+  records.accepted_pictures_are_kept(site, pictures, all_cameras, labels_by_picture, rules)
 }
