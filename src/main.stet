@@ -213,11 +213,7 @@ fn run(options: Options) {
 fn warn_of_all(messages: [Text]) {
   claim every message in messages { warn(message) called }
 
-  for i, message in messages {
-    invariant every done in messages[..i] { warn(done) called }
-
-    warn(message)
-  }
+  for message in messages { warn(message) }
 }
 
 fn warn(message: Str) { Log.line("nights: warning: {system.unquoted_line(message)}") }

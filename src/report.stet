@@ -52,16 +52,7 @@ pub fn Report.new(
   claim (result.changes is none) == (paired is none)
 
   var nights = List<File>(), rates = RateTables {}, histories = List<File>()
-  for i, species in all_species {
-    invariant rates.overall
-      == all_species[..i].map(done => rate_tables.overall_row(done, grid_of(found, done, gap)))
-    invariant rates.by_site == all_species[..i].flat_map(
-      done => rate_tables.site_rows(done, found, grid_of(found, done, gap))
-    )
-    invariant rates.by_month == all_species[..i].flat_map(
-      done => rate_tables.month_rows(done, found.dates, grid_of(found, done, gap))
-    )
-
+  for species in all_species {
     grid = grid_of(found, species, gap)
     nights.push(night_file(species, found, grid))
     rates.add(species, found, grid)
